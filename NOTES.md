@@ -1,0 +1,17 @@
+# Notes
+
+## Open questions about the spec
+- **How is a number stored?** The spec doesn't say. A file is taken to be one unsigned number in raw
+  binary, lowest byte first, and a word to be 64 bits, which is how such a number lies in memory.
+- **Must pipes work?** They're refused. A repair needs a second look at the suspect word, and a pipe
+  whose writer died looks like a shorter number, which would get a correct calculation called wrong.
+- **May a division come without its remainder?** No, since a rounded quotient alone can't be checked
+  from residues. An exact division takes an empty file as its remainder.
+
+## Rules that must always hold
+1. A correct calculation is never reported as wrong.
+2. A repair is offered only if it also passes fresh primes that weren't used to find it.
+3. If just one word of my result is damaged, I'm told which, and what it should be.
+4. A wrong calculation passes only by a tiny chance, and a pass is always called probabilistic.
+5. My files are never altered.
+6. The numbers are streamed once, in memory that doesn't grow with their size.
