@@ -1,0 +1,109 @@
+// Arithmetic modulo a 62-bit number. A remainder is taken by multiplying by the modulus's
+// reciprocal (Barrett's method), so the only division is the one that works that out.
+
+// With two bits of a word to spare, a product and its estimated quotient both fit in an i128.
+pub type ModulusValue = Int where 1 << 61 < it < 1 << 62
+
+// A remainder. The operations accept any, and return one that's below the modulus.
+pub type Residue = Int where 0 <= it < 1 << 62
+
+const product_limit: i128 = 1 << 124
+
+pub type Modulus { pub readonly value: ModulusValue, reciprocal: Reciprocal }
+  claim @reciprocal == product_limit / @value
+
+type Reciprocal = Int where 0 <= it
+
+pub fn Modulus.new(value: ModulusValue) -> Modulus {
+  claim result.value == value
+
+  Modulus { value, reciprocal: Int(product_limit / value) }
+}
+
+pub fn Modulus.reduce(self, number: i128) -> Residue {
+  require 0 <= number < product_limit
+  claim result == number % @value
+
+  quotient = Int((i128(u64(number >> 60)) * @reciprocal) >> 64)
+  proof estimate_is_close(number, @value, @reciprocal, quotient)
+  var rest = number - i128(quotient) * @value
+  spec var exact = quotient
+  if rest >= @value {
+    rest -= @value
+    spec exact += 1
+  }
+
+  if rest >= @value {
+    rest -= @value
+    spec exact += 1
+  }
+
+  proof division_is_unique(number, @value, exact, rest)
+  Int(rest)
+}
+
+pub fn Modulus.add(self, a: Residue, b: Residue) -> Residue {
+  claim result == (a + b) % @value
+
+  @reduce(a + b)
+}
+
+pub fn Modulus.subtract(self, a: Residue, b: Residue) -> Residue {
+  claim result == (a - b).floor_mod(@value)
+
+  @reduce(i128(a) + 2 * @value - b)
+}
+
+pub fn Modulus.multiply(self, a: Residue, b: Residue) -> Residue {
+  claim result == a * b % @value
+
+  @reduce(i128(a) * b)
+}
+
+pub fn Modulus.power(self, base: Residue, exponent: Int) -> Residue {
+  require exponent >= 0
+  claim result == base.power(exponent) % @value
+
+  if exponent == 0 { return 1 }
+  root = @power(base, exponent / 2)
+  square = @multiply(root, root)
+  proof power_by_halves(base, exponent, @value)
+  if exponent % 2 == 0 { square } else { @multiply(square, base) }
+}
+
+// The estimated quotient is never too high, and is at most two too low.
+proof fn estimate_is_close(number: Int, modulus: Int, reciprocal: Int, quotient: Int) {
+  require 0 <= number < product_limit, 1 << 61 < modulus < 1 << 62
+  require reciprocal == product_limit / modulus
+  require quotient == number / (1 << 60) * reciprocal / (1 << 64)
+  claim 0 <= number - quotient * modulus < 3 * modulus
+
+  spec top = number / (1 << 60)
+  prove product_limit - modulus < reciprocal * modulus <= product_limit
+  prove top * (product_limit - modulus) <= top * reciprocal * modulus <= top * product_limit
+  prove quotient * modulus * (1 << 64) <= top * reciprocal * modulus
+  prove top * reciprocal * modulus < (quotient + 1) * modulus * (1 << 64)
+  prove top * modulus <= modulus * (1 << 64)
+}
+
+// Reducing the factors doesn't change the remainder of a product.
+pub proof fn product_of_remainders(a: Int, b: Int, modulus: Int) {
+  require a >= 0, b >= 0, modulus > 0
+  claim (a % modulus) * b % modulus == a * b % modulus
+  claim (a % modulus) * (b % modulus) % modulus == a * b % modulus
+}
+
+proof fn power_by_halves(base: Int, exponent: Int, modulus: Int) {
+  require base >= 0, exponent > 0, modulus > 0
+
+  spec root = base.power(exponent / 2) % modulus
+  spec square = root * root % modulus
+  claim base.power(exponent) % modulus
+    == if exponent % 2 == 0 { square } else { square * base % modulus }
+
+  spec half = base.power(exponent / 2)
+  power_of_remainder(base, exponent / 2, modulus)
+  power_of_sum(base, exponent / 2, exponent / 2)
+  product_of_remainders(half, half, modulus)
+  product_of_remainders(half * half, base, modulus)
+}
