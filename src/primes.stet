@@ -1,0 +1,54 @@
+// The primes of one run. They're drawn at random, so no particular mistake can hide from them.
+import ./modular { Modulus, ModulusValue, Residue }
+
+// The first primes search for a damaged word. The rest are kept fresh, to test what was found.
+pub const search_count = 3
+pub const fresh_count = 3
+pub const prime_count = search_count + fresh_count
+
+// Six different primes.
+pub type Primes { pub readonly moduli: List<Modulus> } where moduli.size == prime_count
+
+// One residue for each prime, in their order.
+pub type Residues = [Residue; prime_count]
+
+// Returns none unless the values are six different primes.
+pub fn Primes.of(values: [ModulusValue]) -> Primes? {
+  if values.size != prime_count or Set.of(values).size != prime_count { return none }
+  if not values.all(value => is_prime(value)) { return none }
+  Primes { moduli: values.map(value => Modulus(value)) }
+}
+
+// Every prime in the range is equally likely, which the odds of a false pass rely on. Stepping up
+// from a random number to the next prime would favor those that follow long gaps.
+pub fn Primes.draw() -> Primes {
+  var values = List<ModulusValue>()
+  while values.size < prime_count {
+    odd_number: ModulusValue = (1 << 61) + 2 * Random.below(1 << 60) + 1
+    if is_prime(odd_number) { values.push_unique(odd_number) }
+  }
+
+  Primes.of(values) else panic("the values are different primes")
+}
+
+// No composite number below 2^64 passes the Miller-Rabin test to all of these bases.
+const bases: [Residue; 12] = [2, 3, 5, 7, 11, 13, 17, 19, 23, 29, 31, 37]
+
+fn is_prime(value: ModulusValue) -> Bool {
+  if bases.any(base => value % base == 0) { return false }
+  modulus = Modulus(value)
+  bases.all(base => passes_miller_rabin(modulus, base))
+}
+
+fn passes_miller_rabin(modulus: Modulus, base: Residue) -> Bool {
+  minus_one = modulus.value - 1
+  twos = minus_one.trailing_zeros()
+  var power = modulus.power(base, minus_one >> twos)
+  if power == 1 { return true }
+  for _ in 0..twos {
+    if power == minus_one { return true }
+    power = modulus.multiply(power, power)
+  }
+
+  false
+}
