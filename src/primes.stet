@@ -12,6 +12,8 @@ pub type Primes { pub readonly moduli: List<Modulus> } where moduli.size == prim
 // One residue for each prime, in their order.
 pub type Residues = [Residue; prime_count]
 
+pub const zero: Residues = [0; prime_count]
+
 // Returns none unless the values are six different primes.
 pub fn Primes.of(values: [ModulusValue]) -> Primes? {
   if values.size != prime_count or Set.of(values).size != prime_count { return none }
@@ -51,4 +53,31 @@ fn passes_miller_rabin(modulus: Modulus, base: Residue) -> Bool {
   }
 
   false
+}
+
+// Builds Residues from a function of a prime's position and its modulus.
+pub inline fn Primes.residues(self, f: fn(Int, Modulus) -> Residue) -> Residues {
+  [
+    f(0, @moduli[0]),
+    f(1, @moduli[1]),
+    f(2, @moduli[2]),
+    f(3, @moduli[3]),
+    f(4, @moduli[4]),
+    f(5, @moduli[5]),
+  ]
+}
+
+pub fn Primes.add(self, a: Residues, b: Residues) -> Residues {
+  @residues((i, modulus) => modulus.add(a[i], b[i]))
+}
+
+pub fn Primes.multiply(self, a: Residues, b: Residues) -> Residues {
+  @residues((i, modulus) => modulus.multiply(a[i], b[i]))
+}
+
+// What a 1 at this byte offset of a number is worth.
+pub fn Primes.place_value(self, offset: Int) -> Residues {
+  require offset >= 0
+
+  @residues((_, modulus) => modulus.power(256, offset))
 }

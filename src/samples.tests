@@ -1,0 +1,33 @@
+// Fixed primes, sample data and plain arithmetic that the tests share.
+import random
+import ./modular { ModulusValue }
+import ./primes { Primes, Residues }
+
+// Three from each end of the range, with both ends among the search primes and the fresh ones.
+pub const prime_values: [ModulusValue; 6] = [
+  (1 << 62) - 57,
+  (1 << 61) + 15,
+  (1 << 62) - 87,
+  (1 << 61) + 21,
+  (1 << 62) - 117,
+  (1 << 61) + 57,
+]
+
+pub fn fixed_primes() -> Primes { Primes.of(prime_values) else panic("these are primes") }
+
+pub fn noise(size: Size, seed: Int) -> List<u8> {
+  var rng = random.new(seed)
+  List.filled_by(size, _ => u8(rng.below(256)))
+}
+
+// The residues of a number by long division, a byte at a time.
+pub fn plain_residues(primes: Primes, bytes: [u8]) -> Residues {
+  var residues: Residues = [0; 6]
+  for i, modulus in primes.moduli {
+    for byte in reverse bytes {
+      residues[i] = Int((i128(residues[i]) * 256 + byte) % modulus.value)
+    }
+  }
+
+  residues
+}
