@@ -6,6 +6,8 @@ pub const search_count = 3
 pub const fresh_count = 3
 pub const prime_count = search_count + fresh_count
 
+pub type PrimeIndex = Int where 0 <= it < prime_count
+
 // Six different primes.
 pub type Primes { pub readonly moduli: List<Modulus> } where moduli.size == prime_count
 

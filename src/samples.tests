@@ -1,5 +1,7 @@
 // Fixed primes, sample data and plain arithmetic that the tests share.
+import big { Nat }
 import random
+import ./calculation { Number }
 import ./modular { ModulusValue }
 import ./primes { Primes, Residues }
 
@@ -30,4 +32,13 @@ pub fn plain_residues(primes: Primes, bytes: [u8]) -> Residues {
   }
 
   residues
+}
+
+pub fn value_of(bytes: [u8]) -> Nat { Nat.from_bytes(bytes.reversed()) }
+
+// A number's file, with no zeros at the top.
+pub fn bytes_of(value: Nat) -> List<u8> { value.bytes().reversed() }
+
+pub fn number(primes: Primes, bytes: [u8]) -> Number {
+  Number { size: bytes.size, residues: plain_residues(primes, bytes) }
 }

@@ -1,0 +1,61 @@
+// A claimed calculation, as it's known once its numbers have been reduced, and whether it holds.
+import ./modular { Modulus, Residue }
+import ./primes { Primes, Residues, PrimeIndex }
+
+// All that's kept of a number: its size in bytes, and its residues.
+pub data Number { size: Size, residues: Residues }
+
+pub type Calculation =
+  | sum(a: Number, b: Number, sum: Number)
+  | product(a: Number, b: Number, product: Number)
+
+// The equation's known side minus its claimed side, worked out from their residues for prime i.
+pub spec fn Calculation.shortfall(self, i: PrimeIndex) -> Int {
+  match self {
+    :sum(a, b, sum) => a.residues[i] + b.residues[i] - sum.residues[i]
+    :product(a, b, product) => a.residues[i] * b.residues[i] - product.residues[i]
+  }
+}
+
+// What the claimed side of the equation lacks, modulo prime i.
+pub fn Calculation.discrepancy(self, i: PrimeIndex, modulus: Modulus) -> Residue {
+  claim result == @shortfall(i).floor_mod(modulus.value)
+
+  match self {
+    :sum(a, b, sum) => modulus.subtract(modulus.add(a.residues[i], b.residues[i]), sum.residues[i])
+    :product(a, b, product) =>
+      modulus.subtract(modulus.multiply(a.residues[i], b.residues[i]), product.residues[i])
+  }
+}
+
+pub fn Calculation.passes(self, primes: Primes) -> Bool {
+  claim result == every i, modulus in primes.moduli { @shortfall(i).floor_mod(modulus.value) == 0 }
+
+  for i, modulus in primes.moduli {
+    if @discrepancy(i, modulus) != 0 { return false }
+  }
+
+  true
+}
+
+// Whether these are the residues of `value`, which may be of any size.
+spec fn Number.stands_for(self, value: Int, primes: Primes) -> Bool {
+  value >= 0 and every i, modulus in primes.moduli { @residues[i] == value % modulus.value }
+}
+
+pub proof fn correct_sum_passes(primes: Primes, a: Number, b: Number, sum: Number, x: Int, y: Int) {
+  require a.stands_for(x, primes), b.stands_for(y, primes), sum.stands_for(x + y, primes)
+  claim Calculation.sum(a, b, sum).passes(primes)
+}
+
+pub proof fn correct_product_passes(
+  primes: Primes,
+  a: Number,
+  b: Number,
+  product: Number,
+  x: Int,
+  y: Int,
+) {
+  require a.stands_for(x, primes), b.stands_for(y, primes), product.stands_for(x * y, primes)
+  claim Calculation.product(a, b, product).passes(primes)
+}
