@@ -9,6 +9,20 @@ pub type Calculation =
   | sum(a: Number, b: Number, sum: Number)
   | product(a: Number, b: Number, product: Number)
 
+pub fn Calculation.kind(self) -> Str {
+  match self {
+    :sum(_, _, _) => "sum"
+    :product(_, _, _) => "product"
+  }
+}
+
+// The size in bytes of all its numbers together.
+pub fn Calculation.total_size(self) -> Int {
+  match self {
+    :sum(a, b, c) | :product(a, b, c) => a.size + b.size + c.size
+  }
+}
+
 // The equation's known side minus its claimed side, worked out from their residues for prime i.
 pub spec fn Calculation.shortfall(self, i: PrimeIndex) -> Int {
   match self {

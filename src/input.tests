@@ -1,0 +1,30 @@
+import io
+import system { FakeDisk }
+import ./samples { fixed_primes, noise, number }
+
+with Fs, Disk, FileInfo, FileControl = FakeDisk.new()
+
+fn input_of(name: Str, bytes: [u8]) -> Input {
+  Fs.files[name] = bytes
+  Input.open("./{name}")
+}
+
+test "a file of several chunks or spans is reduced as a whole" {
+  set_time_limit(120s)
+  reducer = Reducer(fixed_primes())
+  bytes = noise(each(chunk_bytes, chunk_bytes + 1, span_bytes + 9), 1)
+  expect input_of("a", bytes).reduce(reducer) == number(reducer.primes, bytes)
+}
+
+test "a file that shrinks isn't taken for a smaller number" {
+  input = input_of("a", [1, 2, 3])
+  io.open_to_write("a").resize(2)
+  expect input.reduce(Reducer(fixed_primes())) fails io.Error { reason: :changed, .. }
+}
+
+test "a file that grows is noticed" {
+  input = input_of("a", [1, 2, 3])
+  expect input.check_unchanged() succeeds
+  io.open_to_write("a").add([4])
+  expect input.check_unchanged() fails io.Error { reason: :changed, .. }
+}
