@@ -71,6 +71,13 @@ pub fn Modulus.power(self, base: Residue, exponent: Int) -> Residue {
   if exponent % 2 == 0 { square } else { @multiply(square, base) }
 }
 
+// Fermat's little theorem gives this, so the modulus has to be prime.
+pub fn Modulus.inverse(self, a: Residue) -> Residue {
+  require a % @value != 0
+
+  @power(a, @value - 2)
+}
+
 // The estimated quotient is never too high, and is at most two too low.
 proof fn estimate_is_close(number: Int, modulus: Int, reciprocal: Int, quotient: Int) {
   require 0 <= number < product_limit, 1 << 61 < modulus < 1 << 62
