@@ -1,9 +1,22 @@
 // A claimed calculation, as it's known once its numbers have been reduced, and whether it holds.
 import ./modular { Modulus, Residue }
 import ./primes { Primes, Residues, PrimeIndex }
+import ./reducer { word_bytes }
+import ./search { Correction, Position }
 
 // All that's kept of a number: its size in bytes, and its residues.
 pub data Number { size: Size, residues: Residues }
+
+fn Number.words(self) -> Position { @size.ceil_div(word_bytes) }
+
+fn Number.corrected(self, correction: Correction, primes: Primes) -> Number {
+  claim every i, modulus in primes.moduli {
+    result.residues[i] == (@residues[i] + correction.value()).floor_mod(modulus.value)
+  }
+
+  change = primes.residues((_, modulus) => correction.residue(modulus))
+  Number { ..self, residues: primes.add(@residues, change) }
+}
 
 pub type Calculation =
   | sum(a: Number, b: Number, sum: Number)
@@ -50,6 +63,28 @@ pub fn Calculation.passes(self, primes: Primes) -> Bool {
   }
 
   true
+}
+
+// How many words of the result may be damaged. That covers all that the true result may have, since
+// a top word that became zero may not have been written to the file.
+pub fn Calculation.result_words(self) -> Position {
+  match self {
+    :sum(a, b, sum) => max(sum.words(), max(a.words(), b.words()) + 1)
+    :product(a, b, product) => max(product.words(), a.words() + b.words())
+  }
+}
+
+// The calculation as it would be with a corrected result.
+pub fn Calculation.corrected(self, correction: Correction, primes: Primes) -> Calculation {
+  claim every i, modulus in primes.moduli {
+    result.shortfall(i).floor_mod(modulus.value)
+      == (@shortfall(i) - correction.value()).floor_mod(modulus.value)
+  }
+
+  match self {
+    :sum(a, b, sum) => :sum(a, b, sum.corrected(correction, primes))
+    :product(a, b, product) => :product(a, b, product.corrected(correction, primes))
+  }
 }
 
 // Whether these are the residues of `value`, which may be of any size.

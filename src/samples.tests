@@ -42,3 +42,15 @@ pub fn bytes_of(value: Nat) -> List<u8> { value.bytes().reversed() }
 pub fn number(primes: Primes, bytes: [u8]) -> Number {
   Number { size: bytes.size, residues: plain_residues(primes, bytes) }
 }
+
+// A word of a number, which is zero past the end of its file.
+pub fn word_of(bytes: [u8], position: Int) -> u64 {
+  (bytes + List.filled(8 * position + 8, u8(0))).load_le64(8 * position)
+}
+
+pub fn with_word(bytes: [u8], position: Int, word: u64) -> List<u8> {
+  var changed = copy bytes
+  changed.grow_to(8 * position + 8, 0)
+  changed.store_le64(8 * position, word)
+  changed
+}
