@@ -3,7 +3,8 @@ import cores
 import io
 import ./calculation { Number }
 import ./primes { Residues, zero }
-import ./reducer { Reducer }
+import ./reducer { Reducer, word_bytes }
+import ./search { Position }
 
 // A chunk is read at once, and stays in a core's cache while it's reduced.
 const chunk_bytes = 256 * 1024
@@ -11,7 +12,7 @@ const chunk_bytes = 256 * 1024
 // A span is one core's job. Spans are handed out in order, so the disk is read nearly in order.
 const span_bytes = 16 * chunk_bytes
 
-pub type Input { file: io.File, when_opened: io.Stat, size: Size }
+pub type Input { file: io.File, when_opened: io.Stat, pub readonly size: Size }
 
 pub fn Input.open(path: Path) -> Input {
   file = io.open(path)
@@ -31,10 +32,19 @@ pub fn Input.check_unchanged(self) {
 }
 
 // Reads as much of the number as fits in the buffer, and returns how many bytes that was.
-fn Input.read(self, offset: Size, edit buffer: [u8]) -> Size {
+fn Input.read(self, offset: Int, edit buffer: [u8]) -> Size {
+  require offset >= 0
+
   count = (@size - offset).clamp(0, buffer.size)
   if @file.read_at(offset, edit buffer[..count]) < count { fail @file.error(:changed) }
   count
+}
+
+// Bytes past the end of the file count as zero.
+pub fn Input.word(self, position: Position) -> u64 {
+  var bytes = [u8(0); word_bytes]
+  _ = @read(position * word_bytes, edit bytes)
+  bytes.load_le64(0)
 }
 
 pub fn Input.reduce(self, reducer: Reducer) -> Number {

@@ -6,6 +6,7 @@ import ./input { Input }
 import ./primes { Primes }
 import ./reducer { Reducer }
 import ./report
+import ./verdict
 
 // Checks a giant calculation modulo random primes. Each file holds one unsigned number in raw
 // binary, lowest byte first. The files are never changed.
@@ -20,6 +21,7 @@ Options is cli.Cli { command as "COMMAND" }
 const exit_passed = 0
 const exit_wrong = 1
 const exit_trouble = 2
+const exit_repairable = 3
 
 fn Command.files(self) -> List<cli.File> {
   match self {
@@ -41,11 +43,19 @@ fn run(options: Options) -> u8 {
   inputs = options.command.files().map(file => Input.open(file.path()))
   reducer = Reducer(Primes.draw())
   calculation = read_calculation(options.command, inputs, reducer)
+  answer = inputs[2]
+  outcome = verdict.judge(calculation, reducer.primes, position => answer.word(position))
   for input in inputs { input.check_unchanged() }
 
-  passes = calculation.passes(reducer.primes)
-  Console.print(if passes { report.passed(calculation) } else { report.wrong(calculation) })
-  if passes { exit_passed } else { exit_wrong }
+  (exit_code, message): (u8, Text) = match outcome {
+    :passes => (exit_passed, report.passed(calculation))
+    :repairable(repair) =>
+      (exit_repairable, report.repairable(calculation, repair, answer.name(), answer.size))
+    :wrong(reason) => (exit_wrong, report.wrong(calculation, reason))
+  }
+
+  Console.print(message)
+  exit_code
 }
 
 fn main() -> u8 {

@@ -1,6 +1,6 @@
 // These tests run the real main on a simulated machine.
-import server/scenarios { CommandResult, run_command, write_file }
-import ./samples { bytes_of, value_of }
+import server/scenarios { CommandResult, read_file_bytes, run_command, write_file }
+import ./samples { bytes_of, value_of, with_word }
 
 fn with_tool(scene: fn()) { scenarios.run(main, autostart: false, scene) }
 
@@ -45,10 +45,49 @@ test "a correct calculation passes" (a: List<u8>, b: List<u8>) with scenarios {
   })
 }
 
-test "a wrong calculation doesn't pass" with scenarios {
+test "a repair is described, and the files are left as they were" with scenarios {
+  factor = with_word([], 1, 0x0123_4567_89ab_cdef)
+  damaged = with_word([], 1, 0x0123_4567_89ab_cdee)
   with_tool(() => {
-    expect check("sum", [[2], [3], [6]])
-      == CommandResult { exit_code: 1, stdout: "WRONG: the sum doesn't hold.\n" }
+    expect check("product", [factor, [1], damaged]) == CommandResult {
+      exit_code: 3,
+      stdout: """
+        WRONG: the product doesn't hold, but changing one word would repair it.
+          file      c
+          word      1 (bytes 8 to 15)
+          found     0x0123456789abcdee
+          proposed  0x0123456789abcdef (1 bit differs)
+          as bytes  ef cd ab 89 67 45 23 01
+        The repair was found with 3 random primes, and then passed 3 fresh ones.
+        This is a probabilistic check, not a proof. The chance that a wrong repair
+        of this size would pass is less than 1 in 10^46. No file was changed.
+
+        """,
+    }
+
+    expect read_file_bytes("a") == factor and read_file_bytes("c") == damaged
+  })
+}
+
+test "a repair says when it would lengthen the file" with scenarios {
+  with_tool(() => {
+    report = check("sum", [[200], [100], [44]]).stdout
+    expect report.contains("0 (bytes 0 to 7, which run past the end of the file)")
+    expect report.contains("as bytes  2c 01 00 00 00 00 00 00")
+  })
+}
+
+fn wrong(kind: Str, reason: Str) -> CommandResult {
+  CommandResult {
+    exit_code: 1,
+    stdout: "WRONG: the {kind} doesn't hold.\nNo repair is offered: {reason}.\n",
+  }
+}
+
+test "wider damage is reported with no repair" with scenarios {
+  with_tool(() => {
+    expect check("sum", [[2], [3], with_word([6], 1, 1)])
+      == wrong("sum", "no single word of the result explains the error")
   })
 }
 

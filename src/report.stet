@@ -1,6 +1,9 @@
 // The words of a verdict.
+import printf
 import ./calculation { Calculation }
-import ./primes { prime_count }
+import ./primes { fresh_count, prime_count, search_count }
+import ./reducer { word_bytes }
+import ./verdict { NoRepair, Repair }
 
 pub fn passed(calculation: Calculation) -> Text {
   """
@@ -10,7 +13,38 @@ pub fn passed(calculation: Calculation) -> Text {
     """
 }
 
-pub fn wrong(calculation: Calculation) -> Text { "WRONG: the {calculation.kind()} doesn't hold." }
+pub fn repairable(
+  calculation: Calculation,
+  repair: Repair,
+  file_name: Str,
+  file_size: Size,
+) -> Text {
+  offset = repair.position * word_bytes
+  end = offset + word_bytes
+  past_end = if end > file_size { ", which run past the end of the file" } else { "" }
+  flipped = (repair.found ^ repair.proposed).count_ones()
+  bytes = repair.proposed.le_bytes().map(byte => u64(byte).hex(2)).join(" ")
+  """
+    WRONG: the {calculation.kind()} doesn't hold, but changing one word would repair it.
+      file      {printf.replace_control_chars(file_name)}
+      word      {repair.position} (bytes {offset} to {end - 1}{past_end})
+      found     0x{repair.found.hex(16)}
+      proposed  0x{repair.proposed.hex(16)} ({flipped.with_noun("bit differs", "bits differ")})
+      as bytes  {bytes}
+    The repair was found with {search_count} random primes, and then passed {fresh_count} fresh ones.
+    This is a probabilistic check, not a proof. The chance that a wrong repair
+    of this size would pass is less than {odds(calculation.total_size(), fresh_count)}. No file was changed.
+    """
+}
+
+pub fn wrong(calculation: Calculation, reason: NoRepair) -> Text {
+  "WRONG: the {calculation.kind()} doesn't hold.\nNo repair is offered: {explanation(reason)}."
+}
+
+table explanation(reason: NoRepair) -> Str {
+  :no_single_word      => "no single word of the result explains the error"
+  :failed_fresh_primes => "the word that the search found failed the fresh primes"
+}
 
 // There are about 2^55.6 primes of 62 bits.
 const prime_supply_bits = 55

@@ -24,8 +24,8 @@ printf '\040\116' > c
 expect_exit 0 "$PROGRAM" product a b c
 expect_text out probabilistic
 
-expect_exit 1 "$PROGRAM" sum a b c
-expect_text out WRONG
+expect_exit 3 "$PROGRAM" sum a b c
+expect_text out "proposed  0x000000000000012c"
 
 expect_exit 2 "$PROGRAM" sum a b missing
 expect_text err 'no such file or folder'
