@@ -54,3 +54,5 @@ pub fn with_word(bytes: [u8], position: Int, word: u64) -> List<u8> {
   changed.store_le64(8 * position, word)
   changed
 }
+
+pub fn words(values: [u64]) -> List<u8> { values.flat_map(value => copy value.le_bytes()[..]) }

@@ -1,5 +1,7 @@
 import big { Nat }
-import ./samples { bytes_of, fixed_primes, number, prime_values, value_of, with_word, word_of }
+import ./samples {
+  bytes_of, fixed_primes, number, prime_values, value_of, with_word, word_of, words,
+}
 
 type Operation = sum | product
 
@@ -20,8 +22,6 @@ fn Operation.verdict(self, a: [u8], b: [u8], claimed: [u8]) -> Verdict {
 
   judge(calculation, primes, position => word_of(claimed, position))
 }
-
-fn words(values: [u64]) -> List<u8> { values.flat_map(value => copy value.le_bytes()[..]) }
 
 test "any one damaged word is put right" (
   operation: Operation,
