@@ -1,4 +1,5 @@
 // A claimed calculation, as it's known once its numbers have been reduced, and whether it holds.
+import ./comparison { Comparison }
 import ./modular { Modulus, Residue }
 import ./primes { Primes, Residues, PrimeIndex }
 import ./reducer { word_bytes }
@@ -21,11 +22,27 @@ fn Number.corrected(self, correction: Correction, primes: Primes) -> Number {
 pub type Calculation =
   | sum(a: Number, b: Number, sum: Number)
   | product(a: Number, b: Number, product: Number)
+  | division(Division)
+
+// It's correct if dividend = quotient * divisor + remainder, and the remainder is below the
+// divisor.
+pub data Division {
+  dividend: Number,
+  divisor: Number,
+  quotient: Number,
+  remainder: Number,
+  remainder_to_divisor: Comparison,
+  divisor_is_zero: Bool,
+}
+
+// A number that was calculated, and so may be damaged. The answer is the sum, product or quotient.
+pub type Part = answer | remainder
 
 pub fn Calculation.kind(self) -> Str {
   match self {
     :sum(_, _, _) => "sum"
     :product(_, _, _) => "product"
+    :division(_) => "division"
   }
 }
 
@@ -33,6 +50,7 @@ pub fn Calculation.kind(self) -> Str {
 pub fn Calculation.total_size(self) -> Int {
   match self {
     :sum(a, b, c) | :product(a, b, c) => a.size + b.size + c.size
+    :division(d) => d.dividend.size + d.divisor.size + d.quotient.size + d.remainder.size
   }
 }
 
@@ -41,6 +59,9 @@ pub spec fn Calculation.shortfall(self, i: PrimeIndex) -> Int {
   match self {
     :sum(a, b, sum) => a.residues[i] + b.residues[i] - sum.residues[i]
     :product(a, b, product) => a.residues[i] * b.residues[i] - product.residues[i]
+    :division(d) => d.dividend.residues[i]
+      - d.quotient.residues[i] * d.divisor.residues[i]
+      - d.remainder.residues[i]
   }
 }
 
@@ -52,10 +73,15 @@ pub fn Calculation.discrepancy(self, i: PrimeIndex, modulus: Modulus) -> Residue
     :sum(a, b, sum) => modulus.subtract(modulus.add(a.residues[i], b.residues[i]), sum.residues[i])
     :product(a, b, product) =>
       modulus.subtract(modulus.multiply(a.residues[i], b.residues[i]), product.residues[i])
+    :division(d) => {
+      multiple = modulus.multiply(d.quotient.residues[i], d.divisor.residues[i])
+      modulus.subtract(d.dividend.residues[i], modulus.add(multiple, d.remainder.residues[i]))
+    }
   }
 }
 
-pub fn Calculation.passes(self, primes: Primes) -> Bool {
+// Whether the equation holds modulo every prime.
+pub fn Calculation.balances(self, primes: Primes) -> Bool {
   claim result == every i, modulus in primes.moduli { @shortfall(i).floor_mod(modulus.value) == 0 }
 
   for i, modulus in primes.moduli {
@@ -65,25 +91,57 @@ pub fn Calculation.passes(self, primes: Primes) -> Bool {
   true
 }
 
-// How many words of the result may be damaged. That covers all that the true result may have, since
-// a top word that became zero may not have been written to the file.
-pub fn Calculation.result_words(self) -> Position {
+pub fn Calculation.has_oversized_remainder(self) -> Bool {
+  self is :division(d) and not d.remainder_to_divisor.is_less()
+}
+
+pub fn Calculation.passes(self, primes: Primes) -> Bool {
+  @balances(primes) and not @has_oversized_remainder()
+}
+
+// The parts in which a changed word could make the calculation correct.
+pub fn Calculation.suspects(self) -> List<Part> {
+  if self is not :division(_) { return [:answer] }
+  if @has_oversized_remainder() { [:remainder] } else { [:remainder, :answer] }
+}
+
+// How many words of a part may be damaged. That covers all that its true value may have, since a
+// top word that became zero may not have been written to the file.
+pub fn Calculation.words(self, part: Part) -> Position {
   match self {
     :sum(a, b, sum) => max(sum.words(), max(a.words(), b.words()) + 1)
     :product(a, b, product) => max(product.words(), a.words() + b.words())
+    :division(d) => match part {
+      :answer => max(d.quotient.words(), d.dividend.words())
+      :remainder => max(d.remainder.words(), d.divisor.words())
+    }
   }
 }
 
-// The calculation as it would be with a corrected result.
-pub fn Calculation.corrected(self, correction: Correction, primes: Primes) -> Calculation {
+// What a part is multiplied by in the equation, modulo prime i.
+pub fn Calculation.multiplier(self, part: Part, i: PrimeIndex) -> Residue {
+  if self is :division(d) and part is :answer { d.divisor.residues[i] } else { 1 }
+}
+
+// The equation as it would be with one part corrected. A division's comparison isn't updated.
+pub fn Calculation.corrected(
+  self,
+  part: Part,
+  correction: Correction,
+  primes: Primes,
+) -> Calculation {
   claim every i, modulus in primes.moduli {
     result.shortfall(i).floor_mod(modulus.value)
-      == (@shortfall(i) - correction.value()).floor_mod(modulus.value)
+      == (@shortfall(i) - correction.value() * @multiplier(part, i)).floor_mod(modulus.value)
   }
 
   match self {
     :sum(a, b, sum) => :sum(a, b, sum.corrected(correction, primes))
     :product(a, b, product) => :product(a, b, product.corrected(correction, primes))
+    :division(d) => :division(match part {
+      :answer => Division { ..d, quotient: d.quotient.corrected(correction, primes) }
+      :remainder => Division { ..d, remainder: d.remainder.corrected(correction, primes) }
+    })
   }
 }
 
@@ -107,4 +165,11 @@ pub proof fn correct_product_passes(
 ) {
   require a.stands_for(x, primes), b.stands_for(y, primes), product.stands_for(x * y, primes)
   claim Calculation.product(a, b, product).passes(primes)
+}
+
+pub proof fn correct_division_passes(primes: Primes, d: Division, x: Int, y: Int) {
+  require y > 0, d.dividend.stands_for(x, primes), d.divisor.stands_for(y, primes)
+  require d.quotient.stands_for(x / y, primes), d.remainder.stands_for(x % y, primes)
+  require d.remainder_to_divisor.is_less()
+  claim Calculation.division(d).passes(primes)
 }

@@ -44,7 +44,7 @@ fn run(options: Options) -> u8 {
   reducer = Reducer(Primes.draw())
   calculation = read_calculation(options.command, inputs, reducer)
   answer = inputs[2]
-  outcome = verdict.judge(calculation, reducer.primes, position => answer.word(position))
+  outcome = verdict.judge(calculation, reducer.primes, (_, position) => answer.word(position))
   for input in inputs { input.check_unchanged() }
 
   (exit_code, message): (u8, Text) = match outcome {

@@ -44,6 +44,9 @@ pub fn wrong(calculation: Calculation, reason: NoRepair) -> Text {
 table explanation(reason: NoRepair) -> Str {
   :no_single_word      => "no single word of the result explains the error"
   :failed_fresh_primes => "the word that the search found failed the fresh primes"
+  :zero_divisor        => "the divisor is zero"
+  :oversized_remainder => "the remainder isn't below the divisor, and the quotient is wrong too"
+  :unlucky_primes      => "one of this run's primes divides the divisor, so run it again"
 }
 
 // There are about 2^55.6 primes of 62 bits.

@@ -1,12 +1,12 @@
 // Decides what to tell the user: that the calculation passes, how to repair it, or why there's no
 // repair.
-import ./calculation { Calculation }
+import ./calculation { Calculation, Part }
 import ./modular { Modulus }
 import ./primes { Primes, search_count }
-import ./search { Clue, Correction, Position }
+import ./search { Clue, Clues, Correction, Position }
 
 // A new value for one word of the result.
-pub data Repair { position: Position, found: u64, proposed: u64 }
+pub data Repair { part: Part, position: Position, found: u64, proposed: u64 }
 
 pub fn Repair.correction(self) -> Correction {
   claim result.position == @position and @found + result.amount == @proposed
@@ -14,7 +14,12 @@ pub fn Repair.correction(self) -> Correction {
   Correction { position: @position, amount: i128(@proposed) - @found }
 }
 
-pub type NoRepair = no_single_word | failed_fresh_primes
+pub type NoRepair =
+  | no_single_word
+  | failed_fresh_primes
+  | zero_divisor
+  | oversized_remainder  // and the equation balances, so the quotient is wrong too
+  | unlucky_primes
 
 pub type Verdict = passes | repairable(Repair) | wrong(NoRepair)
 
@@ -22,43 +27,63 @@ pub type Verdict = passes | repairable(Repair) | wrong(NoRepair)
 pub fn judge<E>(
   calculation: Calculation,
   primes: Primes,
-  read_word: fn(Position) -> u64 fails E,
+  read_word: fn(Part, Position) -> u64 fails E,
 ) -> Verdict fails E {
   claim calculation.passes(primes) == (succeeds and result is :passes)
 
-  // A repair passes all the primes, including the fresh ones.
+  // A repair balances the equation for all the primes, including the fresh ones.
   claim if succeeds and result is :repairable(repair) {
-    calculation.corrected(repair.correction(), primes).passes(primes)
+    calculation.corrected(repair.part, repair.correction(), primes).balances(primes)
   }
 
   if calculation.passes(primes) { return :passes }
+  if calculation is :division(d) and d.divisor_is_zero { return :wrong(:zero_divisor) }
+  if calculation.balances(primes) { return :wrong(:oversized_remainder) }
 
   // The search isn't given the fresh primes, and gets only one try at passing them.
-  repair = propose(calculation, primes.moduli[..search_count], read_word)
-    else return :wrong(:no_single_word)
-  if calculation.corrected(repair.correction(), primes).passes(primes) {
-    :repairable(repair)
-  } else {
-    :wrong(:failed_fresh_primes)
+  for part in calculation.suspects() {
+    clues = clues_about(part, calculation, primes.moduli[..search_count])
+      else return :wrong(:unlucky_primes)
+    repair = propose(part, calculation, clues, read_word) else continue
+    is_confirmed = calculation.corrected(repair.part, repair.correction(), primes).balances(primes)
+    return if is_confirmed { :repairable(repair) } else { :wrong(:failed_fresh_primes) }
   }
+
+  :wrong(:no_single_word)
+}
+
+// What a part lacks modulo each search prime, if it's the damaged one. Returns none if one of the
+// primes happens to divide the divisor, since that prime then says nothing about the quotient.
+fn clues_about(part: Part, calculation: Calculation, moduli: [Modulus]) -> Clues? {
+  require moduli.size == search_count
+
+  var clues = List<Clue>()
+  for i, modulus in moduli {
+    multiplier = calculation.multiplier(part, i)
+    if multiplier % modulus.value == 0 { return none }
+    residue = modulus.multiply(calculation.discrepancy(i, modulus), modulus.inverse(multiplier))
+    clues.push(Clue { modulus, residue })
+  }
+
+  [clues[0], clues[1], clues[2]]
 }
 
 fn propose<E>(
+  part: Part,
   calculation: Calculation,
-  moduli: [Modulus],
-  read_word: fn(Position) -> u64 fails E,
+  clues: Clues,
+  read_word: fn(Part, Position) -> u64 fails E,
 ) -> Repair? fails E {
-  require moduli.size == search_count
-
-  clues = List.filled_by(search_count, i => Clue {
-    modulus: moduli[i],
-    residue: calculation.discrepancy(i, moduli[i]),
-  })
-
-  correction = try search.locate([clues[0], clues[1], clues[2]], calculation.result_words())
-  found = read_word(correction.position)
+  Correction { position, amount } = try search.locate(clues, calculation.words(part))
+  found = read_word(part, position)
 
   // If the amount would carry into the next word, then more than one word is wrong.
-  proposed = try u64.of(found + correction.amount)
-  Repair { position: correction.position, found, proposed }
+  proposed = try u64.of(found + amount)
+
+  // With a short divisor, a wrong quotient can also be balanced by making the remainder too large.
+  if calculation is :division(d) and part is :remainder {
+    if not d.remainder_to_divisor.is_less_with(position, found, proposed) { return none }
+  }
+
+  Repair { part, position, found, proposed }
 }

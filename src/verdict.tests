@@ -1,4 +1,6 @@
 import big { Nat }
+import ./calculation { Division }
+import ./comparison { Comparison }
 import ./samples {
   bytes_of, fixed_primes, number, prime_values, value_of, with_word, word_of, words,
 }
@@ -20,7 +22,7 @@ fn Operation.verdict(self, a: [u8], b: [u8], claimed: [u8]) -> Verdict {
     :product => :product(x, y, z)
   }
 
-  judge(calculation, primes, position => word_of(claimed, position))
+  judge(calculation, primes, (_, position) => word_of(claimed, position))
 }
 
 test "any one damaged word is put right" (
@@ -34,15 +36,19 @@ test "any one damaged word is put right" (
   position = Int(place) % (answer.size / 8 + 2)
   proposed = word_of(answer, position)
   expect operation.verdict(words(a), words(b), with_word(answer, position, found))
-    == if found == proposed { :passes } else { :repairable(Repair { position, found, proposed }) }
+    == if found == proposed {
+      :passes
+    } else {
+      :repairable(Repair { part: :answer, position, found, proposed })
+    }
 }
 
 test "a top word that's missing from the file is put back" {
   ones = words([u64.max_value()])
   expect Operation.sum.verdict(ones, [1], [])
-    == :repairable(Repair { position: 1, found: 0, proposed: 1 })
+    == :repairable(Repair { part: :answer, position: 1, found: 0, proposed: 1 })
   expect Operation.product.verdict(ones, ones, [1])
-    == :repairable(Repair { position: 1, found: 0, proposed: u64.max_value() - 1 })
+    == :repairable(Repair { part: :answer, position: 1, found: 0, proposed: u64.max_value() - 1 })
 }
 
 test "two damaged words get no repair" {
@@ -64,4 +70,76 @@ test "any one fresh prime can reject a repair that fooled the search" {
   }
 
   expect Operation.sum.verdict(bytes_of(disguise), [5], []) == :wrong(:failed_fresh_primes)
+}
+
+fn division_verdict(dividend: [u8], divisor: [u8], quotient: [u8], remainder: [u8]) -> Verdict {
+  primes = fixed_primes()
+  size = max(divisor.size, remainder.size) / 8 + 1
+  division = Division {
+    dividend: number(primes, dividend),
+    divisor: number(primes, divisor),
+    quotient: number(primes, quotient),
+    remainder: number(primes, remainder),
+    remainder_to_divisor: Comparison.of(
+      with_word(remainder, size, 0),
+      with_word(divisor, size, 0),
+      0,
+    ),
+    divisor_is_zero: value_of(divisor).is_zero(),
+  }
+
+  judge(:division(division), primes, (part, position) => {
+    word_of(if part is :answer { quotient } else { remainder }, position)
+  })
+}
+
+test "any one damaged word of a quotient or a remainder is put right" (
+  a: List<u64>,
+  b: List<u64>,
+  part: Part,
+  place: u8,
+  found: u64,
+) {
+  (dividend, divisor) = (words(a), words(b))
+  exact = value_of(dividend).div_rem(value_of(divisor)) else {
+    expect division_verdict(dividend, divisor, [], dividend) == :wrong(:zero_divisor)
+    return
+  }
+
+  var quotient = bytes_of(exact.quotient), remainder = bytes_of(exact.remainder)
+  edit damaged = if part is :answer { quotient } else { remainder }
+  position = Int(place) % (damaged.size / 8 + 2)
+  proposed = word_of(damaged, position)
+  damaged = with_word(damaged, position, found)
+  expect division_verdict(dividend, divisor, quotient, remainder)
+    == if found == proposed {
+      :passes
+    } else {
+      :repairable(Repair { part, position, found, proposed })
+    }
+}
+
+test "every claim about a small division gets the right verdict" {
+  (a, b) = (u8(each(0..8)), u8(each(1..5)))
+  for q in 0..9 {
+    for r in 0..9 {
+      expected: Verdict = match (q == a / b, r == a % b) {
+        (true, true) => :passes
+        (false, true) =>
+          :repairable(Repair { part: :answer, position: 0, found: u64(q), proposed: a / b })
+        (true, false) =>
+          :repairable(Repair { part: :remainder, position: 0, found: u64(r), proposed: a % b })
+        (false, false) =>
+          :wrong(if q * b + r == a { :oversized_remainder } else { :no_single_word })
+      }
+
+      expect division_verdict([a], [b], [u8(q)], [u8(r)]) == expected
+    }
+  }
+}
+
+test "a prime that divides the divisor can't spoil a pass, and is owned up to in a search" {
+  divisor = words([u64(prime_values[each(0..search_count)])])
+  expect division_verdict(divisor, divisor, [1], []) == :passes
+  expect division_verdict(divisor, divisor, [2], []) == :wrong(:unlucky_primes)
 }
