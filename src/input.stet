@@ -1,8 +1,9 @@
 // The files that hold the numbers. They're only ever opened for reading.
 import cores
 import io
-import ./calculation { Number }
-import ./primes { Residues, zero }
+import ./calculation { Division, Number }
+import ./comparison { Comparison }
+import ./primes { Primes, Residues, zero }
 import ./reducer { Reducer, word_bytes }
 import ./search { Position }
 
@@ -31,16 +32,17 @@ pub fn Input.check_unchanged(self) {
   if @file.stat() != @when_opened { fail @file.error(:changed) }
 }
 
-// Reads as much of the number as fits in the buffer, and returns how many bytes that was.
+// Fills the buffer with the number's bytes, which are zero past the end of its file. Returns how
+// many came from the file.
 fn Input.read(self, offset: Int, edit buffer: [u8]) -> Size {
   require offset >= 0
 
   count = (@size - offset).clamp(0, buffer.size)
   if @file.read_at(offset, edit buffer[..count]) < count { fail @file.error(:changed) }
+  buffer[count..].fill(0)
   count
 }
 
-// Bytes past the end of the file count as zero.
 pub fn Input.word(self, position: Position) -> u64 {
   var bytes = [u8(0); word_bytes]
   _ = @read(position * word_bytes, edit bytes)
@@ -61,8 +63,73 @@ pub fn Input.reduce(self, reducer: Reducer) -> Number {
 fn Input.reduce_span(self, span: Span, reducer: Reducer) -> Residues {
   var buffer = span.buffer(), total = zero
   for offset in span.start..span.end by chunk_bytes {
-    count = @read(offset, edit buffer)
-    total = reducer.primes.add(total, reducer.reduce(buffer[..count], offset))
+    total = reducer.primes.add(total, @reduce_chunk(offset, edit buffer, reducer))
+  }
+
+  total
+}
+
+// Leaves the chunk's bytes in the buffer.
+fn Input.reduce_chunk(self, offset: Size, edit buffer: [u8], reducer: Reducer) -> Residues {
+  count = @read(offset, edit buffer)
+  reducer.reduce(buffer[..count], offset)
+}
+
+// The divisor and the remainder are read in step, so that one pass can also compare them.
+pub fn reduce_division(
+  dividend: Input,
+  divisor: Input,
+  quotient: Input,
+  remainder: Input,
+  reducer: Reducer,
+) -> Division {
+  pair = fold_spans(
+    max(divisor.size, remainder.size),
+    Pair {},
+    span => reduce_pair_span(divisor, remainder, span, reducer),
+    (total, part) => total.join(part, reducer.primes),
+  )
+
+  Division {
+    dividend: dividend.reduce(reducer),
+    divisor: Number { size: divisor.size, residues: pair.divisor },
+    quotient: quotient.reduce(reducer),
+    remainder: Number { size: remainder.size, residues: pair.remainder },
+    remainder_to_divisor: pair.comparison,
+    divisor_is_zero: pair.divisor_is_zero,
+  }
+}
+
+// What's known of a run of the divisor's words, and of the same run of the remainder's.
+data Pair {
+  divisor: Residues = zero,
+  remainder: Residues = zero,
+  comparison: Comparison = Comparison.equal(),
+  divisor_is_zero: Bool = true,
+}
+
+fn Pair.join(self, higher: Pair, primes: Primes) -> Pair {
+  Pair {
+    divisor: primes.add(@divisor, higher.divisor),
+    remainder: primes.add(@remainder, higher.remainder),
+    comparison: @comparison.join(higher.comparison),
+    divisor_is_zero: @divisor_is_zero and higher.divisor_is_zero,
+  }
+}
+
+fn reduce_pair_span(divisor: Input, remainder: Input, span: Span, reducer: Reducer) -> Pair {
+  var divisor_bytes = span.buffer(), remainder_bytes = span.buffer(), total = Pair {}
+  for offset in span.start..span.end by chunk_bytes {
+    divisor_residues = divisor.reduce_chunk(offset, edit divisor_bytes, reducer)
+    remainder_residues = remainder.reduce_chunk(offset, edit remainder_bytes, reducer)
+    chunk = Pair {
+      divisor: divisor_residues,
+      remainder: remainder_residues,
+      comparison: Comparison.of(remainder_bytes, divisor_bytes, offset / word_bytes),
+      divisor_is_zero: divisor_bytes.all(byte => byte == 0),
+    }
+
+    total = total.join(chunk, reducer.primes)
   }
 
   total
@@ -70,7 +137,10 @@ fn Input.reduce_span(self, span: Span, reducer: Reducer) -> Residues {
 
 data Span { start: Size, end: Size } where start <= end
 
-fn Span.buffer(self) -> List<u8> { List.filled(min(@end - @start, chunk_bytes), u8(0)) }
+// Room for a chunk of the span, in whole words.
+fn Span.buffer(self) -> List<u8> {
+  List.filled(min(@end - @start, chunk_bytes).round_up(word_bytes), u8(0))
+}
 
 // Cuts the next span off the start of this one.
 fn Span.next(edit self) -> Span? {

@@ -16,6 +16,22 @@ test "a file of several chunks or spans is reduced as a whole" {
   expect input_of("a", bytes).reduce(reducer) == number(reducer.primes, bytes)
 }
 
+test "a divisor and a remainder of different sizes are compared across chunks and spans" {
+  set_time_limit(120s)
+  reducer = Reducer(fixed_primes())
+  short = input_of("short", [9, 9])
+  long_bytes = List.filled(each(chunk_bytes, span_bytes), u8(0)) + [1]
+  long = input_of("long", long_bytes)
+
+  smaller = reduce_division(short, long, short, short, reducer)
+  expect smaller.remainder_to_divisor.is_less() and not smaller.divisor_is_zero
+  expect smaller.divisor == long.reduce(reducer) and smaller.remainder == short.reduce(reducer)
+
+  larger = reduce_division(short, short, short, long, reducer)
+  expect not larger.remainder_to_divisor.is_less() and not larger.divisor_is_zero
+  expect larger.remainder_to_divisor.is_less_with(long_bytes.size / word_bytes, 1, 0)
+}
+
 test "a file that shrinks isn't taken for a smaller number" {
   input = input_of("a", [1, 2, 3])
   io.open_to_write("a").resize(2)

@@ -1,8 +1,8 @@
 // limbcheck: checks a giant calculation from its residues, and looks for one damaged word.
 import cli
 import io
-import ./calculation { Calculation }
-import ./input { Input }
+import ./calculation { Calculation, Part }
+import ./input { Input, reduce_division }
 import ./primes { Primes }
 import ./reducer { Reducer }
 import ./report
@@ -15,6 +15,8 @@ data Options { command: Command }
 type Command =
   | sum(a: cli.File, b: cli.File, sum: cli.File)          // check that A + B = SUM
   | product(a: cli.File, b: cli.File, product: cli.File)  // check that A * B = PRODUCT
+  // check that DIVIDEND / DIVISOR is QUOTIENT, and leaves REMAINDER
+  | division(dividend: cli.File, divisor: cli.File, quotient: cli.File, remainder: cli.File)
 
 Options is cli.Cli { command as "COMMAND" }
 
@@ -26,15 +28,23 @@ const exit_repairable = 3
 fn Command.files(self) -> List<cli.File> {
   match self {
     :sum(a, b, c) | :product(a, b, c) => [a, b, c]
+    :division(a, b, c, d) => [a, b, c, d]
   }
+}
+
+// Where a part of the result comes among a command's files.
+table file_index(part: Part) -> Int {
+  :answer    => 2
+  :remainder => 3
 }
 
 // Streams the inputs, which are the command's files in order.
 fn read_calculation(command: Command, inputs: [Input], reducer: Reducer) -> Calculation {
-  numbers = inputs.map(input => input.reduce(reducer))
+  (a, b, answer) = (inputs[0], inputs[1], inputs[2])
   match command {
-    :sum(_, _, _) => :sum(numbers[0], numbers[1], numbers[2])
-    :product(_, _, _) => :product(numbers[0], numbers[1], numbers[2])
+    :sum(_, _, _) => :sum(a.reduce(reducer), b.reduce(reducer), answer.reduce(reducer))
+    :product(_, _, _) => :product(a.reduce(reducer), b.reduce(reducer), answer.reduce(reducer))
+    :division(_, _, _, _) => :division(reduce_division(a, b, answer, inputs[3], reducer))
   }
 }
 
@@ -43,14 +53,18 @@ fn run(options: Options) -> u8 {
   inputs = options.command.files().map(file => Input.open(file.path()))
   reducer = Reducer(Primes.draw())
   calculation = read_calculation(options.command, inputs, reducer)
-  answer = inputs[2]
-  outcome = verdict.judge(calculation, reducer.primes, (_, position) => answer.word(position))
+  outcome = verdict.judge(calculation, reducer.primes, (part, position) => {
+    inputs[file_index(part)].word(position)
+  })
+
   for input in inputs { input.check_unchanged() }
 
   (exit_code, message): (u8, Text) = match outcome {
     :passes => (exit_passed, report.passed(calculation))
-    :repairable(repair) =>
-      (exit_repairable, report.repairable(calculation, repair, answer.name(), answer.size))
+    :repairable(repair) => {
+      damaged = inputs[file_index(repair.part)]
+      (exit_repairable, report.repairable(calculation, repair, damaged.name(), damaged.size))
+    }
     :wrong(reason) => (exit_wrong, report.wrong(calculation, reason))
   }
 

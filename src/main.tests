@@ -42,6 +42,14 @@ test "a correct calculation passes" (a: List<u8>, b: List<u8>) with scenarios {
   with_tool(() => {
     expect check("sum", [a, b, bytes_of(x.add(y))]).exit_code == 0
     expect check("product", [a, b, bytes_of(x.mul(y))]).exit_code == 0
+    if x.div_rem(y) is some(exact) {
+      expect check("division", [
+        a,
+        b,
+        bytes_of(exact.quotient),
+        bytes_of(exact.remainder),
+      ]).exit_code == 0
+    }
   })
 }
 
@@ -88,6 +96,28 @@ test "wider damage is reported with no repair" with scenarios {
   with_tool(() => {
     expect check("sum", [[2], [3], with_word([6], 1, 1)])
       == wrong("sum", "no single word of the result explains the error")
+  })
+}
+
+test "a division's repair names the file that's damaged" with scenarios {
+  with_tool(() => {
+    expect check("division", [[100], [7], [14], [2]]) == passed("division", 95)
+    expect check("division", [[98], [7], [14], []]) == passed("division", 95)
+
+    quotient = check("division", [[100], [7], [15], [2]]).stdout
+    expect quotient.contains("file      c\n") and quotient.contains("as bytes  0e 00")
+
+    remainder = check("division", [[100], [7], [14], [130]]).stdout
+    expect remainder.contains("file      d\n") and remainder.contains("as bytes  02 00")
+  })
+}
+
+test "a division that only balances is wrong" with scenarios {
+  with_tool(() => {
+    expect check("division", [[100], [0, 0], [14], [100]])
+      == wrong("division", "the divisor is zero")
+    expect check("division", [[98], [7], [13], [7]])
+      == wrong("division", "the remainder isn't below the divisor, and the quotient is wrong too")
   })
 }
 
