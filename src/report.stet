@@ -46,7 +46,7 @@ table explanation(reason: NoRepair) -> Str {
   :failed_fresh_primes => "the word that the search found failed the fresh primes"
   :zero_divisor        => "the divisor is zero"
   :oversized_remainder => "the remainder isn't below the divisor, and the quotient is wrong too"
-  :unlucky_primes      => "one of this run's primes divides the divisor, so run it again"
+  :unlucky_primes      => "two of this run's primes divide the divisor, so run it again"
 }
 
 // There are about 2^55.6 primes of 62 bits.

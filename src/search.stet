@@ -7,7 +7,6 @@
 import hint
 import parallel
 import ./modular { Modulus, Residue }
-import ./primes { search_count }
 import ./reducer { word_bytes }
 
 const word_base: i128 = 1 << 64
@@ -32,10 +31,13 @@ pub fn Correction.residue(self, modulus: Modulus) -> Residue {
   if @amount < 0 { modulus.subtract(0, size) } else { size }
 }
 
-// What a number lacks, modulo one prime.
-pub data Clue { modulus: Modulus, residue: Residue }
+// What one prime says: the missing value, times the multiplier, leaves this discrepancy.
+pub data Clue { modulus: Modulus, discrepancy: Residue, multiplier: Residue = 1 }
 
-pub type Clues = [Clue; search_count]
+// A prime that divides the multiplier can rule a correction out, but can't point to one.
+fn Clue.is_usable(self) -> Bool { @multiplier % @modulus.value != 0 }
+
+pub fn can_locate(clues: [Clue]) -> Bool { clues.count(clue => clue.is_usable()) >= 2 }
 
 // Each step of a slide waits for the last, so a core runs several side by side.
 const lanes = 4
@@ -47,11 +49,15 @@ const job_words = lanes * lane_words
 const round_words = 64 * job_words
 
 // Returns a correction to one of the first `words` words that explains every clue.
-pub fn locate(clues: Clues, words: Position) -> Correction? {
-  // No amount but zero is a multiple of both primes, and zero would be found at every position.
-  if clues[0].residue == 0 and clues[1].residue == 0 { return none }
+pub fn locate(clues: [Clue], words: Position) -> Correction? {
+  require can_locate(clues)
 
-  slide = Slide(clues[0], clues[1])
+  usable = clues.filter(clue => clue.is_usable())
+
+  // No amount but zero is a multiple of both primes, and zero would be found at every position.
+  if usable[0].discrepancy == 0 and usable[1].discrepancy == 0 { return none }
+
+  slide = Slide(usable[0], usable[1])
   for start in 0..words by round_words {
     end = min(start + round_words, words)
     found = parallel.filled_by((end - start).ceil_div(job_words), job => {
@@ -67,7 +73,7 @@ pub fn locate(clues: Clues, words: Position) -> Correction? {
   none
 }
 
-fn locate_between(clues: Clues, slide: Slide, start: Position, end: Position) -> Correction? {
+fn locate_between(clues: [Clue], slide: Slide, start: Position, end: Position) -> Correction? {
   steps = (end - start).ceil_div(lanes)
   var values = [i128(0); lanes]
   for lane in 0..lanes { values[lane] = slide.at(start + lane * steps) }
@@ -90,8 +96,11 @@ fn locate_between(clues: Clues, slide: Slide, start: Position, end: Position) ->
   none
 }
 
-fn explains(correction: Correction, clues: Clues) -> Bool {
-  clues.all(clue => correction.residue(clue.modulus) == clue.residue)
+fn explains(correction: Correction, clues: [Clue]) -> Bool {
+  clues.all(
+    clue => clue.modulus.multiply(correction.residue(clue.modulus), clue.multiplier)
+      == clue.discrepancy
+  )
 }
 
 // A discrepancy modulo the product of two primes. Its values are from 0 up to that product.
@@ -132,7 +141,8 @@ fn Slide.at(self, position: Int) -> i128 {
 }
 
 fn Clue.slid_down(self, position: Int) -> Residue {
-  @modulus.multiply(@residue, @modulus.inverse(@modulus.power(256, word_bytes * position)))
+  scale = @modulus.multiply(@multiplier, @modulus.power(256, word_bytes * position))
+  @modulus.multiply(@discrepancy, @modulus.inverse(scale))
 }
 
 // Slides down one more word, by adding the multiple of the product that clears the low word and

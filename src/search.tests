@@ -1,16 +1,14 @@
-import big { Integer, Nat }
-import ./primes { Primes }
+import big { Integer }
+import ./primes { Primes, search_count }
 import ./samples { fixed_primes }
 
 // The clues that a correction leaves, worked out with big integers.
-fn clues_for(primes: Primes, position: Size, amount: i128) -> Clues {
+fn clues_for(primes: Primes, position: Size, amount: i128) -> List<Clue> {
   value = Integer.from_i128(amount).shl(64 * position)
-  clues = primes.moduli.map(modulus => {
+  primes.moduli[..search_count].map(modulus => {
     division = value.div_rem_floor(Integer.from_int(modulus.value)) else panic("it isn't zero")
-    Clue { modulus, residue: division.remainder.to_int() else panic("it's below the modulus") }
+    Clue { modulus, discrepancy: division.remainder.to_int() else panic("it's below the modulus") }
   })
-
-  [clues[0], clues[1], clues[2]]
 }
 
 test "any change to any word is found" (position: u8, above: u8, right: u64, wrong: u64) {
@@ -39,7 +37,7 @@ test "a change to two words isn't taken for a change to one" {
 
 test "every clue has to be explained" {
   var clues = clues_for(fixed_primes(), 3, 5)
-  clues[each(0..search_count)].residue += 1
+  clues[each(0..search_count)].discrepancy += 1
   expect locate(clues, 10) is none
 }
 
@@ -51,6 +49,6 @@ test "the words at the edges of a lane, a job and a round are searched" {
   }
 
   clues =
-    fixed_primes().moduli.map(modulus => Clue { modulus, residue: correction.residue(modulus) })
-  expect locate([clues[0], clues[1], clues[2]], round_words + 1) == correction
+    fixed_primes().moduli.map(modulus => Clue { modulus, discrepancy: correction.residue(modulus) })
+  expect locate(clues[..search_count], round_words + 1) == correction
 }

@@ -3,7 +3,7 @@
 import ./calculation { Calculation, Part }
 import ./modular { Modulus }
 import ./primes { Primes, search_count }
-import ./search { Clue, Clues, Correction, Position }
+import ./search { Clue, Correction, Position }
 
 // A new value for one word of the result.
 pub data Repair { part: Part, position: Position, found: u64, proposed: u64 }
@@ -19,6 +19,7 @@ pub type NoRepair =
   | failed_fresh_primes
   | zero_divisor
   | oversized_remainder  // and the equation balances, so the quotient is wrong too
+  // two of the search primes divide the divisor, which hides the quotient from them
   | unlucky_primes
 
 pub type Verdict = passes | repairable(Repair) | wrong(NoRepair)
@@ -43,7 +44,7 @@ pub fn judge<E>(
   // The search isn't given the fresh primes, and gets only one try at passing them.
   for part in calculation.suspects() {
     clues = clues_about(part, calculation, primes.moduli[..search_count])
-      else return :wrong(:unlucky_primes)
+    if not search.can_locate(clues) { return :wrong(:unlucky_primes) }
     repair = propose(part, calculation, clues, read_word) else continue
     is_confirmed = calculation.corrected(repair.part, repair.correction(), primes).balances(primes)
     return if is_confirmed { :repairable(repair) } else { :wrong(:failed_fresh_primes) }
@@ -52,26 +53,21 @@ pub fn judge<E>(
   :wrong(:no_single_word)
 }
 
-// What a part lacks modulo each search prime, if it's the damaged one. Returns none if one of the
-// primes happens to divide the divisor, since that prime then says nothing about the quotient.
-fn clues_about(part: Part, calculation: Calculation, moduli: [Modulus]) -> Clues? {
+// What each search prime says about a part, if that's the damaged one.
+fn clues_about(part: Part, calculation: Calculation, moduli: [Modulus]) -> List<Clue> {
   require moduli.size == search_count
 
-  var clues = List<Clue>()
-  for i, modulus in moduli {
-    multiplier = calculation.multiplier(part, i)
-    if multiplier % modulus.value == 0 { return none }
-    residue = modulus.multiply(calculation.discrepancy(i, modulus), modulus.inverse(multiplier))
-    clues.push(Clue { modulus, residue })
-  }
-
-  [clues[0], clues[1], clues[2]]
+  List.filled_by(search_count, i => Clue {
+    modulus: moduli[i],
+    discrepancy: calculation.discrepancy(i, moduli[i]),
+    multiplier: calculation.multiplier(part, i),
+  })
 }
 
 fn propose<E>(
   part: Part,
   calculation: Calculation,
-  clues: Clues,
+  clues: [Clue],
   read_word: fn(Part, Position) -> u64 fails E,
 ) -> Repair? fails E {
   Correction { position, amount } = try search.locate(clues, calculation.words(part))

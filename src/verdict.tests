@@ -138,8 +138,15 @@ test "every claim about a small division gets the right verdict" {
   }
 }
 
-test "a prime that divides the divisor can't spoil a pass, and is owned up to in a search" {
+test "a quotient is repaired even if a search prime divides the divisor" {
   divisor = words([u64(prime_values[each(0..search_count)])])
+  expect division_verdict(divisor, divisor, [1], []) == :passes
+  expect division_verdict([], divisor, [1], [])
+    == :repairable(Repair { part: :answer, position: 0, found: 1, proposed: 0 })
+}
+
+test "two primes that divide the divisor can't spoil a pass, and are owned up to in a search" {
+  divisor = Operation.product.answer(words([u64(prime_values[0])]), words([u64(prime_values[2])]))
   expect division_verdict(divisor, divisor, [1], []) == :passes
   expect division_verdict(divisor, divisor, [2], []) == :wrong(:unlucky_primes)
 }
