@@ -4,7 +4,6 @@
 // modulo a number of about 124 bits. Dividing that by 2^64 again and again slides it down a word at
 // a time, and at position k it becomes d, which has only 64 bits. Anywhere else it's as good as
 // random, and hardly ever that small. The third prime then has to agree.
-import hint
 import parallel
 import ./modular { Modulus, Residue }
 import ./reducer { word_bytes }
@@ -81,7 +80,6 @@ fn locate_between(clues: [Clue], slide: Slide, start: Position, end: Position) -
   for step in 0..steps {
     for lane in 0..lanes {
       if slide.may_be_small(values[lane]) {
-        hint.cold_path()
         position = start + lane * steps + step
         if position < end and slide.amount(values[lane]) is some(amount) {
           correction = Correction { position, amount }
