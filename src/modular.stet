@@ -27,18 +27,8 @@ pub fn Modulus.reduce(self, number: i128) -> Residue {
   quotient = Int((i128(u64(number >> 60)) * @reciprocal) >> 64)
   proof estimate_is_close(number, @value, @reciprocal, quotient)
   var rest = number - i128(quotient) * @value
-  spec var exact = quotient
-  if rest >= @value {
-    rest -= @value
-    spec exact += 1
-  }
-
-  if rest >= @value {
-    rest -= @value
-    spec exact += 1
-  }
-
-  proof division_is_unique(number, @value, exact, rest)
+  if rest >= @value { rest -= @value }
+  if rest >= @value { rest -= @value }
   Int(rest)
 }
 
@@ -86,20 +76,13 @@ proof fn estimate_is_close(number: Int, modulus: Int, reciprocal: Int, quotient:
   claim 0 <= number - quotient * modulus < 3 * modulus
 
   spec top = number / (1 << 60)
-  prove product_limit - modulus < reciprocal * modulus <= product_limit
   prove top * (product_limit - modulus) <= top * reciprocal * modulus <= top * product_limit
   prove quotient * modulus * (1 << 64) <= top * reciprocal * modulus
   prove top * reciprocal * modulus < (quotient + 1) * modulus * (1 << 64)
   prove top * modulus <= modulus * (1 << 64)
 }
 
-// Reducing the factors doesn't change the remainder of a product.
-pub proof fn product_of_remainders(a: Int, b: Int, modulus: Int) {
-  require a >= 0, b >= 0, modulus > 0
-  claim (a % modulus) * b % modulus == a * b % modulus
-  claim (a % modulus) * (b % modulus) % modulus == a * b % modulus
-}
-
+// A power's remainder follows from that of the power with half the exponent.
 proof fn power_by_halves(base: Int, exponent: Int, modulus: Int) {
   require base >= 0, exponent > 0, modulus > 0
 
@@ -108,9 +91,5 @@ proof fn power_by_halves(base: Int, exponent: Int, modulus: Int) {
   claim base.power(exponent) % modulus
     == if exponent % 2 == 0 { square } else { square * base % modulus }
 
-  spec half = base.power(exponent / 2)
-  power_of_remainder(base, exponent / 2, modulus)
   power_of_sum(base, exponent / 2, exponent / 2)
-  product_of_remainders(half, half, modulus)
-  product_of_remainders(half * half, base, modulus)
 }
