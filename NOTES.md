@@ -15,3 +15,14 @@
 4. A wrong calculation passes only by a tiny chance, and a pass is always called probabilistic.
 5. My files are never altered.
 6. The numbers are streamed once, in memory that doesn't grow with their size.
+
+## Other rules
+- A file's last word may be short, and bytes past its end count as zero. A repair may lengthen the
+  file, as when a top word that became zero wasn't written, and the report then says so.
+- An error that would carry from one word into the next is damage to two words, and gets no repair.
+- A division is wrong if its divisor is zero, or its remainder isn't below its divisor. One word of
+  either the quotient or the remainder can be repaired, but not one of each.
+- If two of a run's three search primes divide the divisor, a damaged quotient can't be found, and
+  the report says to run it again.
+- A file counts as changed if its size or its modification time changes during the run.
+- If the verdict can't be written, the exit code is 101, or 141 for a closed pipe.
