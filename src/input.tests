@@ -44,3 +44,10 @@ test "a file that grows is noticed" {
   io.open_to_write("a").add([4])
   expect input.check_unchanged() fails io.Error { reason: :changed, .. }
 }
+
+test "a division reads each of its files once" {
+  inputs = ["a", "b", "c", "d"].map(name => input_of(name, noise(chunk_bytes + 1, 1)))
+  _ = reduce_division(inputs[0], inputs[1], inputs[2], inputs[3], Reducer(fixed_primes()))
+  expect Disk.read_at_yielding.calls.map(call => call.args.at).sorted()
+    == List.filled(4, 0) + List.filled(4, chunk_bytes)
+}
