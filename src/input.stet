@@ -4,14 +4,14 @@ import io
 import ./calculation { Division, Number }
 import ./comparison { Comparison }
 import ./primes { Primes, Residues, zero }
-import ./reducer { Reducer, word_bytes }
+import ./reducer { Reducer, Tally, block_bytes, word_bytes }
 import ./search { Position }
 
 // A chunk is read at once, and stays in a core's cache while it's reduced.
-const chunk_bytes = 256 * 1024
+const chunk_bytes = block_bytes
 
 // A span is one core's job. Spans are handed out in order, so the disk is read nearly in order.
-const span_bytes = 16 * chunk_bytes
+const span_bytes = 40 * chunk_bytes
 
 pub type Input { file: io.File, when_opened: io.Stat, pub readonly size: Size }
 
@@ -61,18 +61,18 @@ pub fn Input.reduce(self, reducer: Reducer) -> Number {
 }
 
 fn Input.reduce_span(self, span: Span, reducer: Reducer) -> Residues {
-  var buffer = span.buffer(), total = zero
+  var buffer = span.buffer(), tally = reducer.tally(span.start)
   for offset in span.start..span.end by chunk_bytes {
-    total = reducer.primes.add(total, @reduce_chunk(offset, edit buffer, reducer))
+    @add_chunk(offset, edit buffer, edit tally, reducer)
   }
 
-  total
+  tally.total
 }
 
 // Leaves the chunk's bytes in the buffer.
-fn Input.reduce_chunk(self, offset: Size, edit buffer: [u8], reducer: Reducer) -> Residues {
+fn Input.add_chunk(self, offset: Size, edit buffer: [u8], edit tally: Tally, reducer: Reducer) {
   count = @read(offset, edit buffer)
-  reducer.reduce(buffer[..count], offset)
+  reducer.add(edit tally, buffer[..count])
 }
 
 // The divisor and the remainder are read in step, so that one pass can also compare them.
@@ -118,21 +118,22 @@ fn Pair.join(self, higher: Pair, primes: Primes) -> Pair {
 }
 
 fn reduce_pair_span(divisor: Input, remainder: Input, span: Span, reducer: Reducer) -> Pair {
-  var divisor_bytes = span.buffer(), remainder_bytes = span.buffer(), total = Pair {}
+  var divisor_bytes = span.buffer(), divisor_tally = reducer.tally(span.start)
+  var remainder_bytes = span.buffer(), remainder_tally = reducer.tally(span.start)
+  var comparison = Comparison.equal(), divisor_is_zero = true
   for offset in span.start..span.end by chunk_bytes {
-    divisor_residues = divisor.reduce_chunk(offset, edit divisor_bytes, reducer)
-    remainder_residues = remainder.reduce_chunk(offset, edit remainder_bytes, reducer)
-    chunk = Pair {
-      divisor: divisor_residues,
-      remainder: remainder_residues,
-      comparison: Comparison.of(remainder_bytes, divisor_bytes, offset / word_bytes),
-      divisor_is_zero: divisor_bytes.all(byte => byte == 0),
-    }
-
-    total = total.join(chunk, reducer.primes)
+    divisor.add_chunk(offset, edit divisor_bytes, edit divisor_tally, reducer)
+    remainder.add_chunk(offset, edit remainder_bytes, edit remainder_tally, reducer)
+    comparison = comparison.join(Comparison.of(remainder_bytes, divisor_bytes, offset / word_bytes))
+    divisor_is_zero = divisor_is_zero and divisor_bytes.all(byte => byte == 0)
   }
 
-  total
+  Pair {
+    divisor: divisor_tally.total,
+    remainder: remainder_tally.total,
+    comparison,
+    divisor_is_zero,
+  }
 }
 
 data Span { start: Size, end: Size } where start <= end

@@ -51,7 +51,7 @@ fn read_calculation(command: Command, inputs: [Input], reducer: Reducer) -> Calc
 fn run(options: Options) -> u8 {
   // All the files are opened first, so that a mistyped name is reported at once.
   inputs = options.command.files().map(file => Input.open(file.path()))
-  reducer = Reducer(Primes.draw())
+  reducer = Reducer(Primes.draw(), inputs.sum(input => input.size))
   calculation = read_calculation(options.command, inputs, reducer)
   outcome = verdict.judge(calculation, reducer.primes, (part, position) => {
     inputs[file_index(part)].word(position)

@@ -1,138 +1,272 @@
-// Reduces a run of bytes modulo all the primes. A check spends most of its time here.
+// Reduces a run of bytes modulo all the primes. A check spends most of its own time here.
 //
-// A block is read as rows of 32 words. Each word is multiplied by the residue of its row's place
-// value, and added to its column's total. The columns are independent, so they fill vector lanes,
-// and they're only reduced at the end of the block. Vectors multiply 32 bits by 32, so a word is
-// cut into three pieces of 22 bits and a weight into two halves of 31, which leaves room for the
-// totals.
+// A block is read as rows of 32 columns, and a column holds two 16-bit pieces. Each piece is
+// multiplied by the residue of its place value, and added to its column's total. The columns are
+// independent, so they fill vector lanes, and they're only reduced at the end of the block.
+//
+// Vectors multiply fastest in signed 16-bit pairs, which one instruction also adds to a 32-bit
+// total. So a piece is lowered by 2^15 to make it signed, and a residue is cut into five digits
+// that are small enough for the twelve rows of a tile to add up in 32 bits.
 import ./modular { Modulus, Residue }
 import ./primes { Primes, Residues, prime_count, zero }
 
 pub const word_bytes = 8
 
+const piece_bytes = 2
+const piece_bias = 1 << 15
+
 const columns = 32
-const row_bytes = columns * word_bytes
+const column_bytes = 2 * piece_bytes
+const row_bytes = columns * column_bytes
 
-// A row adds less than 2^55 to a total, so 256 rows can't overflow it.
-const block_rows = 256
-const block_bytes = block_rows * row_bytes
+// Twelve rows fill 24 of AVX-512's registers, and stay there while every digit multiplies them.
+const tile_rows = 12
+const tile_bytes = tile_rows * row_bytes
 
-const pieces = 3
-const piece_bits = 22
+const block_tiles = 64
+pub const block_bytes = block_tiles * tile_bytes
+
+// This is the smallest base in which five digits hold 62 bits.
+const digit_base = 5405
+const digit_count = 5
+const largest_digit = digit_base / 2
+
+type Digit = i16 where -largest_digit <= it <= largest_digit
+
+// For one prime and one tile, the digits of the place values of each row's first two pieces.
+type Weights = [[[Digit; 2]; digit_count]; tile_rows]
+
+type Row = [i16; 2 * columns]
+
+// For one prime and one tile, each digit's sum in each column.
+type Sums = [[i32; columns]; digit_count]
+
+// For one prime, those sums' totals over a block. A total outgrows 32 bits, so it's kept as the
+// total of the sums' top halves, and as its own value modulo 2^32, which settles the rest.
+data Totals { tops: [i32; total_count], wrapped: [i32; total_count] }
+
+const total_count = digit_count * columns
+
+// The total of the sums' top halves, or of their bottom halves.
+type HalfTotal = i32 where -(block_tiles << 16) <= it <= block_tiles << 16
+
+// For one prime, what each total is worth, in two halves of 31 bits.
+data TotalValues { low: [i32; total_count], high: [i32; total_count] }
+
 const half_bits = 31
-
-// The totals for two primes are as many as AVX-512's registers hold. One at a time is slower.
-const group_size = 2
-
-// For each prime and each piece of a word, the low and high halves of that piece's place value.
-type RowWeights = [[[u32; 2]; pieces]; prime_count]
-
-// For one prime, each column's totals for the low and high halves of the weights.
-type Totals = [[u64; columns]; 2]
 
 pub type Reducer {
   pub readonly primes: Primes,
-  weights: List<RowWeights>,
-  word_value: Residues,
+  weights: List<[Weights; prime_count]>,  // for each tile of a block
+  biases: List<Residues>,                 // what lowering the pieces takes off each number of tiles
+  total_values: List<TotalValues>,
   block_value: Residues,
-} where weights.size == block_rows
+}
+  where weights.size <= block_tiles,
+    biases.size == weights.size + 1,
+    total_values.size == prime_count
 
-pub fn Reducer.new(take primes: Primes) -> Reducer {
-  weights = List.filled_by(block_rows, row => row_weights(primes, row))
-  word_value = primes.place_value(word_bytes)
-  block_value = primes.place_value(block_bytes)
-  Reducer { primes, weights, word_value, block_value }
+// Returns a reducer for numbers of up to `size` bytes. Short ones need fewer weights.
+pub fn Reducer.new(take primes: Primes, size: Size) -> Reducer {
+  tiles = min(size.ceil_div(tile_bytes), block_tiles)
+  Reducer {
+    weights: weights_of_tiles(primes, tiles),
+    biases: biases_of_tiles(primes, tiles),
+    total_values: primes.moduli.map(modulus => TotalValues(modulus)),
+    block_value: primes.place_value(block_bytes),
+    primes,
+  }
 }
 
-fn row_weights(primes: Primes, row: Int) -> RowWeights {
-  require 0 <= row < block_rows
-
-  row_value = primes.place_value(row * row_bytes)
-  var weights: RowWeights = [[[0; 2]; pieces]; prime_count]
+fn weights_of_tiles(primes: Primes, tiles: Size) -> List<[Weights; prime_count]> {
+  var weights: List<[Weights; prime_count]> =
+    List.filled(tiles, [[[[0; 2]; digit_count]; tile_rows]; prime_count])
   for i, modulus in primes.moduli {
-    for piece in 0..pieces {
-      weight = modulus.multiply(row_value[i], 1 << (piece * piece_bits))
-      weights[i][piece] = [u32(weight % (1 << half_bits)), u32(weight >> half_bits)]
+    row_value = modulus.power(256, row_bytes)
+    var place_values: [Residue; 2] = [1, 1 << 16]
+    for edit tile in weights {
+      for edit row in tile[i] {
+        for piece in 0..2 {
+          for d, digit in digits(place_values[piece], modulus) { row[d][piece] = digit }
+          place_values[piece] = modulus.multiply(place_values[piece], row_value)
+        }
+      }
     }
   }
 
   weights
 }
 
-// Returns what these bytes contribute to a number in which they start at `offset`. The
-// contributions of a number's parts add up to its residues.
-pub fn Reducer.reduce(self, bytes: [u8], offset: Size) -> Residues {
-  var total = zero, place_value = @primes.place_value(offset)
-  for block in bytes.chunks(block_bytes) {
-    residues = if block.size % row_bytes == 0 {
-      @reduce_block(block)
-    } else {
-      @reduce_block(padded_to_rows(block))
-    }
+// The signed digits, lowest first, of the number nearest to zero that has this residue.
+fn digits(residue: Residue, modulus: Modulus) -> [Digit; digit_count] {
+  nearest = if residue > modulus.value / 2 { residue - modulus.value } else { residue }
 
-    total = @primes.add(total, @primes.multiply(residues, place_value))
-    place_value = @primes.multiply(place_value, @block_value)
+  // This raises every digit by largest_digit, so that none is negative.
+  var rest = nearest + Int(digit_base).pow(digit_count) / 2
+  var digits: [Digit; digit_count] = [0; digit_count]
+  for edit digit in digits {
+    digit = i16(rest % digit_base - largest_digit)
+    rest /= digit_base
   }
 
-  total
+  digits
 }
 
-fn padded_to_rows(block: [u8]) -> List<u8> {
+fn biases_of_tiles(primes: Primes, tiles: Size) -> List<Residues> {
+  tile_bias = primes.residues((_, modulus) => {
+    var bias: Residue = 0
+    for _ in 0..tile_bytes / piece_bytes { bias = modulus.reduce((i128(bias) << 16) + piece_bias) }
+    bias
+  })
+
+  tile_value = primes.place_value(tile_bytes)
+  var biases: List<Residues> = [zero]
+  for tile in 0..tiles {
+    biases.push(primes.add(primes.multiply(biases[tile], tile_value), tile_bias))
+  }
+
+  biases
+}
+
+fn TotalValues.new(modulus: Modulus) -> TotalValues {
+  var values = TotalValues { low: [0; total_count], high: [0; total_count] }
+  for d in 0..digit_count {
+    var value = modulus.power(digit_base, d)
+    for c in 0..columns {
+      values.low[d * columns + c] = i32(value % (1 << half_bits))
+      values.high[d * columns + c] = i32(value >> half_bits)
+      value = modulus.multiply(value, 1 << (8 * column_bytes))
+    }
+  }
+
+  values
+}
+
+// Adds up what a run of blocks contributes to a number. The contributions of a number's parts add
+// up to its residues.
+pub type Tally { pub readonly total: Residues, place_value: Residues }
+
+// Returns an empty tally, for blocks that start at this byte offset of their number.
+pub fn Reducer.tally(self, offset: Size) -> Tally {
+  Tally { total: zero, place_value: @primes.place_value(offset) }
+}
+
+// Adds the next block. If it's short, the rest of it counts as zeros.
+pub fn Reducer.add(self, edit tally: Tally, block: [u8]) {
+  require block.size <= @weights.size * tile_bytes
+
+  residues = if block.size % tile_bytes == 0 {
+    @reduce_tiles(block)
+  } else {
+    @reduce_tiles(padded_to_tiles(block))
+  }
+
+  tally.total = @primes.add(tally.total, @primes.multiply(residues, tally.place_value))
+  tally.place_value = @primes.multiply(tally.place_value, @block_value)
+}
+
+fn padded_to_tiles(block: [u8]) -> List<u8> {
   var padded = copy block
-  padded.grow_to(block.size.round_up(row_bytes), 0)
+  padded.grow_to(block.size.round_up(tile_bytes), 0)
   padded
 }
 
-fn Reducer.reduce_block(self, block: [u8]) -> Residues {
-  require block.size % row_bytes == 0, block.size <= block_bytes
+fn Reducer.reduce_tiles(self, block: [u8]) -> Residues {
+  require block.size % tile_bytes == 0, block.size / tile_bytes <= @weights.size
 
-  var residues = zero
-  for first in 0..prime_count by group_size {
-    for k, totals in column_totals(block, @weights, first) {
-      i = first + k
-      residues[i] = join_columns(totals, @primes.moduli[i], @word_value[i])
+  tiles = block.size / tile_bytes
+  empty = [i32(0); total_count]
+  var totals = [Totals { tops: empty, wrapped: empty }; prime_count]
+  add_tiles(block, @weights[..tiles], edit totals)
+  @primes.residues((i, modulus) => {
+    // The totals may come to as little as -2^107, which this multiple of the prime outweighs.
+    lift = i128(modulus.value) << 50
+    modulus.reduce(lift + join_totals(totals[i], @total_values[i]) + @biases[tiles][i])
+  })
+}
+
+simd fn add_tiles(block: [u8], weights: [[Weights; prime_count]], edit totals: [Totals]) {
+  require block.size == weights.size * tile_bytes, totals.size <= prime_count
+
+  for tile in 0..weights.size {
+    var pieces = [[i16(0); 2 * columns]; tile_rows]
+    for row in 0..tile_rows {
+      for k in 0..2 * columns {
+        piece = block.load_le16(tile * tile_bytes + row * row_bytes + k * piece_bytes)
+        pieces[row][k] = i16.wrap(piece ^ piece_bias)  // This is piece - piece_bias.
+      }
+    }
+
+    // With a count that isn't a constant this loop isn't unrolled, so the totals stay in memory.
+    for i in 0..totals.size { totals[i].add(column_sums(pieces, weights[tile][i])) }
+  }
+}
+
+// The ten sums of each row are independent, which keeps the multipliers busy.
+inline fn column_sums(pieces: [Row; tile_rows], weights: Weights) -> Sums {
+  var sums: Sums = [[0; columns]; digit_count]
+  for d in 0..digit_count { sums[d] = pair_products(pieces[0], weights[0][d]) }
+  for row in 1..tile_rows {
+    invariant every d in 0..digit_count { fits(sums[d], row) }
+
+    for d in 0..digit_count {
+      invariant every e in 0..digit_count { fits(sums[e], row + Int(e < d)) }
+
+      products = pair_products(pieces[row], weights[row][d])
+      var next = [i32(0); columns]
+      for c in 0..columns { next[c] = sums[d][c] + products[c] }
+      sums[d] = next
     }
   }
 
-  residues
+  sums
 }
 
-// Returns the totals for a group of primes that starts at `first`.
-simd fn column_totals(block: [u8], weights: [RowWeights], first: Size) -> [Totals; group_size] {
-  require block.size % row_bytes == 0, block.size / row_bytes <= weights.size <= block_rows
-  require first + group_size <= prime_count
-
-  var totals = [[[u64(0); columns]; 2]; group_size]
-  for row in 0..block.size / row_bytes {
-    var words = [u64(0); columns]
-    for c in 0..columns { words[c] = block.load_le64(row * row_bytes + c * word_bytes) }
-    for piece in 0..pieces {
-      var cut = [u64(0); columns]
-      for c in 0..columns {
-        cut[c] = (words[c] >> (piece * piece_bits)) & ((1 << piece_bits) - 1)
-      }
-
-      for k in 0..group_size {
-        for half in 0..2 {
-          weight = u64(weights[row][first + k][piece][half])
-
-          // This never wraps (see block_rows), but a guard would cost more than the sum does.
-          for c in 0..columns { totals[k][half][c] +%= cut[c] * weight }
-        }
-      }
-    }
-  }
-
-  totals
+// Whether the sums are no larger than this many rows could make them.
+spec fn fits(sums: [i32; columns], rows: Int) -> Bool {
+  every sum in sums { sum.abs() <= rows * 2 * piece_bias * largest_digit }
 }
 
-// Each column is worth one word more than the column before it.
-fn join_columns(totals: Totals, modulus: Modulus, word_value: Residue) -> Residue {
-  var residue: Residue = 0
-  for c in reverse 0..columns {
-    column = modulus.reduce((i128(totals[1][c]) << half_bits) + totals[0][c])
-    residue = modulus.add(modulus.multiply(residue, word_value), column)
+// Multiplies each column's two pieces by the two digits, and adds the products.
+inline fn pair_products(pieces: Row, digits: [Digit; 2]) -> [i32; columns] {
+  claim fits(result, 1)
+
+  var factors: [Digit; 2 * columns] = [0; 2 * columns], products = [i32(0); columns]
+  for k in 0..2 * columns { factors[k] = digits[k % 2] }
+  for c in 0..columns {
+    products[c] = i32(pieces[2 * c]) * factors[2 * c] + i32(pieces[2 * c + 1]) * factors[2 * c + 1]
   }
 
-  residue
+  products
+}
+
+inline fn Totals.add(edit self, sums: Sums) {
+  for d in 0..digit_count {
+    for c in 0..columns { @wrapped[d * columns + c] +%= sums[d][c] }
+
+    // Multiplying the halves by 0 and 1 shifts and adds in one instruction.
+    var halves = [i16(0); 2 * columns]
+    for k in 0..2 * columns { halves[k] = i16.wrap(sums[d][k / 2] >> (16 * (k % 2))) }
+    tops = pair_products(halves, [0, 1])
+
+    // A block's tops stay within a HalfTotal, and never wrap. join_totals checks that range once.
+    for c in 0..columns { @tops[d * columns + c] +%= tops[c] }
+  }
+}
+
+// Returns the sum of the totals, each times its value.
+simd fn join_totals(totals: Totals, values: TotalValues) -> i128 {
+  var bottoms_low = 0, bottoms_high = 0, tops_low = 0, tops_high = 0
+  for n in 0..total_count {
+    top: HalfTotal = totals.tops[n]
+    bottom: HalfTotal = totals.wrapped[n] -% (top <<% 16)
+    bottoms_low += Int(bottom) * values.low[n]
+    bottoms_high += Int(bottom) * values.high[n]
+    tops_low += Int(top) * values.low[n]
+    tops_high += Int(top) * values.high[n]
+  }
+
+  bottoms = (i128(bottoms_high) << half_bits) + bottoms_low
+  tops = (i128(tops_high) << half_bits) + tops_low
+  (tops << 16) + bottoms
 }

@@ -1,29 +1,58 @@
 import ./samples { fixed_primes, noise, plain_residues }
 
+fn reduce(primes: Primes, bytes: [u8], offset: Size) -> Residues {
+  reducer = Reducer(primes, bytes.size)
+  var tally = reducer.tally(offset)
+  for block in bytes.chunks(block_bytes) { reducer.add(edit tally, block) }
+  tally.total
+}
+
 test "any bytes at any offset reduce as they do by long division" (bytes: List<u8>, offset: u8) {
   primes = Primes.draw()
   number = List.filled(offset, u8(0)) + bytes
-  expect Reducer(primes).reduce(bytes, offset) == plain_residues(primes, number)
+  expect reduce(primes, bytes, offset) == plain_residues(primes, number)
 }
 
-test "sizes at the edges of a word, a row and a block" {
-  reducer = Reducer(fixed_primes())
-  edge = each(word_bytes, row_bytes, block_bytes, 2 * block_bytes)
+test "sizes at the edges of a word, a row, a tile and a block" {
+  edge = each(word_bytes, row_bytes, tile_bytes, block_bytes, 2 * block_bytes)
   bytes = noise(edge + each(-1, 0, 1), edge)
-  expect reducer.reduce(bytes, 0) == plain_residues(reducer.primes, bytes)
+  expect reduce(fixed_primes(), bytes, 0) == plain_residues(fixed_primes(), bytes)
 }
 
-test "the largest words and weights don't overflow a total" {
-  half = (u32(1) << half_bits) - 1
-  weights: List<RowWeights> = List.filled(block_rows, [[[half; 2]; pieces]; prime_count])
-  totals = column_totals(List.filled(block_bytes, u8(255)), weights, 0)
-  expect i128(totals[0][0][0]) == i128(half) * (0x3f_ffff + 0x3f_ffff + 0xf_ffff) * block_rows
+test "a block of the smallest or the largest pieces" {
+  bytes = List.filled(block_bytes, u8(each(0, 255)))
+  expect reduce(fixed_primes(), bytes, 0) == plain_residues(fixed_primes(), bytes)
+}
+
+test "the residues that are furthest from zero have digits that add up to them" {
+  modulus = fixed_primes().moduli[each(0, 1)]
+  residue = each(0, 1, modulus.value / 2, modulus.value / 2 + 1, modulus.value - 1)
+  var value = 0
+  for digit in reverse digits(residue, modulus) { value = value * digit_base + digit }
+  expect value.floor_mod(modulus.value) == residue
+}
+
+test "the largest pieces and weights don't overflow a total" {
+  (byte, piece) = each((u8(0), -piece_bias), (u8(255), piece_bias - 1))
+  digit: Digit = i16(each(-largest_digit, largest_digit))
+  weights: Weights = [[[digit; 2]; digit_count]; tile_rows]
+  var totals = [Totals { tops: [0; total_count], wrapped: [0; total_count] }]
+  add_tiles(
+    List.filled(block_bytes, byte),
+    List.filled(block_tiles, [weights; prime_count]),
+    edit totals,
+  )
+
+  half = i32.max_value()
+  values = TotalValues { low: [half; total_count], high: [half; total_count] }
+  total = i128(piece) * digit * 2 * tile_rows * block_tiles
+  expect join_totals(totals[0], values) == total * total_count * ((1 << 62) - 1)
 }
 
 test "the parts of a number add up to the whole" (cut: u16) {
-  reducer = Reducer(fixed_primes())
+  primes = fixed_primes()
   bytes = noise(1000, 1)
   at = Int(cut) % bytes.size
-  expect reducer.primes.add(reducer.reduce(bytes[..at], 0), reducer.reduce(bytes[at..], at))
-    == plain_residues(reducer.primes, bytes)
+  expect primes.add(reduce(primes, bytes[..at], 0), reduce(primes, bytes[at..], at))
+    == plain_residues(primes, bytes)
 }
