@@ -4,14 +4,14 @@ import io
 import ./calculation { Division, Number }
 import ./comparison { Comparison }
 import ./primes { Primes, Residues, zero }
-import ./reducer { Reducer, Tally, block_bytes, word_bytes }
+import ./reducer { Reducer, Tally, tile_bytes, word_bytes }
 import ./search { Position }
 
 // A chunk is read at once, and stays in a core's cache while it's reduced.
-const chunk_bytes = block_bytes
+const chunk_bytes = 64 * tile_bytes
 
 // A span is one core's job. Spans are handed out in order, so the disk is read nearly in order.
-const span_bytes = 40 * chunk_bytes
+const span_bytes = 64 * chunk_bytes
 
 pub type Input { file: io.File, when_opened: io.Stat, pub readonly size: Size }
 
@@ -66,7 +66,7 @@ fn Input.reduce_span(self, span: Span, reducer: Reducer) -> Residues {
     @add_chunk(offset, edit buffer, edit tally, reducer)
   }
 
-  tally.total
+  reducer.total(tally)
 }
 
 // Leaves the chunk's bytes in the buffer.
@@ -129,8 +129,8 @@ fn reduce_pair_span(divisor: Input, remainder: Input, span: Span, reducer: Reduc
   }
 
   Pair {
-    divisor: divisor_tally.total,
-    remainder: remainder_tally.total,
+    divisor: reducer.total(divisor_tally),
+    remainder: reducer.total(remainder_tally),
     comparison,
     divisor_is_zero,
   }

@@ -11,14 +11,14 @@ fn input_of(name: Str, bytes: [u8]) -> Input {
 
 test "a file of several chunks or spans is reduced as a whole" {
   set_time_limit(120s)
-  reducer = Reducer(fixed_primes(), chunk_bytes)
+  reducer = Reducer(fixed_primes(), span_bytes)
   bytes = noise(each(chunk_bytes, chunk_bytes + 1, span_bytes + 9), 1)
   expect input_of("a", bytes).reduce(reducer) == number(reducer.primes, bytes)
 }
 
 test "a divisor and a remainder of different sizes are compared across chunks and spans" {
   set_time_limit(120s)
-  reducer = Reducer(fixed_primes(), chunk_bytes)
+  reducer = Reducer(fixed_primes(), span_bytes)
   short = input_of("short", [9, 9])
   long_bytes = List.filled(each(chunk_bytes, span_bytes), u8(0)) + [1]
   long = input_of("long", long_bytes)
@@ -35,7 +35,7 @@ test "a divisor and a remainder of different sizes are compared across chunks an
 test "a file that shrinks isn't taken for a smaller number" {
   input = input_of("a", [1, 2, 3])
   io.open_to_write("a").resize(2)
-  expect input.reduce(Reducer(fixed_primes(), chunk_bytes)) fails io.Error { reason: :changed, .. }
+  expect input.reduce(Reducer(fixed_primes(), span_bytes)) fails io.Error { reason: :changed, .. }
 }
 
 test "a file that grows is noticed" {
@@ -52,7 +52,7 @@ test "a division reads each of its files once" {
     inputs[1],
     inputs[2],
     inputs[3],
-    Reducer(fixed_primes(), chunk_bytes),
+    Reducer(fixed_primes(), span_bytes),
   )
   expect Disk.read_at_yielding.calls.map(call => call.args.at).sorted()
     == List.filled(4, 0) + List.filled(4, chunk_bytes)

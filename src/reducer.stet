@@ -21,10 +21,11 @@ const row_bytes = columns * column_bytes
 
 // Twelve rows fill 24 of AVX-512's registers, and stay there while every digit multiplies them.
 const tile_rows = 12
-const tile_bytes = tile_rows * row_bytes
+pub const tile_bytes = tile_rows * row_bytes
 
-const block_tiles = 64
-pub const block_bytes = block_tiles * tile_bytes
+// A longer block has its totals reduced less often, and needs more weights.
+const block_tiles = 256
+const block_bytes = block_tiles * tile_bytes
 
 // This is the smallest base in which five digits hold 62 bits.
 const digit_base = 5405
@@ -43,7 +44,10 @@ type Sums = [[i32; columns]; digit_count]
 
 // For one prime, those sums' totals over a block. A total outgrows 32 bits, so it's kept as the
 // total of the sums' top halves, and as its own value modulo 2^32, which settles the rest.
-data Totals { tops: [i32; total_count], wrapped: [i32; total_count] }
+data Totals {
+  tops: [i32; total_count] = [0; total_count],
+  wrapped: [i32; total_count] = [0; total_count],
+}
 
 const total_count = digit_count * columns
 
@@ -142,47 +146,60 @@ fn TotalValues.new(modulus: Modulus) -> TotalValues {
   values
 }
 
-// Adds up what a run of blocks contributes to a number. The contributions of a number's parts add
-// up to its residues.
-pub type Tally { pub readonly total: Residues, place_value: Residues }
+// Adds up what a run of bytes contributes to a number. The contributions of a number's parts add up
+// to its residues.
+pub type Tally {
+  finished: Residues,     // from the blocks before this one
+  place_value: Residues,  // of this block
+  tiles: Size = 0,        // how many this block has so far
+  totals: List<Totals>,   // An array here wouldn't be aligned for vectors, which costs a tenth.
+} where totals.size == prime_count
 
-// Returns an empty tally, for blocks that start at this byte offset of their number.
+// Returns an empty tally, for bytes that start at this offset of their number.
 pub fn Reducer.tally(self, offset: Size) -> Tally {
-  Tally { total: zero, place_value: @primes.place_value(offset) }
+  Tally {
+    finished: zero,
+    place_value: @primes.place_value(offset),
+    totals: List.filled(prime_count, Totals {}),
+  }
 }
 
-// Adds the next block. If it's short, the rest of it counts as zeros.
-pub fn Reducer.add(self, edit tally: Tally, block: [u8]) {
-  require block.size <= @weights.size * tile_bytes
-
-  residues = if block.size % tile_bytes == 0 {
-    @reduce_tiles(block)
-  } else {
-    @reduce_tiles(padded_to_tiles(block))
+// Adds the next bytes. If they end inside a tile, the rest of that tile counts as zeros.
+pub fn Reducer.add(self, edit tally: Tally, bytes: [u8]) {
+  var at: Size = 0
+  while bytes.size - at >= tile_bytes {
+    tiles = min((bytes.size - at) / tile_bytes, block_tiles - tally.tiles)
+    @add_to_block(edit tally, bytes[at..at + tiles * tile_bytes])
+    at += tiles * tile_bytes
   }
 
-  tally.total = @primes.add(tally.total, @primes.multiply(residues, tally.place_value))
-  tally.place_value = @primes.multiply(tally.place_value, @block_value)
+  if at < bytes.size {
+    var padded = [u8(0); tile_bytes]
+    padded[..bytes.size - at].copy_from(bytes[at..])
+    @add_to_block(edit tally, padded)
+  }
 }
 
-fn padded_to_tiles(block: [u8]) -> List<u8> {
-  var padded = copy block
-  padded.grow_to(block.size.round_up(tile_bytes), 0)
-  padded
+fn Reducer.add_to_block(self, edit tally: Tally, bytes: [u8]) {
+  end = tally.tiles + bytes.size / tile_bytes
+  add_tiles(bytes, @weights[tally.tiles..end], edit tally.totals)
+  tally.tiles = end
+  if end == block_tiles {
+    tally.finished = @total(tally)
+    tally.place_value = @primes.multiply(tally.place_value, @block_value)
+    tally.tiles = 0
+    tally.totals.fill(Totals {})
+  }
 }
 
-fn Reducer.reduce_tiles(self, block: [u8]) -> Residues {
-  require block.size % tile_bytes == 0, block.size / tile_bytes <= @weights.size
-
-  tiles = block.size / tile_bytes
-  empty = [i32(0); total_count]
-  var totals = [Totals { tops: empty, wrapped: empty }; prime_count]
-  add_tiles(block, @weights[..tiles], edit totals)
-  @primes.residues((i, modulus) => {
-    // The totals may come to as little as -2^107, which this multiple of the prime outweighs.
+pub fn Reducer.total(self, tally: Tally) -> Residues {
+  block = @primes.residues((i, modulus) => {
+    // The totals may come to as little as -2^109, which this multiple of the prime outweighs.
     lift = i128(modulus.value) << 50
-    modulus.reduce(lift + join_totals(totals[i], @total_values[i]) + @biases[tiles][i])
+    modulus.reduce(lift + join_totals(tally.totals[i], @total_values[i]) + @biases[tally.tiles][i])
   })
+
+  @primes.add(tally.finished, @primes.multiply(block, tally.place_value))
 }
 
 simd fn add_tiles(block: [u8], weights: [[Weights; prime_count]], edit totals: [Totals]) {

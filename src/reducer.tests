@@ -3,8 +3,8 @@ import ./samples { fixed_primes, noise, plain_residues }
 fn reduce(primes: Primes, bytes: [u8], offset: Size) -> Residues {
   reducer = Reducer(primes, bytes.size)
   var tally = reducer.tally(offset)
-  for block in bytes.chunks(block_bytes) { reducer.add(edit tally, block) }
-  tally.total
+  reducer.add(edit tally, bytes)
+  reducer.total(tally)
 }
 
 test "any bytes at any offset reduce as they do by long division" (bytes: List<u8>, offset: u8) {
@@ -14,6 +14,7 @@ test "any bytes at any offset reduce as they do by long division" (bytes: List<u
 }
 
 test "sizes at the edges of a word, a row, a tile and a block" {
+  set_time_limit(120s)
   edge = each(word_bytes, row_bytes, tile_bytes, block_bytes, 2 * block_bytes)
   bytes = noise(edge + each(-1, 0, 1), edge)
   expect reduce(fixed_primes(), bytes, 0) == plain_residues(fixed_primes(), bytes)
@@ -36,7 +37,7 @@ test "the largest pieces and weights don't overflow a total" {
   (byte, piece) = each((u8(0), -piece_bias), (u8(255), piece_bias - 1))
   digit: Digit = i16(each(-largest_digit, largest_digit))
   weights: Weights = [[[digit; 2]; digit_count]; tile_rows]
-  var totals = [Totals { tops: [0; total_count], wrapped: [0; total_count] }]
+  var totals = [Totals {}]
   add_tiles(
     List.filled(block_bytes, byte),
     List.filled(block_tiles, [weights; prime_count]),
@@ -55,4 +56,12 @@ test "the parts of a number add up to the whole" (cut: u16) {
   at = Int(cut) % bytes.size
   expect primes.add(reduce(primes, bytes[..at], 0), reduce(primes, bytes[at..], at))
     == plain_residues(primes, bytes)
+}
+
+test "a tally may be given whole tiles in runs that cross its blocks" {
+  bytes = noise(block_bytes + 10 * tile_bytes + 1, 1)
+  reducer = Reducer(fixed_primes(), bytes.size)
+  var tally = reducer.tally(0)
+  for run in bytes.chunks(7 * tile_bytes) { reducer.add(edit tally, run) }
+  expect reducer.total(tally) == plain_residues(reducer.primes, bytes)
 }
