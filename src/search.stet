@@ -4,9 +4,13 @@
 // modulo a number of about 124 bits. Dividing that by 2^64 again and again slides it down a word at
 // a time, and at position k it becomes d, which has only 64 bits. Anywhere else it's as good as
 // random, and hardly ever that small. The third prime then has to agree.
+//
+// The slide is only worked out exactly once in each stride, and where the sieve can't rule it out.
+import masks
 import parallel
 import ./modular { Modulus, Residue }
 import ./reducer { word_bytes }
+import ./sieve { Group, Pair, group_words }
 
 const word_base: i128 = 1 << 64
 
@@ -38,14 +42,12 @@ fn Clue.is_usable(self) -> Bool { @multiplier % @modulus.value != 0 }
 
 pub fn can_locate(clues: [Clue]) -> Bool { clues.count(clue => clue.is_usable()) >= 2 }
 
-// Each step of a slide waits for the last, so a core runs several side by side.
-const lanes = 4
+// The sieve's table for a stride takes 32 KiB, which stays in a core's nearest cache.
+const stride_words = 32 * group_words
 
-const lane_words = 1 << 14
-const job_words = lanes * lane_words
-
-// Jobs are run a round at a time, so that a search can stop early and needs no list of them all.
-const round_words = 64 * job_words
+// A search of any length has at most this many jobs, so it needs no more memory when it's long.
+const most_jobs = 1024
+const least_job_words = 64 * stride_words
 
 // Returns a correction to one of the first `words` words that explains every clue.
 pub fn locate(clues: [Clue], words: Position) -> Correction? {
@@ -56,39 +58,37 @@ pub fn locate(clues: [Clue], words: Position) -> Correction? {
   // No amount but zero is a multiple of both primes, and zero would be found at every position.
   if usable[0].discrepancy == 0 and usable[1].discrepancy == 0 { return none }
 
-  slide = Slide(usable[0], usable[1])
-  for start in 0..words by round_words {
-    end = min(start + round_words, words)
-    found = parallel.filled_by((end - start).ceil_div(job_words), job => {
-      first = start + job * job_words
-      locate_between(clues, slide, first, min(first + job_words, end))
-    })
+  slide = Slide(usable[0], usable[1], words)
+  job_words = max(words.ceil_div(most_jobs), least_job_words).round_up(stride_words)
+  jobs = List.filled_by(words.ceil_div(job_words), job => Job {
+    start: job * job_words,
+    end: min((job + 1) * job_words, words),
+  })
 
-    for each in found {
-      if each is not none { return each }
-    }
-  }
-
-  none
+  // This gives only the job's number, so that one job is run again.
+  first = try parallel.find_where(jobs, job => locate_in(job, clues, slide) is not none)
+  locate_in(jobs[first], clues, slide)
 }
 
-fn locate_between(clues: [Clue], slide: Slide, start: Position, end: Position) -> Correction? {
-  steps = (end - start).ceil_div(lanes)
-  var values = [i128(0); lanes]
-  for lane in 0..lanes { values[lane] = slide.at(start + lane * steps) }
+data Job { start: Position, end: Position }
 
-  for step in 0..steps {
-    for lane in 0..lanes {
-      if slide.may_be_small(values[lane]) {
-        position = start + lane * steps + step
-        if position < end and slide.amount(values[lane]) is some(amount) {
-          correction = Correction { position, amount }
+fn locate_in(job: Job, clues: [Clue], slide: Slide) -> Correction? {
+  var residues = slide.at(job.start), found = List.filled(slide.groups.size, u32(0))
+  for start in job.start..job.end by slide.stride() {
+    sieve.sift(slide.groups, residues, edit found)
+    for g, mask in found {
+      var suspects = u64(mask)
+      while suspects != 0 {
+        step = g * group_words + masks.first_set_bit(suspects)
+        suspects = masks.clear_first_set_bit(suspects)
+        if start + step < job.end and slide.amount(slide.down(residues, step)) is some(amount) {
+          correction = Correction { position: start + step, amount }
           if explains(correction, clues) { return correction }
         }
       }
-
-      values[lane] = slide.next(values[lane])
     }
+
+    residues = slide.down(residues, slide.stride())
   }
 
   none
@@ -101,62 +101,55 @@ fn explains(correction: Correction, clues: [Clue]) -> Bool {
   )
 }
 
-// A discrepancy modulo the product of two primes. Its values are from 0 up to that product.
+// A discrepancy modulo two primes, and the tables that slide it down.
 type Slide {
-  first: Clue,
-  second: Clue,
-  product: i128,
-  product_low: u64,
-  product_high: Int,
-  clearing_factor: u64,  // -1 / product, modulo 2^64
-} where 0 <= product_high < 1 << 60
-
-fn Slide.new(first: Clue, second: Clue) -> Slide {
-  product = i128(first.modulus.value) * second.modulus.value
-  product_low = u64.wrap(product)
-
-  // An odd number is its own inverse in the low three bits, and each of Newton's steps doubles
-  // that.
-  var inverse = product_low
-  for _ in 0..5 { inverse *%= 2 -% product_low *% inverse }
-
-  Slide {
-    first,
-    second,
-    product,
-    product_low,
-    product_high: Int(product >> 64),
-    clearing_factor: 0 -% inverse,
-  }
+  moduli: [Modulus; 2],
+  inverses: Pair,       // of each prime, modulo the other
+  missing: Pair,        // the value that would make up the discrepancy
+  factors: List<Pair>,  // to slide down each number of words, from none to a stride
+  groups: List<Group>,
 }
 
-// The discrepancy slid down by this many words, joined by the Chinese remainder theorem.
-fn Slide.at(self, position: Int) -> i128 {
-  (p, q) = (@first.modulus, @second.modulus)
-  (low, other) = (@first.slid_down(position), @second.slid_down(position))
-  high = q.multiply(q.subtract(other, low), q.inverse(p.value))
-  i128(high) * p.value + low
+// A search that's shorter than a stride gets only as much of the tables as it needs.
+fn Slide.new(first: Clue, second: Clue, words: Position) -> Slide {
+  (p, q) = (first.modulus, second.modulus)
+  moduli = [p, q]
+  inverses: Pair = [p.inverse(q.value), q.inverse(p.value)]
+  missing: Pair = [first.missing(), second.missing()]
+
+  stride = min(words.round_up(group_words), stride_words)
+  one_word: Pair = [p.inverse(p.reduce(word_base)), q.inverse(q.reduce(word_base))]
+  var factors: List<Pair> = [[1, 1]]
+  for step in 0..stride { factors.push(multiply(moduli, factors[step], one_word)) }
+
+  groups = factors[..stride].chunks(group_words).map(run => Group(moduli, inverses, run))
+  Slide { moduli, inverses, missing, factors, groups }
 }
 
-fn Clue.slid_down(self, position: Int) -> Residue {
-  scale = @modulus.multiply(@multiplier, @modulus.power(256, word_bytes * position))
-  @modulus.multiply(@discrepancy, @modulus.inverse(scale))
+fn Slide.stride(self) -> Int { @groups.size * group_words }
+
+fn Clue.missing(self) -> Residue {
+  @modulus.multiply(@discrepancy, @modulus.inverse(@multiplier))
 }
 
-// Slides down one more word, by adding the multiple of the product that clears the low word and
-// then dropping that word (Montgomery's reduction).
-inline fn Slide.next(self, value: i128) -> i128 {
-  low = u64.wrap(value)
-  multiple = low *% @clearing_factor
-  carry = Int(low != 0)
-  i128(multiple) * @product_high + multiple.mul_high(@product_low) + ((value >> 64) + carry)
+inline fn multiply(moduli: [Modulus; 2], a: Pair, b: Pair) -> Pair {
+  [moduli[0].multiply(a[0], b[0]), moduli[1].multiply(a[1], b[1])]
 }
 
-// A quick test that every value with an amount passes.
-inline fn Slide.may_be_small(self, value: i128) -> Bool {
-  high = Int(value >> 64)
-  high == 0 or high >= @product_high - 1
+// The missing value, slid down by this many words.
+fn Slide.at(self, position: Position) -> Pair {
+  ([p, q], [x, y]) = (@moduli, @factors[1])
+  multiply(@moduli, @missing, [p.power(x, position), q.power(y, position)])
 }
 
-// A value just under the product stands for a negative amount.
-fn Slide.amount(self, value: i128) -> Amount? { Amount.of(value) else Amount.of(value - @product) }
+inline fn Slide.down(self, residues: Pair, words: Int) -> Pair {
+  multiply(@moduli, residues, @factors[words])
+}
+
+// Joins the residues by the Chinese remainder theorem. A value just under the product of the primes
+// stands for a negative amount.
+fn Slide.amount(self, residues: Pair) -> Amount? {
+  ([p, q], [x, y]) = (@moduli, residues)
+  value = i128(q.multiply(q.subtract(y, x), @inverses[1])) * p.value + x
+  Amount.of(value) else Amount.of(value - i128(p.value) * q.value)
+}
