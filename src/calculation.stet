@@ -8,21 +8,33 @@ import ./search { Correction, Position }
 // All that's kept of a number: its size in bytes, and its residues.
 pub data Number { size: Size, residues: Residues }
 
-fn Number.words(self) -> Position { @size.ceil_div(word_bytes) }
+fn words_in(size: Size) -> Position { size.ceil_div(word_bytes) }
+
+fn Number.words(self) -> Position { words_in(@size) }
 
 fn Number.corrected(self, correction: Correction, primes: Primes) -> Number {
   claim every i, modulus in primes.moduli {
     result.residues[i] == (@residues[i] + correction.value()).floor_mod(modulus.value)
   }
 
-  change = primes.residues((_, modulus) => correction.residue(modulus))
-  Number { ..self, residues: primes.add(@residues, change) }
+  Number { ..self, residues: primes.add(@residues, residues_of(correction, primes)) }
+}
+
+fn residues_of(correction: Correction, primes: Primes) -> Residues {
+  claim every i, modulus in primes.moduli {
+    result[i] == correction.value().floor_mod(modulus.value)
+  }
+
+  primes.residues((_, modulus) => correction.residue(modulus))
 }
 
 pub type Calculation =
-  | sum(a: Number, b: Number, sum: Number)
+  | sum(Sum)
   | product(a: Number, b: Number, product: Number)
   | division(Division)
+
+// A sum's three numbers are reduced together, which gives the residues of sum - a - b.
+pub data Sum { a_size: Size, b_size: Size, sum_size: Size, excess: Residues }
 
 // It's correct if dividend = quotient * divisor + remainder, and the remainder is below the
 // divisor.
@@ -40,7 +52,7 @@ pub type Part = answer | remainder
 
 pub fn Calculation.kind(self) -> Str {
   match self {
-    :sum(_, _, _) => "sum"
+    :sum(_) => "sum"
     :product(_, _, _) => "product"
     :division(_) => "division"
   }
@@ -49,7 +61,8 @@ pub fn Calculation.kind(self) -> Str {
 // The size in bytes of all its numbers together.
 pub fn Calculation.total_size(self) -> Int {
   match self {
-    :sum(a, b, c) | :product(a, b, c) => a.size + b.size + c.size
+    :sum(s) => s.a_size + s.b_size + s.sum_size
+    :product(a, b, c) => a.size + b.size + c.size
     :division(d) => d.dividend.size + d.divisor.size + d.quotient.size + d.remainder.size
   }
 }
@@ -57,7 +70,7 @@ pub fn Calculation.total_size(self) -> Int {
 // The equation's known side minus its claimed side, worked out from their residues for prime i.
 pub spec fn Calculation.shortfall(self, i: PrimeIndex) -> Int {
   match self {
-    :sum(a, b, sum) => a.residues[i] + b.residues[i] - sum.residues[i]
+    :sum(s) => -s.excess[i]
     :product(a, b, product) => a.residues[i] * b.residues[i] - product.residues[i]
     :division(d) => d.dividend.residues[i]
       - d.quotient.residues[i] * d.divisor.residues[i]
@@ -67,10 +80,10 @@ pub spec fn Calculation.shortfall(self, i: PrimeIndex) -> Int {
 
 // What the claimed side of the equation lacks, modulo prime i.
 pub fn Calculation.discrepancy(self, i: PrimeIndex, modulus: Modulus) -> Residue {
-  claim result == @shortfall(i).floor_mod(modulus.value)
+  tested claim result == @shortfall(i).floor_mod(modulus.value)
 
   match self {
-    :sum(a, b, sum) => modulus.subtract(modulus.add(a.residues[i], b.residues[i]), sum.residues[i])
+    :sum(s) => modulus.subtract(0, s.excess[i])
     :product(a, b, product) =>
       modulus.subtract(modulus.multiply(a.residues[i], b.residues[i]), product.residues[i])
     :division(d) => {
@@ -109,7 +122,7 @@ pub fn Calculation.suspects(self) -> List<Part> {
 // top word that became zero may not have been written to the file.
 pub fn Calculation.words(self, part: Part) -> Position {
   match self {
-    :sum(a, b, sum) => max(sum.words(), max(a.words(), b.words()) + 1)
+    :sum(s) => max(words_in(s.sum_size), words_in(max(s.a_size, s.b_size)) + 1)
     :product(a, b, product) => max(product.words(), a.words() + b.words())
     :division(d) => match part {
       :answer => max(d.quotient.words(), d.dividend.words())
@@ -136,7 +149,7 @@ pub fn Calculation.corrected(
   }
 
   match self {
-    :sum(a, b, sum) => :sum(a, b, sum.corrected(correction, primes))
+    :sum(s) => :sum(Sum { ..s, excess: primes.add(s.excess, residues_of(correction, primes)) })
     :product(a, b, product) => :product(a, b, product.corrected(correction, primes))
     :division(d) => :division(match part {
       :answer => Division { ..d, quotient: d.quotient.corrected(correction, primes) }
@@ -146,13 +159,17 @@ pub fn Calculation.corrected(
 }
 
 // Whether these are the residues of `value`, which may be of any size.
+spec fn stand_for(residues: Residues, value: Int, primes: Primes) -> Bool {
+  every i, modulus in primes.moduli { residues[i] == value.floor_mod(modulus.value) }
+}
+
 spec fn Number.stands_for(self, value: Int, primes: Primes) -> Bool {
   value >= 0 and every i, modulus in primes.moduli { @residues[i] == value % modulus.value }
 }
 
-pub proof fn correct_sum_passes(primes: Primes, a: Number, b: Number, sum: Number, x: Int, y: Int) {
-  require a.stands_for(x, primes), b.stands_for(y, primes), sum.stands_for(x + y, primes)
-  claim Calculation.sum(a, b, sum).passes(primes)
+pub proof fn correct_sum_passes(primes: Primes, s: Sum, x: Int, y: Int, sum: Int) {
+  require sum == x + y, stand_for(s.excess, sum - x - y, primes)
+  claim Calculation.sum(s).passes(primes)
 }
 
 pub proof fn correct_product_passes(

@@ -1,12 +1,12 @@
 import big { Nat }
-import ./samples { bytes_of, fixed_primes, number, prime_values, value_of }
+import ./samples { bytes_of, fixed_primes, number, plain_sum, prime_values, value_of }
 
 test "a sum or a product passes just when it's right" (a: List<u8>, b: List<u8>, error: u64) {
   primes = fixed_primes()
   (x, y) = (number(primes, a), number(primes, b))
-  sum = number(primes, bytes_of(value_of(a).add(value_of(b)).add(Nat.from_u64(error))))
+  sum = bytes_of(value_of(a).add(value_of(b)).add(Nat.from_u64(error)))
   product = number(primes, bytes_of(value_of(a).mul(value_of(b)).add(Nat.from_u64(error))))
-  expect Calculation.sum(x, y, sum).passes(primes) == (error == 0)
+  expect Calculation.sum(plain_sum(primes, a, b, sum)).passes(primes) == (error == 0)
   expect Calculation.product(x, y, product).passes(primes) == (error == 0)
 }
 
@@ -18,6 +18,5 @@ test "any one prime is enough to show that a result is wrong" {
     if value != witness { error = error.mul(Nat.from_u64(u64(value))) }
   }
 
-  nothing = number(primes, [])
-  expect not Calculation.sum(nothing, nothing, number(primes, bytes_of(error))).passes(primes)
+  expect not Calculation.sum(plain_sum(primes, [], [], bytes_of(error))).passes(primes)
 }

@@ -1,11 +1,13 @@
 // The files that hold the numbers. They're only ever opened for reading.
 import cores
 import io
-import ./calculation { Division, Number }
+import ./calculation { Division, Number, Sum }
 import ./comparison { Comparison }
-import ./primes { Primes, Residues, zero }
+import ./modular { Residue }
+import ./primes { Primes, Residues, prime_count, zero }
 import ./reducer { Reducer, Tally, tile_bytes, word_bytes }
 import ./search { Position }
+import ./subtraction { Borrow, subtract }
 
 // A chunk is read at once, and stays in a core's cache while it's reduced.
 const chunk_bytes = 64 * tile_bytes
@@ -75,6 +77,40 @@ fn Input.add_chunk(self, offset: Size, edit buffer: [u8], edit tally: Tally, red
   reducer.add(edit tally, buffer[..count])
 }
 
+// The three files are read in step, so that they can share one reduction.
+pub fn reduce_sum(a: Input, b: Input, sum: Input, reducer: Reducer) -> Sum {
+  excess = fold_spans(
+    max(max(a.size, b.size), sum.size),
+    zero,
+    span => reduce_sum_span(a, b, sum, span, reducer),
+    (total, part) => reducer.primes.add(total, part),
+  )
+
+  Sum { a_size: a.size, b_size: b.size, sum_size: sum.size, excess }
+}
+
+fn reduce_sum_span(a: Input, b: Input, sum: Input, span: Span, reducer: Reducer) -> Residues {
+  var excess = span.buffer(), operand = span.buffer(), tally = reducer.tally(span.start)
+  var a_borrow: Borrow = 0, b_borrow: Borrow = 0
+  for offset in span.start..span.end by chunk_bytes {
+    size = span.chunk_size(offset)
+    _ = sum.read(offset, edit excess[..size])
+    if a.reaches(span) {
+      _ = a.read(offset, edit operand[..size])
+      a_borrow = subtract(edit excess[..size], operand[..size], a_borrow)
+    }
+
+    if b.reaches(span) {
+      _ = b.read(offset, edit operand[..size])
+      b_borrow = subtract(edit excess[..size], operand[..size], b_borrow)
+    }
+
+    reducer.add(edit tally, excess[..size])
+  }
+
+  span.repay(reducer.total(tally), Int(a_borrow + b_borrow), reducer.primes)
+}
+
 // The divisor and the remainder are read in step, so that one pass can also compare them.
 pub fn reduce_division(
   dividend: Input,
@@ -136,11 +172,20 @@ fn reduce_pair_span(divisor: Input, remainder: Input, span: Span, reducer: Reduc
   }
 }
 
+// It's made of whole tiles, so it may run past the end of every file.
 data Span { start: Size, end: Size } where start <= end
 
-// Room for a chunk of the span, in whole words.
-fn Span.buffer(self) -> List<u8> {
-  List.filled(min(@end - @start, chunk_bytes).round_up(word_bytes), u8(0))
+fn Input.reaches(self, span: Span) -> Bool { @size > span.start }
+
+fn Span.chunk_size(self, offset: Size) -> Size { min(@end - offset, chunk_bytes) }
+
+// Room for any chunk of the span.
+fn Span.buffer(self) -> List<u8> { List.filled(@chunk_size(@start), u8(0)) }
+
+// Takes off what subtractions in the span have borrowed from the byte after it.
+fn Span.repay(self, residues: Residues, borrows: Residue, primes: Primes) -> Residues {
+  if borrows == 0 { return residues }
+  primes.subtract(residues, primes.multiply(primes.place_value(@end), [borrows; prime_count]))
 }
 
 // Cuts the next span off the start of this one.
@@ -159,7 +204,7 @@ inline fn fold_spans<S: Copy + Owned>(
   join: concurrent fn(S, S) -> S,
 ) -> S {
   (total, _) = cores.fold_stream(
-    Span { start: 0, end: size },
+    Span { start: 0, end: size.round_up(tile_bytes) },
     Span.next,
     :in_order,
     empty,

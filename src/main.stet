@@ -2,7 +2,7 @@
 import cli
 import io
 import ./calculation { Calculation, Part }
-import ./input { Input, reduce_division }
+import ./input { Input, reduce_division, reduce_sum }
 import ./primes { Primes }
 import ./reducer { Reducer }
 import ./report
@@ -42,7 +42,7 @@ table file_index(part: Part) -> Int {
 fn read_calculation(command: Command, inputs: [Input], reducer: Reducer) -> Calculation {
   (a, b, answer) = (inputs[0], inputs[1], inputs[2])
   match command {
-    :sum(_, _, _) => :sum(a.reduce(reducer), b.reduce(reducer), answer.reduce(reducer))
+    :sum(_, _, _) => :sum(reduce_sum(a, b, answer, reducer))
     :product(_, _, _) => :product(a.reduce(reducer), b.reduce(reducer), answer.reduce(reducer))
     :division(_, _, _, _) => :division(reduce_division(a, b, answer, inputs[3], reducer))
   }

@@ -73,6 +73,10 @@ pub fn Primes.add(self, a: Residues, b: Residues) -> Residues {
   @residues((i, modulus) => modulus.add(a[i], b[i]))
 }
 
+pub fn Primes.subtract(self, a: Residues, b: Residues) -> Residues {
+  @residues((i, modulus) => modulus.subtract(a[i], b[i]))
+}
+
 pub fn Primes.multiply(self, a: Residues, b: Residues) -> Residues {
   @residues((i, modulus) => modulus.multiply(a[i], b[i]))
 }

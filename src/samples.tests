@@ -1,7 +1,7 @@
 // Fixed primes, sample data and plain arithmetic that the tests share.
 import big { Nat }
 import random
-import ./calculation { Number }
+import ./calculation { Number, Sum }
 import ./modular { ModulusValue }
 import ./primes { Primes, Residues }
 
@@ -41,6 +41,13 @@ pub fn bytes_of(value: Nat) -> List<u8> { value.bytes().reversed() }
 
 pub fn number(primes: Primes, bytes: [u8]) -> Number {
   Number { size: bytes.size, residues: plain_residues(primes, bytes) }
+}
+
+// A sum, with each of its numbers reduced by itself.
+pub fn plain_sum(primes: Primes, a: [u8], b: [u8], sum: [u8]) -> Sum {
+  operands = primes.add(plain_residues(primes, a), plain_residues(primes, b))
+  excess = primes.subtract(plain_residues(primes, sum), operands)
+  Sum { a_size: a.size, b_size: b.size, sum_size: sum.size, excess }
 }
 
 // A word of a number, which is zero past the end of its file.

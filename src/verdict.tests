@@ -2,7 +2,7 @@ import big { Nat }
 import ./calculation { Division }
 import ./comparison { Comparison }
 import ./samples {
-  bytes_of, fixed_primes, number, prime_values, value_of, with_word, word_of, words,
+  bytes_of, fixed_primes, number, plain_sum, prime_values, value_of, with_word, word_of, words,
 }
 
 type Operation = sum | product
@@ -16,10 +16,9 @@ fn Operation.answer(self, a: [u8], b: [u8]) -> List<u8> {
 
 fn Operation.verdict(self, a: [u8], b: [u8], claimed: [u8]) -> Verdict {
   primes = fixed_primes()
-  (x, y, z) = (number(primes, a), number(primes, b), number(primes, claimed))
   calculation: Calculation = match self {
-    :sum => :sum(x, y, z)
-    :product => :product(x, y, z)
+    :sum => :sum(plain_sum(primes, a, b, claimed))
+    :product => :product(number(primes, a), number(primes, b), number(primes, claimed))
   }
 
   judge(calculation, primes, (_, position) => word_of(claimed, position))
