@@ -36,13 +36,14 @@ pub type Calculation =
 // A sum's three numbers are reduced together, which gives the residues of sum - a - b.
 pub data Sum { a_size: Size, b_size: Size, sum_size: Size, excess: Residues }
 
-// It's correct if dividend = quotient * divisor + remainder, and the remainder is below the
-// divisor.
+// It's correct if dividend - remainder = quotient * divisor, and the remainder is below the
+// divisor. The dividend and the remainder are reduced together.
 pub data Division {
-  dividend: Number,
+  dividend_size: Size,
+  remainder_size: Size,
+  difference: Residues,  // of dividend - remainder
   divisor: Number,
   quotient: Number,
-  remainder: Number,
   remainder_to_divisor: Comparison,
   divisor_is_zero: Bool,
 }
@@ -63,7 +64,7 @@ pub fn Calculation.total_size(self) -> Int {
   match self {
     :sum(s) => s.a_size + s.b_size + s.sum_size
     :product(a, b, c) => a.size + b.size + c.size
-    :division(d) => d.dividend.size + d.divisor.size + d.quotient.size + d.remainder.size
+    :division(d) => d.dividend_size + d.divisor.size + d.quotient.size + d.remainder_size
   }
 }
 
@@ -72,9 +73,7 @@ pub spec fn Calculation.shortfall(self, i: PrimeIndex) -> Int {
   match self {
     :sum(s) => -s.excess[i]
     :product(a, b, product) => a.residues[i] * b.residues[i] - product.residues[i]
-    :division(d) => d.dividend.residues[i]
-      - d.quotient.residues[i] * d.divisor.residues[i]
-      - d.remainder.residues[i]
+    :division(d) => d.difference[i] - d.quotient.residues[i] * d.divisor.residues[i]
   }
 }
 
@@ -88,7 +87,7 @@ pub fn Calculation.discrepancy(self, i: PrimeIndex, modulus: Modulus) -> Residue
       modulus.subtract(modulus.multiply(a.residues[i], b.residues[i]), product.residues[i])
     :division(d) => {
       multiple = modulus.multiply(d.quotient.residues[i], d.divisor.residues[i])
-      modulus.subtract(d.dividend.residues[i], modulus.add(multiple, d.remainder.residues[i]))
+      modulus.subtract(d.difference[i], multiple)
     }
   }
 }
@@ -125,8 +124,8 @@ pub fn Calculation.words(self, part: Part) -> Position {
     :sum(s) => max(words_in(s.sum_size), words_in(max(s.a_size, s.b_size)) + 1)
     :product(a, b, product) => max(product.words(), a.words() + b.words())
     :division(d) => match part {
-      :answer => max(d.quotient.words(), d.dividend.words())
-      :remainder => max(d.remainder.words(), d.divisor.words())
+      :answer => max(d.quotient.words(), words_in(d.dividend_size))
+      :remainder => max(words_in(d.remainder_size), d.divisor.words())
     }
   }
 }
@@ -153,7 +152,10 @@ pub fn Calculation.corrected(
     :product(a, b, product) => :product(a, b, product.corrected(correction, primes))
     :division(d) => :division(match part {
       :answer => Division { ..d, quotient: d.quotient.corrected(correction, primes) }
-      :remainder => Division { ..d, remainder: d.remainder.corrected(correction, primes) }
+      :remainder => Division {
+        ..d,
+        difference: primes.subtract(d.difference, residues_of(correction, primes)),
+      }
     })
   }
 }
@@ -185,8 +187,8 @@ pub proof fn correct_product_passes(
 }
 
 pub proof fn correct_division_passes(primes: Primes, d: Division, x: Int, y: Int) {
-  require y > 0, d.dividend.stands_for(x, primes), d.divisor.stands_for(y, primes)
-  require d.quotient.stands_for(x / y, primes), d.remainder.stands_for(x % y, primes)
+  require x >= 0, y > 0, stand_for(d.difference, x - x % y, primes)
+  require d.divisor.stands_for(y, primes), d.quotient.stands_for(x / y, primes)
   require d.remainder_to_divisor.is_less()
   claim Calculation.division(d).passes(primes)
 }

@@ -5,7 +5,7 @@ import ./calculation { Division, Number, Sum }
 import ./comparison { Comparison }
 import ./modular { Residue }
 import ./primes { Primes, Residues, prime_count, zero }
-import ./reducer { Reducer, Tally, tile_bytes, word_bytes }
+import ./reducer { Reducer, tile_bytes, word_bytes }
 import ./search { Position }
 import ./subtraction { Borrow, subtract }
 
@@ -34,20 +34,18 @@ pub fn Input.check_unchanged(self) {
   if @file.stat() != @when_opened { fail @file.error(:changed) }
 }
 
-// Fills the buffer with the number's bytes, which are zero past the end of its file. Returns how
-// many came from the file.
-fn Input.read(self, offset: Int, edit buffer: [u8]) -> Size {
+// Fills the buffer with the number's bytes, which are zero past the end of its file.
+fn Input.read(self, offset: Int, edit buffer: [u8]) {
   require offset >= 0
 
   count = (@size - offset).clamp(0, buffer.size)
   if @file.read_at(offset, edit buffer[..count]) < count { fail @file.error(:changed) }
   buffer[count..].fill(0)
-  count
 }
 
 pub fn Input.word(self, position: Position) -> u64 {
   var bytes = [u8(0); word_bytes]
-  _ = @read(position * word_bytes, edit bytes)
+  @read(position * word_bytes, edit bytes)
   bytes.load_le64(0)
 }
 
@@ -65,16 +63,12 @@ pub fn Input.reduce(self, reducer: Reducer) -> Number {
 fn Input.reduce_span(self, span: Span, reducer: Reducer) -> Residues {
   var buffer = span.buffer(), tally = reducer.tally(span.start)
   for offset in span.start..span.end by chunk_bytes {
-    @add_chunk(offset, edit buffer, edit tally, reducer)
+    edit chunk = buffer[..span.chunk_size(offset)]
+    @read(offset, edit chunk)
+    reducer.add(edit tally, chunk)
   }
 
   reducer.total(tally)
-}
-
-// Leaves the chunk's bytes in the buffer.
-fn Input.add_chunk(self, offset: Size, edit buffer: [u8], edit tally: Tally, reducer: Reducer) {
-  count = @read(offset, edit buffer)
-  reducer.add(edit tally, buffer[..count])
 }
 
 // The three files are read in step, so that they can share one reduction.
@@ -94,14 +88,14 @@ fn reduce_sum_span(a: Input, b: Input, sum: Input, span: Span, reducer: Reducer)
   var a_borrow: Borrow = 0, b_borrow: Borrow = 0
   for offset in span.start..span.end by chunk_bytes {
     size = span.chunk_size(offset)
-    _ = sum.read(offset, edit excess[..size])
+    sum.read(offset, edit excess[..size])
     if a.reaches(span) {
-      _ = a.read(offset, edit operand[..size])
+      a.read(offset, edit operand[..size])
       a_borrow = subtract(edit excess[..size], operand[..size], a_borrow)
     }
 
     if b.reaches(span) {
-      _ = b.read(offset, edit operand[..size])
+      b.read(offset, edit operand[..size])
       b_borrow = subtract(edit excess[..size], operand[..size], b_borrow)
     }
 
@@ -111,7 +105,8 @@ fn reduce_sum_span(a: Input, b: Input, sum: Input, span: Span, reducer: Reducer)
   span.repay(reducer.total(tally), Int(a_borrow + b_borrow), reducer.primes)
 }
 
-// The divisor and the remainder are read in step, so that one pass can also compare them.
+// The remainder is read in step with the divisor, to compare them, and with the dividend, to share
+// its reduction.
 pub fn reduce_division(
   dividend: Input,
   divisor: Input,
@@ -119,57 +114,74 @@ pub fn reduce_division(
   remainder: Input,
   reducer: Reducer,
 ) -> Division {
-  pair = fold_spans(
-    max(divisor.size, remainder.size),
-    Pair {},
-    span => reduce_pair_span(divisor, remainder, span, reducer),
+  whole = fold_spans(
+    max(max(dividend.size, divisor.size), remainder.size),
+    DivisionPart {},
+    span => reduce_division_span(dividend, divisor, remainder, span, reducer),
     (total, part) => total.join(part, reducer.primes),
   )
 
   Division {
-    dividend: dividend.reduce(reducer),
-    divisor: Number { size: divisor.size, residues: pair.divisor },
+    dividend_size: dividend.size,
+    remainder_size: remainder.size,
+    difference: whole.difference,
+    divisor: Number { size: divisor.size, residues: whole.divisor },
     quotient: quotient.reduce(reducer),
-    remainder: Number { size: remainder.size, residues: pair.remainder },
-    remainder_to_divisor: pair.comparison,
-    divisor_is_zero: pair.divisor_is_zero,
+    remainder_to_divisor: whole.comparison,
+    divisor_is_zero: whole.divisor_is_zero,
   }
 }
 
-// What's known of a run of the divisor's words, and of the same run of the remainder's.
-data Pair {
+// What's known of a run of words, from the dividend, the divisor and the remainder.
+data DivisionPart {
+  difference: Residues = zero,
   divisor: Residues = zero,
-  remainder: Residues = zero,
   comparison: Comparison = Comparison.equal(),
   divisor_is_zero: Bool = true,
 }
 
-fn Pair.join(self, higher: Pair, primes: Primes) -> Pair {
-  Pair {
+fn DivisionPart.join(self, higher: DivisionPart, primes: Primes) -> DivisionPart {
+  DivisionPart {
+    difference: primes.add(@difference, higher.difference),
     divisor: primes.add(@divisor, higher.divisor),
-    remainder: primes.add(@remainder, higher.remainder),
     comparison: @comparison.join(higher.comparison),
     divisor_is_zero: @divisor_is_zero and higher.divisor_is_zero,
   }
 }
 
-fn reduce_pair_span(divisor: Input, remainder: Input, span: Span, reducer: Reducer) -> Pair {
-  var divisor_bytes = span.buffer(), divisor_tally = reducer.tally(span.start)
-  var remainder_bytes = span.buffer(), remainder_tally = reducer.tally(span.start)
-  var comparison = Comparison.equal(), divisor_is_zero = true
-  for offset in span.start..span.end by chunk_bytes {
-    divisor.add_chunk(offset, edit divisor_bytes, edit divisor_tally, reducer)
-    remainder.add_chunk(offset, edit remainder_bytes, edit remainder_tally, reducer)
-    comparison = comparison.join(Comparison.of(remainder_bytes, divisor_bytes, offset / word_bytes))
-    divisor_is_zero = divisor_is_zero and divisor_bytes.all(byte => byte == 0)
+fn reduce_division_span(
+  dividend: Input,
+  divisor: Input,
+  remainder: Input,
+  span: Span,
+  reducer: Reducer,
+) -> DivisionPart {
+  if not divisor.reaches(span) and not remainder.reaches(span) {
+    return DivisionPart { difference: dividend.reduce_span(span, reducer) }
   }
 
-  Pair {
-    divisor: reducer.total(divisor_tally),
-    remainder: reducer.total(remainder_tally),
-    comparison,
-    divisor_is_zero,
+  var buffer = span.buffer(), remainder_buffer = span.buffer()
+  var difference_tally = reducer.tally(span.start), divisor_tally = reducer.tally(span.start)
+  var part = DivisionPart {}, borrow: Borrow = 0
+  for offset in span.start..span.end by chunk_bytes {
+    edit chunk = buffer[..span.chunk_size(offset)]
+    edit remainder_chunk = remainder_buffer[..chunk.size]
+    divisor.read(offset, edit chunk)
+    reducer.add(edit divisor_tally, chunk)
+    part.divisor_is_zero = part.divisor_is_zero and chunk.all(byte => byte == 0)
+
+    remainder.read(offset, edit remainder_chunk)
+    part.comparison =
+      part.comparison.join(Comparison.of(remainder_chunk, chunk, offset / word_bytes))
+
+    dividend.read(offset, edit chunk)
+    borrow = subtract(edit chunk, remainder_chunk, borrow)
+    reducer.add(edit difference_tally, chunk)
   }
+
+  part.divisor = reducer.total(divisor_tally)
+  part.difference = span.repay(reducer.total(difference_tally), Int(borrow), reducer.primes)
+  part
 }
 
 // It's made of whole tiles, so it may run past the end of every file.

@@ -1,6 +1,6 @@
 import io
 import system { FakeDisk }
-import ./samples { fixed_primes, noise, number, plain_sum }
+import ./samples { fixed_primes, noise, number, plain_difference, plain_sum }
 
 with Fs, Disk, FileInfo, FileControl = FakeDisk.new()
 
@@ -52,11 +52,28 @@ test "a divisor and a remainder of different sizes are compared across chunks an
 
   smaller = reduce_division(short, long, short, short, reducer)
   expect smaller.remainder_to_divisor.is_less() and not smaller.divisor_is_zero
-  expect smaller.divisor == long.reduce(reducer) and smaller.remainder == short.reduce(reducer)
+  expect smaller.divisor == long.reduce(reducer) and smaller.difference == zero
 
   larger = reduce_division(short, short, short, long, reducer)
   expect not larger.remainder_to_divisor.is_less() and not larger.divisor_is_zero
+  expect larger.difference == plain_difference(reducer.primes, [9, 9], long_bytes)
   expect larger.remainder_to_divisor.is_less_with(long_bytes.size / word_bytes, 1, 0)
+}
+
+test "any dividend and remainder reduce together as they do apart" (a: List<u8>, d: List<u8>) {
+  reducer = Reducer(fixed_primes(), a.size + d.size + 1)
+  one = input_of("b", [1])
+  expect reduce_division(input_of("a", a), one, one, input_of("d", d), reducer).difference
+    == plain_difference(reducer.primes, a, d)
+}
+
+test "a remainder's borrow reaches the spans that have only the dividend" {
+  set_time_limit(120s)
+  reducer = Reducer(fixed_primes(), span_bytes)
+  bytes = List.filled(span_bytes, u8(0)) + [1]
+  short = input_of("short", [9, 9])
+  expect reduce_division(input_of("long", bytes), short, short, short, reducer).difference
+    == plain_difference(reducer.primes, bytes, [9, 9])
 }
 
 test "a file that shrinks isn't taken for a smaller number" {

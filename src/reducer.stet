@@ -153,7 +153,7 @@ pub type Tally {
   place_value: Residues,  // of this block
   tiles: Size = 0,        // how many this block has so far
   totals: List<Totals>,   // An array here wouldn't be aligned for vectors, which costs a tenth.
-} where totals.size == prime_count
+} where tiles <= block_tiles, totals.size == prime_count
 
 // Returns an empty tally, for bytes that start at this offset of their number.
 pub fn Reducer.tally(self, offset: Size) -> Tally {
@@ -164,32 +164,26 @@ pub fn Reducer.tally(self, offset: Size) -> Tally {
   }
 }
 
-// Adds the next bytes. If they end inside a tile, the rest of that tile counts as zeros.
+// Adds the next bytes, which are whole tiles.
 pub fn Reducer.add(self, edit tally: Tally, bytes: [u8]) {
-  var at: Size = 0
-  while bytes.size - at >= tile_bytes {
-    tiles = min((bytes.size - at) / tile_bytes, block_tiles - tally.tiles)
-    @add_to_block(edit tally, bytes[at..at + tiles * tile_bytes])
-    at += tiles * tile_bytes
-  }
+  require bytes.size % tile_bytes == 0
 
-  if at < bytes.size {
-    var padded = [u8(0); tile_bytes]
-    padded[..bytes.size - at].copy_from(bytes[at..])
-    @add_to_block(edit tally, padded)
+  var at: Size = 0
+  while at < bytes.size {
+    if tally.tiles == block_tiles { @start_block(edit tally) }
+    tiles = min((bytes.size - at) / tile_bytes, block_tiles - tally.tiles)
+    end = at + tiles * tile_bytes
+    add_tiles(bytes[at..end], @weights[tally.tiles..tally.tiles + tiles], edit tally.totals)
+    at = end
+    tally.tiles += tiles
   }
 }
 
-fn Reducer.add_to_block(self, edit tally: Tally, bytes: [u8]) {
-  end = tally.tiles + bytes.size / tile_bytes
-  add_tiles(bytes, @weights[tally.tiles..end], edit tally.totals)
-  tally.tiles = end
-  if end == block_tiles {
-    tally.finished = @total(tally)
-    tally.place_value = @primes.multiply(tally.place_value, @block_value)
-    tally.tiles = 0
-    tally.totals.fill(Totals {})
-  }
+fn Reducer.start_block(self, edit tally: Tally) {
+  tally.finished = @total(tally)
+  tally.place_value = @primes.multiply(tally.place_value, @block_value)
+  tally.tiles = 0
+  tally.totals.fill(Totals {})
 }
 
 pub fn Reducer.total(self, tally: Tally) -> Residues {

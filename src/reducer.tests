@@ -1,9 +1,13 @@
 import ./samples { fixed_primes, noise, plain_residues }
 
+fn padded(bytes: [u8]) -> List<u8> {
+  bytes + List.filled(bytes.size.round_up(tile_bytes) - bytes.size, u8(0))
+}
+
 fn reduce(primes: Primes, bytes: [u8], offset: Size) -> Residues {
   reducer = Reducer(primes, bytes.size)
   var tally = reducer.tally(offset)
-  reducer.add(edit tally, bytes)
+  reducer.add(edit tally, padded(bytes))
   reducer.total(tally)
 }
 
@@ -62,6 +66,6 @@ test "a tally may be given whole tiles in runs that cross its blocks" {
   bytes = noise(block_bytes + 10 * tile_bytes + 1, 1)
   reducer = Reducer(fixed_primes(), bytes.size)
   var tally = reducer.tally(0)
-  for run in bytes.chunks(7 * tile_bytes) { reducer.add(edit tally, run) }
+  for run in padded(bytes).chunks(7 * tile_bytes) { reducer.add(edit tally, run) }
   expect reducer.total(tally) == plain_residues(reducer.primes, bytes)
 }

@@ -43,6 +43,10 @@ pub fn number(primes: Primes, bytes: [u8]) -> Number {
   Number { size: bytes.size, residues: plain_residues(primes, bytes) }
 }
 
+pub fn plain_difference(primes: Primes, a: [u8], b: [u8]) -> Residues {
+  primes.subtract(plain_residues(primes, a), plain_residues(primes, b))
+}
+
 // A sum, with each of its numbers reduced by itself.
 pub fn plain_sum(primes: Primes, a: [u8], b: [u8], sum: [u8]) -> Sum {
   operands = primes.add(plain_residues(primes, a), plain_residues(primes, b))

@@ -2,7 +2,8 @@ import big { Nat }
 import ./calculation { Division }
 import ./comparison { Comparison }
 import ./samples {
-  bytes_of, fixed_primes, number, plain_sum, prime_values, value_of, with_word, word_of, words,
+  bytes_of, fixed_primes, number, plain_difference, plain_sum, prime_values, value_of, with_word,
+  word_of, words,
 }
 
 type Operation = sum | product
@@ -75,10 +76,11 @@ fn division_verdict(dividend: [u8], divisor: [u8], quotient: [u8], remainder: [u
   primes = fixed_primes()
   size = max(divisor.size, remainder.size) / 8 + 1
   division = Division {
-    dividend: number(primes, dividend),
+    dividend_size: dividend.size,
+    remainder_size: remainder.size,
+    difference: plain_difference(primes, dividend, remainder),
     divisor: number(primes, divisor),
     quotient: number(primes, quotient),
-    remainder: number(primes, remainder),
     remainder_to_divisor: Comparison.of(
       with_word(remainder, size, 0),
       with_word(divisor, size, 0),
