@@ -45,7 +45,7 @@ pub data Division {
   divisor: Number,
   quotient: Number,
   remainder_to_divisor: Comparison,
-  divisor_is_zero: Bool,
+  divisor_words: Position,  // not counting zeros at the top
 }
 
 // A number that was calculated, and so may be damaged. The answer is the sum, product or quotient.
@@ -124,7 +124,7 @@ pub fn Calculation.words(self, part: Part) -> Position {
     :sum(s) => max(words_in(s.sum_size), words_in(max(s.a_size, s.b_size)) + 1)
     :product(a, b, product) => max(product.words(), a.words() + b.words())
     :division(d) => match part {
-      :answer => max(d.quotient.words(), words_in(d.dividend_size))
+      :answer => max(d.quotient.words(), words_in(d.dividend_size) - d.divisor_words + 1)
       :remainder => max(words_in(d.remainder_size), d.divisor.words())
     }
   }

@@ -128,7 +128,7 @@ pub fn reduce_division(
     divisor: Number { size: divisor.size, residues: whole.divisor },
     quotient: quotient.reduce(reducer),
     remainder_to_divisor: whole.comparison,
-    divisor_is_zero: whole.divisor_is_zero,
+    divisor_words: whole.divisor_words,
   }
 }
 
@@ -137,7 +137,7 @@ data DivisionPart {
   difference: Residues = zero,
   divisor: Residues = zero,
   comparison: Comparison = Comparison.equal(),
-  divisor_is_zero: Bool = true,
+  divisor_words: Position = 0,  // up to its highest that isn't zero, if that's in the run
 }
 
 fn DivisionPart.join(self, higher: DivisionPart, primes: Primes) -> DivisionPart {
@@ -145,7 +145,7 @@ fn DivisionPart.join(self, higher: DivisionPart, primes: Primes) -> DivisionPart
     difference: primes.add(@difference, higher.difference),
     divisor: primes.add(@divisor, higher.divisor),
     comparison: @comparison.join(higher.comparison),
-    divisor_is_zero: @divisor_is_zero and higher.divisor_is_zero,
+    divisor_words: max(@divisor_words, higher.divisor_words),
   }
 }
 
@@ -168,7 +168,7 @@ fn reduce_division_span(
     edit remainder_chunk = remainder_buffer[..chunk.size]
     divisor.read(offset, edit chunk)
     reducer.add(edit divisor_tally, chunk)
-    part.divisor_is_zero = part.divisor_is_zero and chunk.all(byte => byte == 0)
+    if highest_word(chunk) is some(word) { part.divisor_words = offset / word_bytes + word + 1 }
 
     remainder.read(offset, edit remainder_chunk)
     part.comparison =
@@ -182,6 +182,15 @@ fn reduce_division_span(
   part.divisor = reducer.total(divisor_tally)
   part.difference = span.repay(reducer.total(difference_tally), Int(borrow), reducer.primes)
   part
+}
+
+// The position of the highest word that isn't zero.
+fn highest_word(bytes: [u8]) -> Position? {
+  for i in reverse 0..bytes.size / word_bytes {
+    if bytes.load_le64(i * word_bytes) != 0 { return i }
+  }
+
+  none
 }
 
 // It's made of whole tiles, so it may run past the end of every file.

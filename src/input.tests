@@ -51,11 +51,12 @@ test "a divisor and a remainder of different sizes are compared across chunks an
   long = input_of("long", long_bytes)
 
   smaller = reduce_division(short, long, short, short, reducer)
-  expect smaller.remainder_to_divisor.is_less() and not smaller.divisor_is_zero
+  expect smaller.remainder_to_divisor.is_less()
+    and smaller.divisor_words == long.size / word_bytes + 1
   expect smaller.divisor == long.reduce(reducer) and smaller.difference == zero
 
   larger = reduce_division(short, short, short, long, reducer)
-  expect not larger.remainder_to_divisor.is_less() and not larger.divisor_is_zero
+  expect not larger.remainder_to_divisor.is_less() and larger.divisor_words == 1
   expect larger.difference == plain_difference(reducer.primes, [9, 9], long_bytes)
   expect larger.remainder_to_divisor.is_less_with(long_bytes.size / word_bytes, 1, 0)
 }

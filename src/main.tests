@@ -107,6 +107,9 @@ test "a division's repair names the file that's damaged" with scenarios {
     quotient = check("division", [[100], [7], [15], [2]]).stdout
     expect quotient.contains("file      c\n") and quotient.contains("as bytes  0e 00")
 
+    padded_divisor = [u8(7)] + List.filled(2000, u8(0))
+    expect check("division", [[100], padded_divisor, [], [2]]).stdout.contains("as bytes  0e 00")
+
     remainder = check("division", [[100], [7], [14], [130]]).stdout
     expect remainder.contains("file      d\n") and remainder.contains("as bytes  02 00")
   })

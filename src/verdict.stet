@@ -38,7 +38,7 @@ pub fn judge<E>(
   }
 
   if calculation.passes(primes) { return :passes }
-  if calculation is :division(d) and d.divisor_is_zero { return :wrong(:zero_divisor) }
+  if calculation is :division(d) and d.divisor_words == 0 { return :wrong(:zero_divisor) }
   if calculation.balances(primes) { return :wrong(:oversized_remainder) }
 
   // The search isn't given the fresh primes, and gets only one try at passing them.

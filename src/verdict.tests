@@ -86,7 +86,7 @@ fn division_verdict(dividend: [u8], divisor: [u8], quotient: [u8], remainder: [u
       with_word(divisor, size, 0),
       0,
     ),
-    divisor_is_zero: value_of(divisor).is_zero(),
+    divisor_words: bytes_of(value_of(divisor)).size.ceil_div(8),
   }
 
   judge(:division(division), primes, (part, position) => {
@@ -118,6 +118,13 @@ test "any one damaged word of a quotient or a remainder is put right" (
     } else {
       :repairable(Repair { part, position, found, proposed })
     }
+}
+
+test "a quotient's top word is put back, however many zeros are above its divisor" {
+  dividend = words([0, 0, 0, 15])
+  divisor = words([0, 3]) + List.filled(each(0, 8, 40), u8(0))
+  expect division_verdict(dividend, divisor, [], [])
+    == :repairable(Repair { part: :answer, position: 2, found: 0, proposed: 5 })
 }
 
 test "every claim about a small division gets the right verdict" {
