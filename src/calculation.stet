@@ -17,15 +17,25 @@ fn Number.corrected(self, correction: Correction, primes: Primes) -> Number {
     result.residues[i] == (@residues[i] + correction.value()).floor_mod(modulus.value)
   }
 
-  Number { ..self, residues: primes.add(@residues, residues_of(correction, primes)) }
+  Number { ..self, residues: raised(@residues, correction, primes) }
 }
 
-fn residues_of(correction: Correction, primes: Primes) -> Residues {
+// The residues of a number once the correction is added to it.
+fn raised(residues: Residues, correction: Correction, primes: Primes) -> Residues {
   claim every i, modulus in primes.moduli {
-    result[i] == correction.value().floor_mod(modulus.value)
+    result[i] == (residues[i] + correction.value()).floor_mod(modulus.value)
   }
 
-  primes.residues((_, modulus) => correction.residue(modulus))
+  primes.add(residues, primes.residues((_, modulus) => correction.residue(modulus)))
+}
+
+// The residues of a number once the correction is taken off it.
+fn lowered(residues: Residues, correction: Correction, primes: Primes) -> Residues {
+  claim every i, modulus in primes.moduli {
+    result[i] == (residues[i] - correction.value()).floor_mod(modulus.value)
+  }
+
+  primes.subtract(residues, primes.residues((_, modulus) => correction.residue(modulus)))
 }
 
 pub type Calculation =
@@ -79,7 +89,7 @@ pub spec fn Calculation.shortfall(self, i: PrimeIndex) -> Int {
 
 // What the claimed side of the equation lacks, modulo prime i.
 pub fn Calculation.discrepancy(self, i: PrimeIndex, modulus: Modulus) -> Residue {
-  tested claim result == @shortfall(i).floor_mod(modulus.value)
+  claim result == @shortfall(i).floor_mod(modulus.value)
 
   match self {
     :sum(s) => modulus.subtract(0, s.excess[i])
@@ -148,14 +158,11 @@ pub fn Calculation.corrected(
   }
 
   match self {
-    :sum(s) => :sum(Sum { ..s, excess: primes.add(s.excess, residues_of(correction, primes)) })
+    :sum(s) => :sum(Sum { ..s, excess: raised(s.excess, correction, primes) })
     :product(a, b, product) => :product(a, b, product.corrected(correction, primes))
     :division(d) => :division(match part {
       :answer => Division { ..d, quotient: d.quotient.corrected(correction, primes) }
-      :remainder => Division {
-        ..d,
-        difference: primes.subtract(d.difference, residues_of(correction, primes)),
-      }
+      :remainder => Division { ..d, difference: lowered(d.difference, correction, primes) }
     })
   }
 }
