@@ -218,6 +218,7 @@ inline fn column_sums(pieces: [Row; tile_rows], weights: Weights) -> Sums {
   var sums: Sums = [[0; columns]; digit_count]
   for d in 0..digit_count { sums[d] = pair_products(pieces[0], weights[0][d]) }
   for row in 1..tile_rows {
+    // This is why a tile's sums fit in 32 bits, and need no guard.
     invariant every d in 0..digit_count { fits(sums[d], row) }
 
     for d in 0..digit_count {
