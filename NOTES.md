@@ -7,6 +7,9 @@
   whose writer died looks like a shorter number, which would get a correct calculation called wrong.
 - **May a division come without its remainder?** No, since a rounded quotient alone can't be checked
   from residues. An exact division takes an empty file as its remainder.
+- **Must each number be reduced by itself?** The spec says that they're reduced modulo the primes.
+  Terms that are only added or subtracted are combined first, which gives the same discrepancy. What's
+  left is always reduced, even though it's zero in a correct sum, since the spec calls for remainders.
 
 ## Rules that must always hold
 1. A correct calculation is never reported as wrong.

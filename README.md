@@ -51,29 +51,37 @@ To apply the repair, write those bytes into a copy, and check the copy.
     limbcheck product a b repaired
 
 ## How it works
+The terms that the equation only adds or subtracts are combined as they stream past, and reduced
+once. That's all three numbers of a sum, and a division's dividend and remainder.
+
 If word k is off by d, the two sides of the equation differ by d × 2^(64k), or for a quotient by that
 times the divisor. The search divides the difference by 2^64 once for each position, modulo three of
-the primes, until what's left fits in a word. It then reads that word again, and tries the repair on
-the other three primes, which it hasn't seen.
+the primes, until what's left fits in a word. A quick estimate rules out nearly every
+position, and the rest are worked out exactly. It then reads that word again, and tries the repair
+on the other three primes, which it hasn't seen.
 
-On four 2 GHz cores, with the files in the page cache, it checks 2 GiB in 0.35 s, or in 0.5 s with a
-repair. It took 70 s to repair a sum of 100 GiB, in sparse files. Each run used about 5 MB or less.
+On four shared cores with AVX-512, and 12 GiB of files in the page cache, it checks a sum in 1.0 s,
+and a product or a division in 1.3 s. Over half of that is the system copying the files out of its
+cache. A search adds up to 0.1 s. Each run used under 5 MB.
 
 ## What's proved, and what's tested
 Proved:
 - Reciprocal multiplication gives exact remainders for sums, differences, products and powers.
-- A correct sum or product of any size passes, given its numbers' true residues. So does a correct
-  division, given also that its remainder was found to be below its divisor.
+- A correct calculation of any size passes, given the true residues. For a product those are its
+  three numbers'. For a sum they're those of SUM - A - B. For a division they're those of the
+  divisor, the quotient and DIVIDEND - REMAINDER, and its remainder must have been found to be below
+  its divisor.
 - The program uses files only to read them. Its limits also refuse any write as it runs.
 
 Checked on every run, with a proof that the check can't be skipped:
 - A repair is offered only if it balances the equation modulo all six primes.
 
 Only tested:
-- Getting the residues from the files, and comparing a remainder with its divisor. Both are compared
-  with plain versions, and the built program with Python's arithmetic.
+- Getting those residues from the files, including the subtractions, and comparing a remainder with
+  its divisor. Each is compared with a plain version, and the built program with Python's arithmetic.
 - That the primes are prime and different, and that the three fresh ones can each reject a repair.
-- That one damaged word is found, and that a repaired remainder is below its divisor.
+- That one damaged word is found, so that the estimate never rules it out, and that a repaired
+  remainder is below its divisor.
 - That the report says what was decided, with the right odds, and that each file is streamed once.
 
 Memory use was measured by hand. `slow/huge.sh tmp/limbcheck` checks and repairs a 10 GiB product.
