@@ -1,6 +1,9 @@
 // These tests run the real main on a simulated machine.
+import big { Nat }
+import sim
+import system { FakeDisk, FakeEnv }
 import server/scenarios { CommandResult, read_file_bytes, run_command, write_file }
-import ./samples { bytes_of, value_of, with_word }
+import ./samples { bytes_of, prime_values, value_of, with_word }
 
 fn with_tool(scene: fn()) { scenarios.run(main, autostart: false, scene) }
 
@@ -139,4 +142,52 @@ test "whatever the disk does, a correct calculation isn't called wrong" with sce
     outcome = simulate(() => run_command("product a b c"))
     expect outcome.stdout == "" or outcome.stdout == passed("product", 95).stdout
   })
+}
+
+test "a file that changes during a run gets no verdict" with scenarios {
+  set_time_limit(120s)
+  name = each("a", "b", "c", "d")
+  changed: List<u8> = each([], [1], [1, 1])
+  with_tool(() => {
+    // The change comes before each of the run's file operations in turn, and lastly not at all.
+    var outcomes = List<CommandResult>(), verdict_on_changed = CommandResult {}
+    loop {
+      expect check("division", [[100], [7], [14], [2]]) == passed("division", 95)
+      scenarios.wait(1s)
+      (outcome, change) = sim.pause_at_file_operation(
+        outcomes.size + 1,
+        1m,
+        () => run_command("division a b c d"),
+        _ => write_file(name, changed),
+      )
+
+      outcomes.push(outcome)
+      if change is none { break }
+      verdict_on_changed = run_command("division a b c d")
+    }
+
+    // A change is only missed after the file's last look, and the run ends with those four looks.
+    expect outcomes.count(outcome => outcome == passed("division", 95)) <= 4
+    outcomes.dedup()
+    expect outcomes == [
+      verdict_on_changed,
+      trouble("\"{name}\": it has changed since it was read"),
+      passed("division", 95),
+    ]
+  })
+}
+
+test "each run draws new primes, so an error that hides from one run doesn't hide from the next"
+    with Env = FakeEnv { arguments: ["sum", "zero", "zero", "c"], trusts_arguments: true },
+      Fs, Disk, FileInfo, FileControl = FakeDisk.new() {
+  var error = Nat.from_u64(1)
+  for value in prime_values {
+    error = error.mul(Nat.from_u64(u64(value)))
+    Random.below.answer_next((value - (1 << 61)) / 2)
+  }
+
+  Fs.files["zero"] = []
+  Fs.files["c"] = bytes_of(error)
+  expect main() == exit_passed
+  expect main() == exit_wrong
 }
