@@ -1,0 +1,58 @@
+#!/usr/bin/env python3
+"""Checks that the built program's memory doesn't grow with its files, which are sparse."""
+import ctypes
+import os
+import subprocess
+
+MIB = 1 << 20
+PR_SET_CHILD_SUBREAPER = 36
+
+
+def save(name, bytes_at):
+    with open(name, "wb") as file:
+        for offset, byte in bytes_at.items():
+            file.seek(offset)
+            file.write(bytes([byte]))
+
+
+def peak_kib(command, numbers):
+    names = "abcd"[: len(numbers)]
+    for name, number in zip(names, numbers):
+        save(name, number)
+
+    # A child's peak starts at its parent's size, and Python is larger than the program. So a shell
+    # starts the program and exits, which leaves it for this script to wait for.
+    launch = 'exec 3<&0; { read go <&3; exec "$@" > /dev/null; } &'
+    arguments = ["sh", "-c", launch, "sh", os.environ["PROGRAM"], command, *names]
+    shell = subprocess.Popen(arguments, stdin=subprocess.PIPE)
+    shell.wait()
+    shell.stdin.close()
+    _, status, usage = os.wait3(0)
+    assert os.waitstatus_to_exitcode(status) == 3, f"the {command} got no repair"
+    return usage.ru_maxrss
+
+
+def peaks(high):
+    """With x = 256^high, runs each command on a result whose top word is damaged."""
+    a, b = {0: 3, high: 5}, {0: 7, high: 11}  # 5x + 3 and 11x + 7
+    dividend = {0: 21, high: 69, 2 * high: 55}  # their product, and x more
+    return {
+        "sum": peak_kib("sum", [a, b, {0: 10, high: 17}]),
+        "product": peak_kib("product", [a, b, {0: 21, high: 68, 2 * high: 54}]),
+        "division": peak_kib("division", [dividend, b, {0: 3, high: 4}, {high: 1}]),
+    }
+
+
+def main():
+    assert ctypes.CDLL(None).prctl(PR_SET_CHILD_SUBREAPER, 1, 0, 0, 0) == 0
+
+    # Each core has its own buffers, so the smaller files have to be enough to keep them all busy.
+    os.sched_setaffinity(0, sorted(os.sched_getaffinity(0))[:4])
+    small, large = peaks(128 * MIB), peaks(2048 * MIB)
+    print("peak KiB:", small, large)
+    for command in small:
+        assert large[command] <= small[command] + 2 * 1024, command
+        assert large[command] <= 8 * 1024, command
+
+
+main()
