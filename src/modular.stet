@@ -20,6 +20,9 @@ pub fn Modulus.new(value: ModulusValue) -> Modulus {
   Modulus { value, reciprocal: Int(product_limit / value) }
 }
 
+// Whether two numbers of any size and sign leave the same remainder.
+pub spec fn Modulus.equates(self, a: Int, b: Int) -> Bool { (a - b) % @value == 0 }
+
 pub fn Modulus.reduce(self, number: i128) -> Residue {
   require 0 <= number < product_limit
   claim result == number % @value

@@ -9,6 +9,7 @@ pub spec fn byte_at(bytes: [u8], at: Int) -> u8 {
 // What a 1 at this byte offset of a number is worth.
 pub spec fn place(offset: Int) -> Int {
   opaque
+
   claim result >= 1
 
   Int(256).power(offset)
@@ -17,10 +18,15 @@ pub spec fn place(offset: Int) -> Int {
 // The number in the `count` bytes that start at `from`, lowest first.
 pub spec fn value_at(bytes: [u8], from: Int, count: Int) -> Int {
   opaque
+
   decreases count
   claim result >= 0
 
-  if count <= 0 { 0 } else { byte_at(bytes, from) + 256 * value_at(bytes, from + 1, count - 1) }
+  if count <= 0 {
+    0
+  } else {
+    byte_at(bytes, from) + 256 * value_at(bytes, from + 1, count - 1)
+  }
 }
 
 pub spec fn value_in(bytes: [u8]) -> Int { value_at(bytes, 0, bytes.size) }
@@ -37,6 +43,7 @@ pub proof fn small_places() {
   claim place(8) == 1 << 64
 
   prove place(0) == 1 and place(1) == 256
+
   places_multiply(1, 1)
   places_multiply(2, 2)
   places_multiply(4, 4)
@@ -91,7 +98,9 @@ pub proof fn same_bytes_same_value(a: [u8], a_from: Int, b: [u8], b_from: Int, c
 
   unfold value_at(a, a_from, count)
   unfold value_at(b, b_from, count)
-  if count > 0 { same_bytes_same_value(a, a_from + 1, b, b_from + 1, count - 1) }
+  if count > 0 {
+    same_bytes_same_value(a, a_from + 1, b, b_from + 1, count - 1)
+  }
 }
 
 pub proof fn zero_past_the_end(bytes: [u8], from: Int, count: Int) {

@@ -1,5 +1,6 @@
 // The primes of one run. They're drawn at random, so no particular mistake can hide from them.
 import ./modular { Modulus, ModulusValue, Residue }
+import ./numbers { place }
 
 // The first primes search for a damaged word. The rest are kept fresh, to test what was found.
 pub const search_count = 3
@@ -57,6 +58,13 @@ fn passes_miller_rabin(modulus: Modulus, base: Residue) -> Bool {
   false
 }
 
+// Whether these are the residues of `value`, which may be of any size and sign.
+pub spec fn Primes.reduces(self, value: Int, residues: Residues) -> Bool {
+  opaque
+
+  every i, modulus in @moduli { modulus.equates(residues[i], value) }
+}
+
 // Builds Residues from a function of a prime's position and its modulus.
 pub inline fn Primes.residues(self, f: fn(Int, Modulus) -> Residue) -> Residues {
   [
@@ -70,20 +78,45 @@ pub inline fn Primes.residues(self, f: fn(Int, Modulus) -> Residue) -> Residues 
 }
 
 pub fn Primes.add(self, a: Residues, b: Residues) -> Residues {
+  claim every i, modulus in @moduli { result[i] == (a[i] + b[i]) % modulus.value }
+
   @residues((i, modulus) => modulus.add(a[i], b[i]))
 }
 
 pub fn Primes.subtract(self, a: Residues, b: Residues) -> Residues {
+  claim every i, modulus in @moduli { result[i] == (a[i] - b[i]).floor_mod(modulus.value) }
+
   @residues((i, modulus) => modulus.subtract(a[i], b[i]))
 }
 
 pub fn Primes.multiply(self, a: Residues, b: Residues) -> Residues {
+  claim every i, modulus in @moduli { result[i] == a[i] * b[i] % modulus.value }
+
   @residues((i, modulus) => modulus.multiply(a[i], b[i]))
 }
 
 // What a 1 at this byte offset of a number is worth.
 pub fn Primes.place_value(self, offset: Int) -> Residues {
   require offset >= 0
+  claim @reduces(place(offset), result)
 
   @residues((_, modulus) => modulus.power(256, offset))
+}
+
+pub proof fn Primes.sums_reduce(self, x: Int, a: Residues, y: Int, b: Residues) {
+  require @reduces(x, a), @reduces(y, b)
+  claim @reduces(x + y, @add(a, b))
+}
+
+pub proof fn Primes.products_reduce(self, x: Int, a: Residues, y: Int, b: Residues) {
+  require @reduces(x, a), @reduces(y, b)
+  claim @reduces(x * y, @multiply(a, b))
+}
+
+pub proof fn Primes.place_values_multiply(self, m: Int, a: Residues, n: Int, b: Residues) {
+  require m >= 0, n >= 0, @reduces(place(m), a), @reduces(place(n), b)
+  claim @reduces(place(m + n), @multiply(a, b))
+
+  numbers.places_multiply(m, n)
+  @products_reduce(place(m), a, place(n), b)
 }

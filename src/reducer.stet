@@ -7,7 +7,10 @@
 // Vectors multiply fastest in signed 16-bit pairs, which one instruction also adds to a 32-bit
 // total. So a piece is lowered by 2^15 to make it signed, and a residue is cut into five digits
 // that are small enough for the twelve rows of a tile to add up in 32 bits.
+part proofs/reducer_tables
+
 import ./modular { Modulus, Residue }
+import ./numbers { place }
 import ./primes { Primes, Residues, prime_count, zero }
 
 pub const word_bytes = 8
@@ -22,6 +25,7 @@ const row_bytes = columns * column_bytes
 // Twelve rows fill 24 of AVX-512's registers, and stay there while every digit multiplies them.
 const tile_rows = 12
 pub const tile_bytes = tile_rows * row_bytes
+const tile_pieces = tile_bytes / piece_bytes
 
 // A longer block has its totals reduced less often, and needs more weights.
 const block_tiles = 256
@@ -35,7 +39,8 @@ const largest_digit = digit_base / 2
 type Digit = i16 where -largest_digit <= it <= largest_digit
 
 // For one prime and one tile, the digits of the place values of each row's first two pieces.
-type Weights = [[[Digit; 2]; digit_count]; tile_rows]
+type Weights = [RowWeights; tile_rows]
+type RowWeights = [[Digit; 2]; digit_count]
 
 type Row = [i16; 2 * columns]
 
@@ -69,9 +74,15 @@ pub type Reducer {
   where weights.size <= block_tiles,
     biases.size == weights.size + 1,
     total_values.size == prime_count
+  claim weighs_tiles(@weights, 0, @primes)
+  claim every tiles, residues in @biases { @primes.reduces(bias_of(tiles * tile_pieces), residues) }
+  claim every i, modulus in @primes.moduli { @total_values[i].are_right(total_count, modulus) }
+  claim @primes.reduces(place(block_bytes), @block_value)
 
 // Returns a reducer for numbers of up to `size` bytes. Short ones need fewer weights.
 pub fn Reducer.new(take primes: Primes, size: Size) -> Reducer {
+  claim result.primes == primes
+
   tiles = min(size.ceil_div(tile_bytes), block_tiles)
   Reducer {
     weights: weights_of_tiles(primes, tiles),
@@ -83,26 +94,76 @@ pub fn Reducer.new(take primes: Primes, size: Size) -> Reducer {
 }
 
 fn weights_of_tiles(primes: Primes, tiles: Size) -> List<[Weights; prime_count]> {
-  var weights: List<[Weights; prime_count]> =
-    List.filled(tiles, [[[[0; 2]; digit_count]; tile_rows]; prime_count])
-  for i, modulus in primes.moduli {
-    row_value = modulus.power(256, row_bytes)
-    var place_values: [Residue; 2] = [1, 1 << 16]
-    for edit tile in weights {
-      for edit row in tile[i] {
-        for piece in 0..2 {
-          for d, digit in digits(place_values[piece], modulus) { row[d][piece] = digit }
-          place_values[piece] = modulus.multiply(place_values[piece], row_value)
-        }
-      }
+  require tiles <= block_tiles
+  claim result.size == tiles and weighs_tiles(result, 0, primes)
+
+  (row_value, tile_value) = (primes.place_value(row_bytes), primes.place_value(tile_bytes))
+  var weights = List<[Weights; prime_count]>(), place_value = primes.place_value(0)
+  weights.reserve(tiles)
+  for tile in 0..tiles {
+    invariant weights.size == tile and weighs_tiles(weights, 0, primes)
+    invariant primes.reduces(place(tile * tile_bytes), place_value)
+
+    var next = [no_weights; prime_count]
+    for i, modulus in primes.moduli {
+      invariant every j in 0..i { weighs_tile(next[j], tile * tile_bytes, primes.moduli[j]) }
+
+      next[i] =
+        weights_of_tile(proof_only(tile * tile_bytes), place_value[i], row_value[i], modulus)
     }
+
+    weights.push(next)
+    proof primes.place_values_multiply(tile * tile_bytes, place_value, tile_bytes, tile_value)
+    place_value = primes.multiply(place_value, tile_value)
   }
 
   weights
 }
 
+const no_weights: Weights = [[[0; 2]; digit_count]; tile_rows]
+
+fn weights_of_tile(
+  offset: ProofOnly<Int>,
+  first_value: Residue,
+  row_value: Residue,
+  modulus: Modulus,
+) -> Weights {
+  proved require offset >= 0, modulus.equates(first_value, place(offset))
+  proved require modulus.equates(row_value, place(row_bytes))
+  claim weighs_tile(result, offset, modulus)
+
+  var weights = no_weights, place_value = modulus.reduce(first_value)
+  for row in 0..tile_rows {
+    invariant every r in 0..row {
+      weighs_row(weights[r], place(offset + r * row_bytes), modulus)
+    }
+
+    invariant place_value < modulus.value
+    invariant modulus.equates(place_value, place(offset + row * row_bytes))
+
+    weights[row] = weights_of_row(place_value, modulus)
+    proof same_weights(weights[row], place_value, place(offset + row * row_bytes), modulus)
+    proof numbers.places_multiply(offset + row * row_bytes, row_bytes)
+    place_value = modulus.multiply(place_value, row_value)
+  }
+
+  weights
+}
+
+fn weights_of_row(place_value: Residue, modulus: Modulus) -> RowWeights {
+  proved require place_value < modulus.value
+  claim weighs_row(result, place_value, modulus)
+
+  low = digits(place_value, modulus)
+  high = digits(modulus.multiply(place_value, 1 << 16), modulus)
+  [[low[0], high[0]], [low[1], high[1]], [low[2], high[2]], [low[3], high[3]], [low[4], high[4]]]
+}
+
 // The signed digits, lowest first, of the number nearest to zero that has this residue.
 fn digits(residue: Residue, modulus: Modulus) -> [Digit; digit_count] {
+  proved require residue < modulus.value
+  claim modulus.equates(from_digits(result[0], result[1], result[2], result[3], result[4]), residue)
+
   nearest = if residue > modulus.value / 2 { residue - modulus.value } else { residue }
 
   // This raises every digit by largest_digit, so that none is negative.
@@ -117,28 +178,64 @@ fn digits(residue: Residue, modulus: Modulus) -> [Digit; digit_count] {
 }
 
 fn biases_of_tiles(primes: Primes, tiles: Size) -> List<Residues> {
-  tile_bias = primes.residues((_, modulus) => {
-    var bias: Residue = 0
-    for _ in 0..tile_bytes / piece_bytes { bias = modulus.reduce((i128(bias) << 16) + piece_bias) }
-    bias
-  })
+  claim result.size == tiles + 1
+  claim every n, residues in result { primes.reduces(bias_of(n * tile_pieces), residues) }
 
+  tile_bias = primes.residues((_, modulus) => bias_of_tile(modulus))
+  prove primes.reduces(bias_of(tile_pieces), tile_bias)
   tile_value = primes.place_value(tile_bytes)
   var biases: List<Residues> = [zero]
+  prove primes.reduces(bias_of(0), zero)
   for tile in 0..tiles {
-    biases.push(primes.add(primes.multiply(biases[tile], tile_value), tile_bias))
+    invariant biases.size == tile + 1
+    invariant every n, residues in biases { primes.reduces(bias_of(n * tile_pieces), residues) }
+
+    shifted = primes.multiply(biases[tile], tile_value)
+    proof {
+      spec bias = bias_of(tile * tile_pieces)
+      biases_join(tile_pieces, tile * tile_pieces)
+      primes.products_reduce(bias, biases[tile], place(tile_bytes), tile_value)
+      primes.sums_reduce(bias * place(tile_bytes), shifted, bias_of(tile_pieces), tile_bias)
+    }
+
+    biases.push(primes.add(shifted, tile_bias))
   }
 
   biases
 }
 
+fn bias_of_tile(modulus: Modulus) -> Residue {
+  claim modulus.equates(result, bias_of(tile_pieces))
+
+  var bias: Residue = 0
+  for _piece in 0..tile_pieces {
+    invariant modulus.equates(bias, bias_of(_piece))
+
+    proof unfold bias_of(_piece + 1)
+    bias = modulus.reduce((i128(bias) << 16) + piece_bias)
+  }
+
+  bias
+}
+
 fn TotalValues.new(modulus: Modulus) -> TotalValues {
+  claim result.are_right(total_count, modulus)
+
   var values = TotalValues { low: [0; total_count], high: [0; total_count] }
+  proof numbers.small_places()
   for d in 0..digit_count {
+    invariant values.are_right(d * columns, modulus)
+
     var value = modulus.power(digit_base, d)
     for c in 0..columns {
+      invariant values.are_right(d * columns + c, modulus)
+      invariant modulus.equates(value, Int(digit_base).power(d) * place(c * column_bytes))
+
       values.low[d * columns + c] = i32(value % (1 << half_bits))
       values.high[d * columns + c] = i32(value >> half_bits)
+      prove values.at(d * columns + c) == value
+      prove is_total_value(value, d * columns + c, modulus)
+      proof numbers.places_multiply(c * column_bytes, column_bytes)
       value = modulus.multiply(value, 1 << (8 * column_bytes))
     }
   }
