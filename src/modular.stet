@@ -71,6 +71,11 @@ pub fn Modulus.inverse(self, a: Residue) -> Residue {
   @power(a, @value - 2)
 }
 
+pub proof fn Modulus.products_equate(self, a: Int, x: Int, b: Int, y: Int) {
+  require @equates(a, x), @equates(b, y)
+  claim @equates(a * b, x * y)
+}
+
 // The estimated quotient is never too high, and is at most two too low.
 proof fn estimate_is_close(number: Int, modulus: Int, reciprocal: Int, quotient: Int) {
   require 0 <= number < product_limit, 1 << 61 < modulus < 1 << 62

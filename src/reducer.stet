@@ -7,11 +7,11 @@
 // Vectors multiply fastest in signed 16-bit pairs, which one instruction also adds to a 32-bit
 // total. So a piece is lowered by 2^15 to make it signed, and a residue is cut into five digits
 // that are small enough for the twelve rows of a tile to add up in 32 bits.
-part proofs/reducer_tables
+part proofs/reducer_tables, proofs/reducer_totals
 
 import ./modular { Modulus, Residue }
-import ./numbers { place }
-import ./primes { Primes, Residues, prime_count, zero }
+import ./numbers { place, value_at, value_in }
+import ./primes { PrimeIndex, Primes, Residues, prime_count, zero }
 
 pub const word_bytes = 8
 
@@ -43,6 +43,7 @@ type Weights = [RowWeights; tile_rows]
 type RowWeights = [[Digit; 2]; digit_count]
 
 type Row = [i16; 2 * columns]
+type Tile = [Row; tile_rows]
 
 // For one prime and one tile, each digit's sum in each column.
 type Sums = [[i32; columns]; digit_count]
@@ -250,80 +251,247 @@ pub type Tally {
   place_value: Residues,  // of this block
   tiles: Size = 0,        // how many this block has so far
   totals: List<Totals>,   // An array here wouldn't be aligned for vectors, which costs a tenth.
+  pub readonly added: ProofOnly<Added>,
 } where tiles <= block_tiles, totals.size == prime_count
+
+// What the bytes so far contribute to their number, and the offset of the next byte.
+pub spec data Added { value: Int, end: Int }
+
+// Whether the tally's residues and totals stand for what's been added to it.
+pub spec fn Reducer.accounts_for(self, tally: Tally) -> Bool {
+  opaque
+
+  start = tally.added.end - tally.tiles * tile_bytes
+  start >= 0
+    and @primes.reduces(place(start), tally.place_value)
+    and every i, modulus in @primes.moduli {
+      tally.totals[i].fit(tally.tiles)
+        and modulus.equates(tally.finished[i] + place(start) * tally.in_block(i), tally.added.value)
+    }
+}
 
 // Returns an empty tally, for bytes that start at this offset of their number.
 pub fn Reducer.tally(self, offset: Size) -> Tally {
+  claim @accounts_for(result), result.added.value == 0, result.added.end == offset
+
+  proof empty_totals(columns)
   Tally {
     finished: zero,
     place_value: @primes.place_value(offset),
     totals: List.filled(prime_count, Totals {}),
+    added: proof_only(Added { value: 0, end: offset }),
   }
 }
 
 // Adds the next bytes, which are whole tiles.
 pub fn Reducer.add(self, edit tally: Tally, bytes: [u8]) {
   require bytes.size % tile_bytes == 0
+  proved require @accounts_for(tally)
+  spec before = old tally.added
+  claim @accounts_for(tally), tally.added.end == before.end + bytes.size
+  claim tally.added.value == before.value + place(before.end) * value_in(bytes)
 
   var at: Size = 0
+  prove before.end >= 0 and value_at(bytes, 0, 0) == 0
   while at < bytes.size {
+    invariant at <= bytes.size, @accounts_for(tally), tally.added.end == before.end + at
+    invariant tally.added.value == before.value + place(before.end) * value_at(bytes, 0, at)
+
     if tally.tiles == block_tiles { @start_block(edit tally) }
     tiles = min((bytes.size - at) / tile_bytes, block_tiles - tally.tiles)
     end = at + tiles * tile_bytes
-    add_tiles(bytes[at..end], @weights[tally.tiles..tally.tiles + tiles], edit tally.totals)
+    @add_to_block(edit tally, bytes[at..end], tiles)
+    proof {
+      numbers.same_bytes_same_value(bytes[at..end], 0, bytes, at, end - at)
+      numbers.value_splits(bytes, 0, at, end - at)
+      numbers.places_multiply(before.end, at)
+    }
+
     at = end
-    tally.tiles += tiles
   }
 }
 
+fn Reducer.add_to_block(self, edit tally: Tally, bytes: [u8], tiles: Size) {
+  require bytes.size == tiles * tile_bytes
+  proved require @accounts_for(tally)
+  spec before = old tally
+  claim @accounts_for(tally), tally.added.end == before.added.end + bytes.size
+  claim tally.added.value == before.added.value + place(before.added.end) * value_in(bytes)
+
+  weights = @weights[tally.tiles..tally.tiles + tiles]
+  proof unfold @accounts_for(tally)
+  add_tiles(bytes, weights, edit tally.totals)
+  tally.tiles += tiles
+  tally.added = proof_only(
+    Added {
+      value: before.added.value + place(before.added.end) * value_in(bytes),
+      end: before.added.end + bytes.size,
+    }
+  )
+
+  spec start = before.added.end - before.tiles * tile_bytes
+  prove every i, modulus in @primes.moduli {
+    tally.totals[i].fit(tally.tiles)
+      and modulus.equates(tally.finished[i] + place(start) * tally.in_block(i), tally.added.value)
+  } by {
+    prove every tile in 0..tiles {
+      weighs_tile(weights[tile][i], (before.tiles + tile) * tile_bytes, modulus)
+    }
+
+    tiles_come_to(bytes, weights, i, before.tiles, tiles, modulus)
+    prove tally.totals[i].fit(tally.tiles)
+    prove tally.totals[i].worth(columns)
+      == before.totals[i].worth(columns) + tiles_worth(bytes, weights, i, tiles)
+    biases_join(before.tiles * tile_pieces, tiles * tile_pieces)
+    prove modulus.equates(
+      tally.in_block(i),
+      before.in_block(i) + place(before.tiles * tile_bytes) * value_in(bytes),
+    )
+    numbers.places_multiply(start, before.tiles * tile_bytes)
+  }
+
+  proof unfold @accounts_for(tally)
+}
+
 fn Reducer.start_block(self, edit tally: Tally) {
+  proved require @accounts_for(tally), tally.tiles == block_tiles
+  claim @accounts_for(tally), tally.added == old tally.added, tally.tiles == 0
+
+  proof unfold @accounts_for(tally)
+  proof @primes.place_values_multiply(
+    tally.added.end - block_bytes,
+    tally.place_value,
+    block_bytes,
+    @block_value,
+  )
   tally.finished = @total(tally)
   tally.place_value = @primes.multiply(tally.place_value, @block_value)
   tally.tiles = 0
   tally.totals.fill(Totals {})
+  proof {
+    empty_totals(columns)
+    unfold @primes.reduces(tally.added.value, tally.finished)
+    unfold @accounts_for(tally)
+  }
 }
 
 pub fn Reducer.total(self, tally: Tally) -> Residues {
-  block = @primes.residues((i, modulus) => {
-    // The totals may come to as little as -2^109, which this multiple of the prime outweighs.
-    lift = i128(modulus.value) << 50
-    modulus.reduce(lift + join_totals(tally.totals[i], @total_values[i]) + @biases[tally.tiles][i])
-  })
+  proved require @accounts_for(tally)
+  claim @primes.reduces(tally.added.value, result)
 
-  @primes.add(tally.finished, @primes.multiply(block, tally.place_value))
+  block = @primes.residues((i, _) => @block_total(tally, i))
+  prove every i, modulus in @primes.moduli { modulus.equates(block[i], tally.in_block(i)) }
+  total = @primes.add(tally.finished, @primes.multiply(block, tally.place_value))
+  proof {
+    unfold @accounts_for(tally)
+    spec start = tally.added.end - tally.tiles * tile_bytes
+    unfold @primes.reduces(place(start), tally.place_value)
+    prove every i, modulus in @primes.moduli { modulus.equates(total[i], tally.added.value) } by {
+      prove modulus.equates(total[i], tally.finished[i] + block[i] * tally.place_value[i])
+      modulus.products_equate(tally.place_value[i], place(start), block[i], tally.in_block(i))
+    }
+  }
+
+  total
+}
+
+fn Reducer.block_total(self, tally: Tally, i: PrimeIndex) -> Residue {
+  claim @primes.moduli[i].equates(result, tally.in_block(i))
+
+  modulus = @primes.moduli[i]
+  proof joining_gives_worth(tally.totals[i], @total_values[i], columns, modulus)
+  proof unfold @primes.reduces(bias_of(tally.tiles * tile_pieces), @biases[tally.tiles])
+  prove tally.totals[i].joined(@total_values[i], 0) == 0
+
+  // The totals may come to as little as -2^109, which this multiple of the prime outweighs.
+  lift = i128(modulus.value) << 50
+  modulus.reduce(lift + join_totals(tally.totals[i], @total_values[i]) + @biases[tally.tiles][i])
 }
 
 simd fn add_tiles(block: [u8], weights: [[Weights; prime_count]], edit totals: [Totals]) {
   require block.size == weights.size * tile_bytes, totals.size <= prime_count
+  claim every i in 0..totals.size {
+    totals[i].exceed((old totals)[i], weights.size, tiles_worth(block, weights, i, weights.size))
+  }
 
   for tile in 0..weights.size {
-    var pieces = [[i16(0); 2 * columns]; tile_rows]
-    for row in 0..tile_rows {
-      for k in 0..2 * columns {
-        piece = block.load_le16(tile * tile_bytes + row * row_bytes + k * piece_bytes)
-        pieces[row][k] = i16.wrap(piece ^ piece_bias)  // This is piece - piece_bias.
-      }
+    invariant every i in 0..totals.size {
+      totals[i].exceed((old totals)[i], tile, tiles_worth(block, weights, i, tile))
     }
 
+    pieces = load_tile(block, tile * tile_bytes)
+
     // With a count that isn't a constant this loop isn't unrolled, so the totals stay in memory.
-    for i in 0..totals.size { totals[i].add(column_sums(pieces, weights[tile][i])) }
+    for i in 0..totals.size {
+      invariant every j in 0..i {
+        totals[j].exceed((old totals)[j], tile + 1, tiles_worth(block, weights, j, tile + 1))
+      }
+
+      invariant every j in i..totals.size {
+        totals[j].exceed((old totals)[j], tile, tiles_worth(block, weights, j, tile))
+      }
+
+      spec before = totals[i]
+      sums = column_sums(pieces, weights[tile][i])
+      totals[i].add(sums)
+      proof tile_adds_up((old totals)[i], before, totals[i], sums, pieces, block, weights, i, tile)
+    }
   }
 }
 
+inline fn load_tile(block: [u8], at: Size) -> Tile {
+  require at + tile_bytes <= block.size
+  claim is_tile(result, block, at)
+
+  var pieces = [[i16(0); 2 * columns]; tile_rows]
+  for row in 0..tile_rows {
+    invariant every r in 0..row { is_row(pieces[r], block, at + r * row_bytes, 2 * columns) }
+
+    for k in 0..2 * columns {
+      invariant every r in 0..row { is_row(pieces[r], block, at + r * row_bytes, 2 * columns) }
+      invariant is_row(pieces[row], block, at + row * row_bytes, k)
+
+      pieces[row][k] = lowered(block.load_le16(at + row * row_bytes + k * piece_bytes))
+      proof numbers.loads_are_values(block, at + row * row_bytes + k * piece_bytes)
+    }
+  }
+
+  pieces
+}
+
+inline fn lowered(piece: u16) -> i16 {
+  claim Int(result) == Int(piece) - piece_bias
+
+  i16.wrap(piece ^ piece_bias)
+}
+
 // The ten sums of each row are independent, which keeps the multipliers busy.
-inline fn column_sums(pieces: [Row; tile_rows], weights: Weights) -> Sums {
+inline fn column_sums(pieces: Tile, weights: Weights) -> Sums {
+  claim every d in 0..digit_count { are_sums(result[d], pieces, weights, d, tile_rows) }
+
   var sums: Sums = [[0; columns]; digit_count]
-  for d in 0..digit_count { sums[d] = pair_products(pieces[0], weights[0][d]) }
+  for d in 0..digit_count {
+    invariant every e in 0..d { are_sums(sums[e], pieces, weights, e, 1) }
+
+    sums[d] = pair_products(pieces[0], weights[0][d])
+    proof first_row_sums(sums[d], pieces, weights, d)
+  }
+
   for row in 1..tile_rows {
     // This is why a tile's sums fit in 32 bits, and need no guard.
     invariant every d in 0..digit_count { fits(sums[d], row) }
+    invariant every d in 0..digit_count { are_sums(sums[d], pieces, weights, d, row) }
 
     for d in 0..digit_count {
       invariant every e in 0..digit_count { fits(sums[e], row + Int(e < d)) }
+      invariant every e in 0..digit_count {
+        are_sums(sums[e], pieces, weights, e, row + Int(e < d))
+      }
 
       products = pair_products(pieces[row], weights[row][d])
       var next = [i32(0); columns]
       for c in 0..columns { next[c] = sums[d][c] + products[c] }
+      proof next_row_sums(next, sums[d], pieces, weights, d, row)
       sums[d] = next
     }
   }
@@ -339,6 +507,7 @@ spec fn fits(sums: [i32; columns], rows: Int) -> Bool {
 // Multiplies each column's two pieces by the two digits, and adds the products.
 inline fn pair_products(pieces: Row, digits: [Digit; 2]) -> [i32; columns] {
   claim fits(result, 1)
+  claim every c in 0..columns { result[c] == pair_product(pieces, digits, c) }
 
   var factors: [Digit; 2 * columns] = [0; 2 * columns], products = [i32(0); columns]
   for k in 0..2 * columns { factors[k] = digits[k % 2] }
@@ -350,23 +519,50 @@ inline fn pair_products(pieces: Row, digits: [Digit; 2]) -> [i32; columns] {
 }
 
 inline fn Totals.add(edit self, sums: Sums) {
-  for d in 0..digit_count {
-    for c in 0..columns { @wrapped[d * columns + c] +%= sums[d][c] }
+  claim @have_wrapped(old self, sums, total_count) and @have_tops(old self, sums, total_count)
 
-    // Multiplying the halves by 0 and 1 shifts and adds in one instruction.
-    var halves = [i16(0); 2 * columns]
-    for k in 0..2 * columns { halves[k] = i16.wrap(sums[d][k / 2] >> (16 * (k % 2))) }
-    tops = pair_products(halves, [0, 1])
+  for d in 0..digit_count {
+    invariant @have_wrapped(old self, sums, d * columns), @have_tops(old self, sums, d * columns)
+
+    for c in 0..columns {
+      invariant @have_wrapped(old self, sums, d * columns + c)
+
+      @wrapped[d * columns + c] +%= sums[d][c]
+    }
 
     // A block's tops stay within a HalfTotal, and never wrap. join_totals checks that range once.
-    for c in 0..columns { @tops[d * columns + c] +%= tops[c] }
+    tops = top_halves(sums[d])
+    for c in 0..columns {
+      invariant @have_tops(old self, sums, d * columns + c)
+
+      @tops[d * columns + c] +%= tops[c]
+    }
   }
+}
+
+// Multiplying the halves by 0 and 1 lets one instruction shift them and add them to their totals.
+inline fn top_halves(sums: [i32; columns]) -> [i32; columns] {
+  claim every c in 0..columns { result[c] == sums[c] >> 16 }
+
+  var halves = [i16(0); 2 * columns]
+  for k in 0..2 * columns { halves[k] = i16.wrap(sums[k / 2] >> (16 * (k % 2))) }
+  prove every c in 0..columns { halves[2 * c + 1] == sums[c] >> 16 }
+  pair_products(halves, [0, 1])
 }
 
 // Returns the sum of the totals, each times its value.
 simd fn join_totals(totals: Totals, values: TotalValues) -> i128 {
+  claim result == totals.joined(values, total_count)
+
   var bottoms_low = 0, bottoms_high = 0, tops_low = 0, tops_high = 0
   for n in 0..total_count {
+    invariant (tops_high * (1 << half_bits) + tops_low) * (1 << 16)
+        + bottoms_high * (1 << half_bits)
+        + bottoms_low
+      == totals.joined(values, n)
+
+    proof unfold totals.joined(values, n + 1)
+    proof unfold totals.at(n)
     top: HalfTotal = totals.tops[n]
     bottom: HalfTotal = totals.wrapped[n] -% (top <<% 16)
     bottoms_low += Int(bottom) * values.low[n]
