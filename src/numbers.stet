@@ -31,7 +31,15 @@ pub spec fn value_at(bytes: [u8], from: Int, count: Int) -> Int {
 
 pub spec fn value_in(bytes: [u8]) -> Int { value_at(bytes, 0, bytes.size) }
 
-pub spec fn word_at(bytes: [u8], position: Int) -> Int { value_at(bytes, 8 * position, 8) }
+pub spec fn word_at(bytes: [u8], position: Int) -> Int {
+  opaque
+
+  claim 0 <= result < 1 << 64
+  claim if 8 * position >= bytes.size { result == 0 }
+
+  unfold value_at(bytes, 8 * position, 8) 9
+  value_at(bytes, 8 * position, 8)
+}
 
 // Whether `run` has the bytes of the number from this offset on.
 pub spec fn is_run_of(run: [u8], bytes: [u8], offset: Int) -> Bool {
@@ -129,6 +137,24 @@ pub proof fn loads_are_values(bytes: [u8], at: Int) {
   unfold value_at(bytes, at, 2) 3
   unfold value_at(bytes, at, 4) 5
   unfold value_at(bytes, at, 8) 9
+}
+
+pub proof fn load_is_word(bytes: [u8], position: Int) {
+  require 0 <= position, 8 * position + 8 <= bytes.size
+  claim bytes.load_le64(8 * position) == word_at(bytes, position)
+
+  loads_are_values(bytes, 8 * position)
+}
+
+pub proof fn run_has_words(run: [u8], bytes: [u8], start: Int) {
+  claim if is_run_of(run, bytes, 8 * start) {
+    every k in start..start + run.size / 8 { word_at(bytes, k) == word_at(run, k - start) }
+  }
+
+  if not is_run_of(run, bytes, 8 * start) { return }
+  prove every k in start..start + run.size / 8 { word_at(bytes, k) == word_at(run, k - start) } by {
+    same_bytes_same_value(run, 8 * (k - start), bytes, 8 * k, 8)
+  }
 }
 
 // This ties the definitions above to the standard library's.
