@@ -1,6 +1,7 @@
 // A claimed calculation, as it's known once its numbers have been reduced, and whether it holds.
 import ./comparison { Comparison }
 import ./modular { Modulus, Residue }
+import ./numbers { ends_at, value_in }
 import ./primes { Primes, Residues, PrimeIndex }
 import ./reducer { word_bytes }
 import ./search { Correction, Position }
@@ -57,6 +58,31 @@ pub data Division {
   remainder_to_divisor: Comparison,
   divisor_words: Position,  // not counting zeros at the top
 }
+
+// These say that what was kept is right for files with these contents.
+pub spec fn Number.stands_for(self, bytes: [u8], primes: Primes) -> Bool {
+  @size == bytes.size and primes.reduces(value_in(bytes), @residues)
+}
+
+pub spec fn Sum.stands_for(self, files: Contents, primes: Primes) -> Bool {
+  @a_size == files.a.size
+    and @b_size == files.b.size
+    and @sum_size == files.answer.size
+    and primes.reduces(value_in(files.answer) - value_in(files.a) - value_in(files.b), @excess)
+}
+
+pub spec fn Division.stands_for(self, files: Contents, primes: Primes) -> Bool {
+  @dividend_size == files.a.size
+    and @remainder_size == files.remainder.size
+    and primes.reduces(value_in(files.a) - value_in(files.remainder), @difference)
+    and @divisor.stands_for(files.b, primes)
+    and @quotient.stands_for(files.answer, primes)
+    and @remainder_to_divisor.compares(files.remainder, files.b)
+    and ends_at(files.b, @divisor_words, 0, files.b.size)
+}
+
+// The bytes of a command's files, which only claims ever hold. Only a division uses the last.
+pub data Contents { a: List<u8>, b: List<u8>, answer: List<u8>, remainder: List<u8> }
 
 // A number that was calculated, and so may be damaged. The answer is the sum, product or quotient.
 pub type Part = answer | remainder
@@ -167,35 +193,32 @@ pub fn Calculation.corrected(
   }
 }
 
-// Whether these are the residues of `value`, which may be of any size.
-spec fn stand_for(residues: Residues, value: Int, primes: Primes) -> Bool {
-  every i, modulus in primes.moduli { residues[i] == value.floor_mod(modulus.value) }
+pub spec fn Calculation.stands_for(self, files: Contents, primes: Primes) -> Bool {
+  match self {
+    :sum(s) => s.stands_for(files, primes)
+    :product(a, b, product) => a.stands_for(files.a, primes)
+      and b.stands_for(files.b, primes)
+      and product.stands_for(files.answer, primes)
+    :division(d) => d.stands_for(files, primes)
+  }
 }
 
-spec fn Number.stands_for(self, value: Int, primes: Primes) -> Bool {
-  value >= 0 and every i, modulus in primes.moduli { @residues[i] == value % modulus.value }
+// Whether the files hold a correct calculation of this kind.
+pub spec fn Calculation.is_correct(self, files: Contents) -> Bool {
+  (a, b, answer) = (value_in(files.a), value_in(files.b), value_in(files.answer))
+  match self {
+    :sum(_) => answer == a + b
+    :product(_, _, _) => answer == a * b
+    :division(_) => b > 0 and answer == a / b and value_in(files.remainder) == a % b
+  }
 }
 
-pub proof fn correct_sum_passes(primes: Primes, s: Sum, x: Int, y: Int, sum: Int) {
-  require sum == x + y, stand_for(s.excess, sum - x - y, primes)
-  claim Calculation.sum(s).passes(primes)
-}
+pub proof fn correct_calculation_passes(calculation: Calculation, files: Contents, primes: Primes) {
+  claim if calculation.stands_for(files, primes) and calculation.is_correct(files) {
+    calculation.passes(primes)
+  }
 
-pub proof fn correct_product_passes(
-  primes: Primes,
-  a: Number,
-  b: Number,
-  product: Number,
-  x: Int,
-  y: Int,
-) {
-  require a.stands_for(x, primes), b.stands_for(y, primes), product.stands_for(x * y, primes)
-  claim Calculation.product(a, b, product).passes(primes)
-}
-
-pub proof fn correct_division_passes(primes: Primes, d: Division, x: Int, y: Int) {
-  require x >= 0, y > 0, stand_for(d.difference, x - x % y, primes)
-  require d.divisor.stands_for(y, primes), d.quotient.stands_for(x / y, primes)
-  require d.remainder_to_divisor.is_less()
-  claim Calculation.division(d).passes(primes)
+  if calculation.stands_for(files, primes) and calculation is :division(d) {
+    d.remainder_to_divisor.is_less_is_exact(files.remainder, files.b)
+  }
 }

@@ -125,11 +125,6 @@ pub proof fn Comparison.join_covers_both(
   }
 }
 
-pub proof fn Comparison.padding_is_ignored(self, left: [u8], right: [u8], words: Int) {
-  require @covers(left, right, 0, words), words * word_bytes >= max(left.size, right.size)
-  claim @compares(left, right)
-}
-
 pub proof fn Comparison.is_less_is_exact(self, left: [u8], right: [u8]) {
   require @compares(left, right)
   claim @is_less() == (value_in(left) < value_in(right))

@@ -1,11 +1,12 @@
 // The files that hold the numbers. They're only ever opened for reading.
 import cores
 import io
-import ./calculation { Division, Number, Sum }
+import ./calculation { Contents, Division, Number, Sum }
 import ./comparison { Comparison }
 import ./modular { Residue }
+import ./numbers { ends_at, is_run_of, place, run_has_share, share, value_in, word_at }
 import ./primes { Primes, Residues, prime_count, zero }
-import ./reducer { Reducer, tile_bytes, word_bytes }
+import ./reducer { Reducer, Tally, tile_bytes, word_bytes }
 import ./search { Position }
 import ./subtraction { Borrow, subtract }
 
@@ -26,6 +27,11 @@ pub fn Input.open(path: Path) -> Input {
   Input { file, when_opened, size }
 }
 
+// Whether the file had this size when it was opened, and every read so far gave these bytes.
+pub spec fn Input.holds(self, bytes: [u8]) -> Bool {
+  @size == bytes.size and io.holds(@file.name, bytes)
+}
+
 pub fn Input.name(self) -> Str { @file.name }
 
 // A file that was still being written would make a correct calculation look wrong, so this has to
@@ -37,6 +43,17 @@ pub fn Input.check_unchanged(self) {
 // Fills the buffer with the number's bytes, which are zero past the end of its file.
 fn Input.read(self, offset: Int, edit buffer: [u8]) {
   require offset >= 0
+  claim every bytes: List<u8> {
+    if succeeds and @holds(bytes) { is_run_of(buffer, bytes, offset) }
+  }
+
+  claim every bytes: List<u8> {
+    if succeeds and @holds(bytes) {
+      place(offset) * value_in(buffer) == share(bytes, offset, offset + buffer.size)
+    }
+  } by {
+    run_has_share(buffer, bytes, offset)
+  }
 
   count = (@size - offset).clamp(0, buffer.size)
   if @file.read_at(offset, edit buffer[..count]) < count { fail @file.error(:changed) }
@@ -44,25 +61,69 @@ fn Input.read(self, offset: Int, edit buffer: [u8]) {
 }
 
 pub fn Input.word(self, position: Position) -> u64 {
+  claim every contents: List<u8> {
+    if succeeds and @holds(contents) { result == word_at(contents, position) }
+  }
+
   var bytes = [u8(0); word_bytes]
   @read(position * word_bytes, edit bytes)
+  proof numbers.load_is_word(bytes, 0)
+  prove every contents: List<u8> {
+    if @holds(contents) { word_at(contents, position) == word_at(bytes, 0) }
+  } by {
+    numbers.run_has_words(bytes, contents, position)
+  }
+
   bytes.load_le64(0)
 }
 
 pub fn Input.reduce(self, reducer: Reducer) -> Number {
-  residues = fold_spans(
-    @size,
-    zero,
-    span => @reduce_span(span, reducer),
-    (total, part) => reducer.primes.add(total, part),
-  )
+  claim every bytes: List<u8> {
+    if succeeds and @holds(bytes) { result.stands_for(bytes, reducer.primes) }
+  }
 
-  Number { size: @size, residues }
+  Number { size: @size, residues: @reduce_spans(reducer).residues }
+}
+
+fn Input.reduce_spans(self, reducer: Reducer) -> Reduced {
+  claim if succeeds { result.span.start == 0 and result.span.end >= @size }
+  claim every bytes: List<u8> {
+    if succeeds and @holds(bytes) {
+      reducer.primes.reduces(share(bytes, 0, result.span.end), result.residues)
+    }
+  }
+
+  fold_spans(
+    @size,
+    Reduced {},
+    span => Reduced { span, residues: @reduce_span(span, reducer) },
+    (total, part) => total.join(part, reducer.primes),
+  )
+}
+
+// The residues of what a span contributes to a number.
+data Reduced { span: Span = no_span, residues: Residues = zero }
+
+fn Reduced.join(self, higher: Reduced, primes: Primes) -> Reduced {
+  Reduced { span: @span.join(higher.span), residues: primes.add(@residues, higher.residues) }
 }
 
 fn Input.reduce_span(self, span: Span, reducer: Reducer) -> Residues {
+  claim every bytes: List<u8> {
+    if succeeds and @holds(bytes) {
+      reducer.primes.reduces(share(bytes, span.start, span.end), result)
+    }
+  }
+
   var buffer = span.buffer(), tally = reducer.tally(span.start)
   for offset in span.start..span.end by chunk_bytes {
+    invariant reducer.accounts_for(tally), tally.added.end == min(offset, span.end)
+    invariant every bytes: List<u8> {
+      if @holds(bytes) {
+        tally.added.value == share(bytes, span.start, tally.added.end)
+      }
+    }
+
     edit chunk = buffer[..span.chunk_size(offset)]
     @read(offset, edit chunk)
     reducer.add(edit tally, chunk)
@@ -73,36 +134,89 @@ fn Input.reduce_span(self, span: Span, reducer: Reducer) -> Residues {
 
 // The three files are read in step, so that they can share one reduction.
 pub fn reduce_sum(a: Input, b: Input, sum: Input, reducer: Reducer) -> Sum {
-  excess = fold_spans(
-    max(max(a.size, b.size), sum.size),
-    zero,
-    span => reduce_sum_span(a, b, sum, span, reducer),
-    (total, part) => reducer.primes.add(total, part),
-  )
+  claim every files: Contents {
+    if succeeds and hold_sum(a, b, sum, files) { result.stands_for(files, reducer.primes) }
+  }
 
+  excess = reduce_sum_spans(a, b, sum, reducer).residues
   Sum { a_size: a.size, b_size: b.size, sum_size: sum.size, excess }
 }
 
+spec fn hold_sum(a: Input, b: Input, sum: Input, files: Contents) -> Bool {
+  a.holds(files.a) and b.holds(files.b) and sum.holds(files.answer)
+}
+
+spec fn excess_in(files: Contents, from: Int, to: Int) -> Int {
+  share(files.answer, from, to) - share(files.a, from, to) - share(files.b, from, to)
+}
+
+fn reduce_sum_spans(a: Input, b: Input, sum: Input, reducer: Reducer) -> Reduced {
+  claim if succeeds { result.span.end >= max(max(a.size, b.size), sum.size) }
+  claim every files: Contents {
+    if succeeds and hold_sum(a, b, sum, files) {
+      reducer.primes.reduces(excess_in(files, 0, result.span.end), result.residues)
+    }
+  }
+
+  fold_spans(
+    max(max(a.size, b.size), sum.size),
+    Reduced {},
+    span => Reduced { span, residues: reduce_sum_span(a, b, sum, span, reducer) },
+    (total, part) => total.join(part, reducer.primes),
+  )
+}
+
 fn reduce_sum_span(a: Input, b: Input, sum: Input, span: Span, reducer: Reducer) -> Residues {
+  claim every files: Contents {
+    if succeeds and hold_sum(a, b, sum, files) {
+      reducer.primes.reduces(excess_in(files, span.start, span.end), result)
+    }
+  }
+
   var excess = span.buffer(), operand = span.buffer(), tally = reducer.tally(span.start)
   var a_borrow: Borrow = 0, b_borrow: Borrow = 0
   for offset in span.start..span.end by chunk_bytes {
-    size = span.chunk_size(offset)
-    sum.read(offset, edit excess[..size])
-    if a.reaches(span) {
-      a.read(offset, edit operand[..size])
-      a_borrow = subtract(edit excess[..size], operand[..size], a_borrow)
+    invariant reducer.accounts_for(tally), tally.added.end == min(offset, span.end)
+    invariant every files: Contents {
+      if hold_sum(a, b, sum, files) {
+        after_repaying(tally, Int(a_borrow) + Int(b_borrow))
+          == excess_in(files, span.start, tally.added.end)
+      }
     }
 
-    if b.reaches(span) {
-      b.read(offset, edit operand[..size])
-      b_borrow = subtract(edit excess[..size], operand[..size], b_borrow)
-    }
-
-    reducer.add(edit tally, excess[..size])
+    edit chunk = excess[..span.chunk_size(offset)]
+    sum.read(offset, edit chunk)
+    a_borrow = a.subtract_from(edit chunk, offset, a_borrow, edit operand[..chunk.size])
+    b_borrow = b.subtract_from(edit chunk, offset, b_borrow, edit operand[..chunk.size])
+    reducer.add(edit tally, chunk)
   }
 
-  span.repay(reducer.total(tally), Int(a_borrow + b_borrow), reducer.primes)
+  span.repay(tally, Int(a_borrow + b_borrow), reducer)
+}
+
+// Takes this number's bytes at the offset off the chunk, and returns what that borrows.
+fn Input.subtract_from(
+  self,
+  edit chunk: [u8],
+  offset: Size,
+  borrow: Borrow,
+  edit scratch: [u8],
+) -> Borrow {
+  require scratch.size == chunk.size
+  spec end = offset + old chunk.size
+  claim every bytes: List<u8> {
+    if succeeds and @holds(bytes) {
+      place(offset) * value_in(chunk) - Int(result) * place(end)
+        == place(offset) * value_in(old chunk)
+          - Int(borrow) * place(offset)
+          - share(bytes, offset, end)
+    }
+  }
+
+  if offset >= @size and borrow == 0 { return 0 }
+  @read(offset, edit scratch)
+  proof numbers.places_multiply(offset, chunk.size)
+  subtract(edit chunk, scratch, borrow)
 }
 
 // The remainder is read in step with the divisor, to compare them, and with the dividend, to share
@@ -114,12 +228,15 @@ pub fn reduce_division(
   remainder: Input,
   reducer: Reducer,
 ) -> Division {
-  whole = fold_spans(
-    max(max(dividend.size, divisor.size), remainder.size),
-    DivisionPart {},
-    span => reduce_division_span(dividend, divisor, remainder, span, reducer),
-    (total, part) => total.join(part, reducer.primes),
-  )
+  claim every files: Contents {
+    if succeeds
+        and hold_division(dividend, divisor, remainder, files)
+        and quotient.holds(files.answer) {
+      result.stands_for(files, reducer.primes)
+    }
+  }
+
+  whole = reduce_division_spans(dividend, divisor, remainder, reducer)
 
   Division {
     dividend_size: dividend.size,
@@ -132,16 +249,122 @@ pub fn reduce_division(
   }
 }
 
+spec fn hold_division(dividend: Input, divisor: Input, remainder: Input, files: Contents) -> Bool {
+  dividend.holds(files.a) and divisor.holds(files.b) and remainder.holds(files.remainder)
+}
+
+fn reduce_division_spans(
+  dividend: Input,
+  divisor: Input,
+  remainder: Input,
+  reducer: Reducer,
+) -> DivisionPart {
+  claim if succeeds { result.span.start == 0 }
+  claim if succeeds {
+    result.span.end >= max(max(dividend.size, divisor.size), remainder.size)
+  }
+
+  claim every files: Contents {
+    if succeeds and hold_division(dividend, divisor, remainder, files) {
+      result.stands_for(files, reducer.primes)
+    }
+  }
+
+  fold_spans(
+    max(max(dividend.size, divisor.size), remainder.size),
+    DivisionPart.empty(),
+    span => reduce_division_span(dividend, divisor, remainder, span, reducer),
+    (total, part) => total.join(part, reducer.primes),
+  )
+}
+
 // What's known of a run of words, from the dividend, the divisor and the remainder.
 data DivisionPart {
+  span: Span,
   difference: Residues = zero,
   divisor: Residues = zero,
   comparison: Comparison = Comparison.equal(),
   divisor_words: Position = 0,  // up to its highest that isn't zero, if that's in the run
 }
 
+spec fn DivisionPart.stands_for(self, files: Contents, primes: Primes) -> Bool {
+  opaque
+
+  Span { start, end } = @span
+  primes.reduces(share(files.a, start, end) - share(files.remainder, start, end), @difference)
+    and primes.reduces(share(files.b, start, end), @divisor)
+    and @has_compared(files, end)
+}
+
+spec fn DivisionPart.has_compared(self, files: Contents, end: Int) -> Bool {
+  (from, to) = (@span.start / word_bytes, end / word_bytes)
+  @comparison.covers(files.remainder, files.b, from, to)
+    and ends_at(files.b, @divisor_words, from, to)
+}
+
+fn DivisionPart.empty() -> DivisionPart {
+  claim result.span == no_span
+  claim every files: Contents {
+    every primes: Primes { result.stands_for(files, primes) }
+  }
+
+  DivisionPart { span: no_span }
+}
+
+// Compares the next chunks, and notes the divisor's highest word.
+fn DivisionPart.compare(edit self, remainder: [u8], divisor: [u8], offset: Size) {
+  require offset >= @span.start, offset % word_bytes == 0
+  claim @span == old @span
+  claim every files: Contents {
+    if (old self).has_compared(files, offset)
+        and is_run_of(remainder, files.remainder, offset)
+        and is_run_of(divisor, files.b, offset) {
+      @has_compared(files, offset + divisor.size)
+    }
+  }
+
+  start = offset / word_bytes
+  higher = Comparison.of(remainder, divisor, start)
+  @comparison = @comparison.join(higher)
+  if highest_word(divisor) is some(word) { @divisor_words = start + word + 1 }
+
+  spec (from, to) = (@span.start / word_bytes, start + divisor.size / word_bytes)
+  prove every files: Contents {
+    if (old self).has_compared(files, offset)
+        and is_run_of(remainder, files.remainder, offset)
+        and is_run_of(divisor, files.b, offset) {
+      @comparison.covers(files.remainder, files.b, from, to)
+        and ends_at(files.b, @divisor_words, from, to)
+    }
+  } by {
+    prove higher.covers(files.remainder, files.b, start, to)
+    (old @comparison).join_covers_both(higher, files.remainder, files.b, from, start, to)
+    numbers.run_has_words(divisor, files.b, start)
+  }
+}
+
 fn DivisionPart.join(self, higher: DivisionPart, primes: Primes) -> DivisionPart {
+  claim result.span.start == @span.start, result.span.end == higher.span.end
+  claim every files: Contents {
+    if @stands_for(files, primes) and higher.stands_for(files, primes) {
+      result.stands_for(files, primes)
+    }
+  } by {
+    unfold @stands_for(files, primes)
+    unfold higher.stands_for(files, primes)
+    unfold result.stands_for(files, primes)
+    @comparison.join_covers_both(
+      higher.comparison,
+      files.remainder,
+      files.b,
+      @span.start / word_bytes,
+      @span.end / word_bytes,
+      higher.span.end / word_bytes,
+    )
+  }
+
   DivisionPart {
+    span: @span.join(higher.span),
     difference: primes.add(@difference, higher.difference),
     divisor: primes.add(@divisor, higher.divisor),
     comparison: @comparison.join(higher.comparison),
@@ -156,37 +379,85 @@ fn reduce_division_span(
   span: Span,
   reducer: Reducer,
 ) -> DivisionPart {
+  claim if succeeds { result.span == span }
+  claim every files: Contents {
+    if succeeds and hold_division(dividend, divisor, remainder, files) {
+      result.stands_for(files, reducer.primes)
+    }
+  }
+
   if not divisor.reaches(span) and not remainder.reaches(span) {
-    return DivisionPart { difference: dividend.reduce_span(span, reducer) }
+    alone = DivisionPart { span, difference: dividend.reduce_span(span, reducer) }
+    prove every files: Contents {
+      if hold_division(dividend, divisor, remainder, files) {
+        alone.stands_for(files, reducer.primes)
+      }
+    } by {
+      prove reducer.primes.reduces(share(files.a, span.start, span.end), alone.difference)
+      prove reducer.primes.reduces(0, zero) and alone.has_compared(files, span.end)
+      unfold alone.stands_for(files, reducer.primes)
+    }
+
+    return alone
   }
 
   var buffer = span.buffer(), remainder_buffer = span.buffer()
   var difference_tally = reducer.tally(span.start), divisor_tally = reducer.tally(span.start)
-  var part = DivisionPart {}, borrow: Borrow = 0
+  var part = DivisionPart { span }, borrow: Borrow = 0
   for offset in span.start..span.end by chunk_bytes {
+    spec done = difference_tally.added.end
+
+    invariant reducer.accounts_for(difference_tally), reducer.accounts_for(divisor_tally)
+    invariant done == min(offset, span.end), divisor_tally.added.end == done, part.span == span
+    invariant every files: Contents {
+      if hold_division(dividend, divisor, remainder, files) {
+        after_repaying(difference_tally, Int(borrow))
+            == share(files.a, span.start, done) - share(files.remainder, span.start, done)
+          and divisor_tally.added.value == share(files.b, span.start, done)
+          and part.has_compared(files, done)
+      }
+    }
+
     edit chunk = buffer[..span.chunk_size(offset)]
     edit remainder_chunk = remainder_buffer[..chunk.size]
     divisor.read(offset, edit chunk)
     reducer.add(edit divisor_tally, chunk)
-    if highest_word(chunk) is some(word) { part.divisor_words = offset / word_bytes + word + 1 }
 
     remainder.read(offset, edit remainder_chunk)
-    part.comparison =
-      part.comparison.join(Comparison.of(remainder_chunk, chunk, offset / word_bytes))
+    part.compare(remainder_chunk, chunk, offset)
 
     dividend.read(offset, edit chunk)
+    proof numbers.places_multiply(offset, chunk.size)
     borrow = subtract(edit chunk, remainder_chunk, borrow)
     reducer.add(edit difference_tally, chunk)
   }
 
+  prove difference_tally.added.end == span.end and divisor_tally.added.end == span.end
   part.divisor = reducer.total(divisor_tally)
-  part.difference = span.repay(reducer.total(difference_tally), Int(borrow), reducer.primes)
+  part.difference = span.repay(difference_tally, Int(borrow), reducer)
+  prove every files: Contents {
+    if hold_division(dividend, divisor, remainder, files) { part.stands_for(files, reducer.primes) }
+  } by {
+    spec difference =
+      share(files.a, span.start, span.end) - share(files.remainder, span.start, span.end)
+    prove after_repaying(difference_tally, Int(borrow)) == difference
+    prove reducer.primes.reduces(difference, part.difference)
+    prove reducer.primes.reduces(share(files.b, span.start, span.end), part.divisor)
+    prove part.has_compared(files, span.end)
+    unfold part.stands_for(files, reducer.primes)
+  }
+
   part
 }
 
 // The position of the highest word that isn't zero.
 fn highest_word(bytes: [u8]) -> Position? {
+  claim ends_at(bytes, if result is some(top) { top + 1 } else { 0 }, 0, bytes.size / word_bytes)
+
   for i in reverse 0..bytes.size / word_bytes {
+    invariant every k in i..bytes.size / word_bytes { word_at(bytes, k) == 0 }
+
+    proof numbers.load_is_word(bytes, i)
     if bytes.load_le64(i * word_bytes) != 0 { return i }
   }
 
@@ -194,7 +465,16 @@ fn highest_word(bytes: [u8]) -> Position? {
 }
 
 // It's made of whole tiles, so it may run past the end of every file.
-data Span { start: Size, end: Size } where start <= end
+data Span { start: Size, end: Size }
+  where start <= end, start % tile_bytes == 0, end % tile_bytes == 0
+
+const no_span = Span { start: 0, end: 0 }
+
+fn Span.join(self, higher: Span) -> Span {
+  require @end == higher.start
+
+  Span { start: @start, end: higher.end }
+}
 
 fn Input.reaches(self, span: Span) -> Bool { @size > span.start }
 
@@ -203,10 +483,21 @@ fn Span.chunk_size(self, offset: Size) -> Size { min(@end - offset, chunk_bytes)
 // Room for any chunk of the span.
 fn Span.buffer(self) -> List<u8> { List.filled(@chunk_size(@start), u8(0)) }
 
-// Takes off what subtractions in the span have borrowed from the byte after it.
-fn Span.repay(self, residues: Residues, borrows: Residue, primes: Primes) -> Residues {
+// The span's total, less what its subtractions have borrowed from the byte after it.
+fn Span.repay(self, tally: Tally, borrows: Residue, reducer: Reducer) -> Residues {
+  proved require reducer.accounts_for(tally), tally.added.end == @end
+  claim reducer.primes.reduces(after_repaying(tally, borrows), result)
+
+  (primes, residues) = (reducer.primes, reducer.total(tally))
   if borrows == 0 { return residues }
-  primes.subtract(residues, primes.multiply(primes.place_value(@end), [borrows; prime_count]))
+  owed = primes.multiply(primes.place_value(@end), [borrows; prime_count])
+  prove primes.reduces(borrows * place(@end), owed)
+  proof primes.differences_reduce(tally.added.value, residues, borrows * place(@end), owed)
+  primes.subtract(residues, owed)
+}
+
+spec fn after_repaying(tally: Tally, borrows: Int) -> Int {
+  tally.added.value - borrows * place(tally.added.end)
 }
 
 // Cuts the next span off the start of this one.

@@ -31,6 +31,22 @@ pub spec fn value_at(bytes: [u8], from: Int, count: Int) -> Int {
 
 pub spec fn value_in(bytes: [u8]) -> Int { value_at(bytes, 0, bytes.size) }
 
+// The number in the bytes below offset `end`.
+pub spec fn value_below(bytes: [u8], end: Int) -> Int {
+  opaque
+
+  claim if end == 0 { result == 0 }
+  claim if end >= bytes.size { result == value_in(bytes) }
+
+  if end >= bytes.size { padding_adds_nothing(bytes, end) }
+  value_at(bytes, 0, end)
+}
+
+// What the bytes in `from..to` contribute to their number.
+pub spec fn share(bytes: [u8], from: Int, to: Int) -> Int {
+  value_below(bytes, to) - value_below(bytes, from)
+}
+
 pub spec fn word_at(bytes: [u8], position: Int) -> Int {
   opaque
 
@@ -39,6 +55,13 @@ pub spec fn word_at(bytes: [u8], position: Int) -> Int {
 
   unfold value_at(bytes, 8 * position, 8) 9
   value_at(bytes, 8 * position, 8)
+}
+
+// Whether the highest word in `from..to` that isn't zero is just below position `words`. If they're
+// all zero, so is `words`.
+pub spec fn ends_at(bytes: [u8], words: Int, from: Int, to: Int) -> Bool {
+  (words == 0 or (from < words <= to and word_at(bytes, words - 1) != 0))
+    and every k in max(words, from)..to { word_at(bytes, k) == 0 }
 }
 
 // Whether `run` has the bytes of the number from this offset on.
@@ -144,6 +167,16 @@ pub proof fn load_is_word(bytes: [u8], position: Int) {
   claim bytes.load_le64(8 * position) == word_at(bytes, position)
 
   loads_are_values(bytes, 8 * position)
+}
+
+pub proof fn run_has_share(run: [u8], bytes: [u8], offset: Int) {
+  require offset >= 0
+  claim if is_run_of(run, bytes, offset) {
+    place(offset) * value_in(run) == share(bytes, offset, offset + run.size)
+  }
+
+  if is_run_of(run, bytes, offset) { same_bytes_same_value(run, 0, bytes, offset, run.size) }
+  value_splits(bytes, 0, offset, run.size)
 }
 
 pub proof fn run_has_words(run: [u8], bytes: [u8], start: Int) {

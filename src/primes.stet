@@ -104,8 +104,11 @@ pub fn Primes.place_value(self, offset: Int) -> Residues {
 }
 
 pub proof fn Primes.sums_reduce(self, x: Int, a: Residues, y: Int, b: Residues) {
-  require @reduces(x, a), @reduces(y, b)
-  claim @reduces(x + y, @add(a, b))
+  claim if @reduces(x, a) and @reduces(y, b) { @reduces(x + y, @add(a, b)) }
+}
+
+pub proof fn Primes.differences_reduce(self, x: Int, a: Residues, y: Int, b: Residues) {
+  claim if @reduces(x, a) and @reduces(y, b) { @reduces(x - y, @subtract(a, b)) }
 }
 
 pub proof fn Primes.products_reduce(self, x: Int, a: Residues, y: Int, b: Residues) {
