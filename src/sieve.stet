@@ -7,6 +7,8 @@
 // Sliding the number down j words multiplies x and y by constants. So the fraction at any j is a
 // sum of x's and y's 16-bit pieces, each times a fraction from a table. Fractions are held in 32
 // bits, and their arithmetic wraps, which drops the whole numbers.
+part proofs/sieve
+
 import masks
 import ./modular { Modulus, Residue }
 
@@ -35,26 +37,73 @@ pub type Group {
 // `inverses` has q' and p'. `factors` has what x and y are multiplied by at each position.
 pub fn Group.new(moduli: [Modulus; 2], inverses: Pair, factors: [Pair]) -> Group {
   require factors.size == group_words
+  claim every k in 0..group_words { result.is_for(k, moduli, inverses, factors[k]) }
 
   var group = Group {}
   for k, factor in factors {
-    for i, modulus in moduli {
-      var numerator = modulus.multiply(factor[i], inverses[i])
-      for piece in 0..4 {
-        fraction = ((i128(numerator) << 32) + modulus.value / 2) / modulus.value
-        [low, high, _, _] = signed_pieces(Int(fraction))
-        group.low[2 * i + piece / 2][2 * k + piece % 2] = low
-        group.high[2 * i + piece / 2][2 * k + piece % 2] = high
-        numerator = modulus.multiply(numerator, 1 << 16)
-      }
-    }
+    invariant every j in 0..k { group.is_for(j, moduli, inverses, factors[j]) }
+
+    x = fractions(moduli[0], factor[0], inverses[0])
+    y = fractions(moduli[1], factor[1], inverses[1])
+    group.set(k, [x[0], x[1], x[2], x[3], y[0], y[1], y[2], y[3]])
   }
 
   group
 }
 
+// Whether position k of the group has the fractions for this factor.
+pub spec fn Group.is_for(self, k: Int, moduli: [Modulus; 2], inverses: Pair, factor: Pair) -> Bool {
+  require 0 <= k < group_words
+
+  every n in 0..2 * pair_count {
+    is_fraction(@entry(k, n), factor[n / 4] * inverses[n / 4], n % 4, moduli[n / 4])
+  }
+}
+
+// A fraction in 32 bits, as its low and high signed halves.
+type Fraction = [i16; 2]
+
+fn Group.set(edit self, k: Int, entries: [Fraction; 2 * pair_count]) {
+  require 0 <= k < group_words
+  claim @has_entries(old self, k, entries, 2 * pair_count)
+
+  for n, entry in entries {
+    invariant @has_entries(old self, k, entries, n)
+
+    @low[n / 2][2 * k + n % 2] = entry[0]
+    @high[n / 2][2 * k + n % 2] = entry[1]
+  }
+}
+
+// What each piece of a residue is multiplied by.
+fn fractions(modulus: Modulus, factor: Residue, inverse: Residue) -> [Fraction; 4] {
+  claim every piece in 0..4 {
+    is_fraction(joined(result[piece]), factor * inverse, piece, modulus)
+  }
+
+  var fractions: [Fraction; 4] = [[0; 2]; 4], numerator = modulus.multiply(factor, inverse)
+  for piece in 0..4 {
+    invariant every j in 0..piece {
+      is_fraction(joined(fractions[j]), factor * inverse, j, modulus)
+    }
+
+    invariant numerator < modulus.value,
+      modulus.equates(numerator, shifted(factor * inverse, piece))
+
+    fraction = ((i128(numerator) << 32) + modulus.value / 2) / modulus.value
+    [low, high, _, _] = signed_pieces(Int(fraction))
+    fractions[piece] = [low, high]
+    proof whole_numbers_drop_out(joined([low, high]), numerator, factor * inverse, piece, modulus)
+    numerator = modulus.multiply(numerator, 1 << 16)
+  }
+
+  fractions
+}
+
 // The number's digits in base 2^16, lowest first, each from -2^15 up to 2^15.
 inline fn signed_pieces(number: Residue) -> [i16; 4] {
+  claim from_pieces(result[0], result[1], result[2], result[3]) == number, 0 <= result[3] <= 1 << 14
+
   bias = 0x8000_8000_8000
   bits = (number + bias) ^ bias
   [i16.wrap(bits), i16.wrap(bits >> 16), i16.wrap(bits >> 32), i16(bits >> 48)]
@@ -69,25 +118,123 @@ inline fn pieces_of(residues: Pair) -> [[i16; 2]; pair_count] {
 // about one in 16,000 of the others.
 pub simd fn sift(groups: [Group], residues: Pair, edit suspects: [u32]) {
   require suspects.size == groups.size
+  claim every g in 0..groups.size { groups[g].is_sifted(residues, suspects[g]) }
 
   pieces = pieces_of(residues)
   var rows = [[i16(0); 2 * group_words]; pair_count]
   for pair in 0..pair_count {
-    for n in 0..2 * group_words { rows[pair][n] = pieces[pair][n % 2] }
+    invariant every j in 0..pair { repeats(rows[j], pieces[j], 2 * group_words) }
+
+    for n in 0..2 * group_words {
+      invariant every j in 0..pair { repeats(rows[j], pieces[j], 2 * group_words) }
+      invariant repeats(rows[pair], pieces[pair], n)
+
+      rows[pair][n] = pieces[pair][n % 2]
+    }
   }
 
   for g in 0..groups.size {
+    invariant every h in 0..g { groups[h].is_sifted(residues, suspects[h]) }
+
     // Adding the tolerance moves all the fractions that are near a whole number to just above it.
     var sums = [i32(tolerance >> 16); group_words]
-    for pair in 0..pair_count { add_products(edit sums, groups[g].high[pair], rows[pair]) }
+    add_products(edit sums, groups[g].high, rows)
+    spec highs = sums
     for k in 0..group_words { sums[k] <<%= 16 }
-    for pair in 0..pair_count { add_products(edit sums, groups[g].low[pair], rows[pair]) }
+    spec raised = sums
+    add_products(edit sums, groups[g].low, rows)
+    prove every k in 0..group_words {
+      (u32.wrap(sums[k]) < 2 * tolerance) == groups[g].suspects(k, residues)
+    } by {
+      lane_is_estimate(groups[g], k, residues, rows, highs[k], raised[k], sums[k])
+    }
+
     suspects[g] = masks.bitmask_x32(k => u32.wrap(sums[k]) < 2 * tolerance)
   }
 }
 
-inline fn add_products(edit sums: [i32; group_words], a: Row, b: Row) {
+// Whether the estimate for position k is within the tolerance of a whole number.
+pub spec fn Group.suspects(self, k: Int, residues: Pair) -> Bool {
+  opaque
+
+  require 0 <= k < group_words
+
+  estimate = @estimate(k, 0, residues[0]) + @estimate(k, 1, residues[1])
+  (estimate + tolerance).floor_mod(1 << 32) < 2 * tolerance
+}
+
+pub spec fn Group.is_sifted(self, residues: Pair, mask: u32) -> Bool {
+  opaque
+
+  every k in 0..group_words { has_bit(u64(mask), k) == @suspects(k, residues) }
+}
+
+inline fn add_products(edit sums: [i32; group_words], a: [Row; pair_count], b: [Row; pair_count]) {
+  claim every k in 0..group_words {
+    wraps_to((old sums)[k] + products(a, b, k, pair_count), sums[k])
+  }
+
+  for pair in 0..pair_count {
+    invariant every k in 0..group_words {
+      wraps_to((old sums)[k] + products(a, b, k, pair), sums[k])
+    }
+
+    add_row_products(edit sums, a[pair], b[pair])
+  }
+}
+
+inline fn add_row_products(edit sums: [i32; group_words], a: Row, b: Row) {
+  claim every k in 0..group_words { wraps_to((old sums)[k] + row_product(a, b, k), sums[k]) }
+
   for k in 0..group_words {
     sums[k] +%= i32(a[2 * k]) * b[2 * k] +% i32(a[2 * k + 1]) * b[2 * k + 1]
   }
+}
+
+// If the number fits in a word once it's slid down to position k, that position is a suspect.
+pub proof fn Group.misses_none(
+  self,
+  k: Int,
+  moduli: [Modulus; 2],
+  inverses: Pair,
+  factor: Pair,
+  residues: Pair,
+  amount: Int,
+) {
+  require 0 <= k < group_words, @is_for(k, moduli, inverses, factor), are_inverses(moduli, inverses)
+  require -(1 << 64) < amount < 1 << 64
+  require every i in 0..2 { moduli[i].equates(residues[i] * factor[i], amount) }
+  claim @suspects(k, residues)
+
+  spec (x, y) = (factor[0] * inverses[0], factor[1] * inverses[1])
+  estimate_is_close(self, k, 0, residues[0], x, moduli[0])
+  estimate_is_close(self, k, 1, residues[1], y, moduli[1])
+  spec (p, q) = (moduli[0].value, moduli[1].value)
+  spec rest = residues[0] * x * q + residues[1] * y * p - amount
+  prove moduli[0].equates(rest, 0) by {
+    moduli[0].products_equate(residues[0] * factor[0], amount, inverses[0] * q, 1)
+  }
+
+  prove moduli[1].equates(rest, 0) by {
+    moduli[1].products_equate(residues[1] * factor[1], amount, inverses[1] * p, 1)
+  }
+
+  both_divide(moduli, inverses, rest)
+  sum_is_nearly_whole(
+    p,
+    q,
+    residues[0] * x,
+    residues[1] * y,
+    unwrapped_estimate(residues[0], x, moduli[0]),
+    unwrapped_estimate(residues[1], y, moduli[1]),
+    amount,
+    rest / (p * q),
+  )
+  unfold @suspects(k, residues)
+}
+
+// Whether each is the inverse of the other prime.
+pub spec fn are_inverses(moduli: [Modulus; 2], inverses: Pair) -> Bool {
+  moduli[0].equates(inverses[0] * moduli[1].value, 1)
+    and moduli[1].equates(inverses[1] * moduli[0].value, 1)
 }
