@@ -67,8 +67,12 @@ pub fn Modulus.power(self, base: Residue, exponent: Int) -> Residue {
 // Fermat's little theorem gives this, so the modulus has to be prime.
 pub fn Modulus.inverse(self, a: Residue) -> Residue {
   require a % @value != 0
+  claim @equates(result * a, 1)
 
-  @power(a, @value - 2)
+  // No proof shows that the modulus is prime, so the answer is checked.
+  inverse = @power(a, @value - 2)
+  if @multiply(inverse, a) != 1 { panic("the modulus is prime") }
+  inverse
 }
 
 pub proof fn Modulus.products_equate(self, a: Int, x: Int, b: Int, y: Int) {
