@@ -1,7 +1,9 @@
 // A claimed calculation, as it's known once its numbers have been reduced, and whether it holds.
+part proofs/calculation
+
 import ./comparison { Comparison }
 import ./modular { Modulus, Residue }
-import ./numbers { ends_at, value_in }
+import ./numbers { ends_at, place, value_at, value_in, word_at }
 import ./primes { Primes, Residues, PrimeIndex }
 import ./reducer { word_bytes }
 import ./search { Correction, Position }
@@ -87,11 +89,13 @@ pub data Contents { a: List<u8>, b: List<u8>, answer: List<u8>, remainder: List<
 // A number that was calculated, and so may be damaged. The answer is the sum, product or quotient.
 pub type Part = answer | remainder
 
-pub fn Calculation.kind(self) -> Str {
+pub type Kind = sum | product | division
+
+pub fn Calculation.kind(self) -> Kind {
   match self {
-    :sum(_) => "sum"
-    :product(_, _, _) => "product"
-    :division(_) => "division"
+    :sum(_) => :sum
+    :product(_, _, _) => :product
+    :division(_) => :division
   }
 }
 
@@ -204,21 +208,51 @@ pub spec fn Calculation.stands_for(self, files: Contents, primes: Primes) -> Boo
 }
 
 // Whether the files hold a correct calculation of this kind.
-pub spec fn Calculation.is_correct(self, files: Contents) -> Bool {
-  (a, b, answer) = (value_in(files.a), value_in(files.b), value_in(files.answer))
+pub spec fn Kind.is_correct(self, files: Contents) -> Bool { @is_correct_with(files, :answer, 0) }
+
+// Whether they would, if `change` were added to one part of the result.
+pub spec fn Kind.is_correct_with(self, files: Contents, part: Part, change: Int) -> Bool {
+  (a, b) = (value_in(files.a), value_in(files.b))
+  answer = value_in(files.answer) + if part is :answer { change } else { 0 }
+  remainder = value_in(files.remainder) + if part is :remainder { change } else { 0 }
   match self {
-    :sum(_) => answer == a + b
-    :product(_, _, _) => answer == a * b
-    :division(_) => b > 0 and answer == a / b and value_in(files.remainder) == a % b
+    :sum => part is :answer and answer == a + b
+    :product => part is :answer and answer == a * b
+    :division => b > 0 and answer == a / b and remainder == a % b
   }
 }
 
+pub spec fn Contents.bytes(self, part: Part) -> [u8] {
+  if part is :answer { @answer } else { @remainder }
+}
+
 pub proof fn correct_calculation_passes(calculation: Calculation, files: Contents, primes: Primes) {
-  claim if calculation.stands_for(files, primes) and calculation.is_correct(files) {
+  claim if calculation.stands_for(files, primes) and calculation.kind().is_correct(files) {
     calculation.passes(primes)
   }
 
   if calculation.stands_for(files, primes) and calculation is :division(d) {
     d.remainder_to_divisor.is_less_is_exact(files.remainder, files.b)
+  }
+}
+
+// A damaged word is always among those that are searched.
+pub proof fn search_covers_the_damage(
+  calculation: Calculation,
+  files: Contents,
+  primes: Primes,
+  part: Part,
+  correction: Correction,
+) {
+  require calculation.stands_for(files, primes), correction.amount != 0
+  require calculation.kind().is_correct_with(files, part, correction.value())
+  claim correction.position < calculation.words(part)
+
+  spec size = calculation.words(part) * word_bytes
+  true_value_fits(calculation, files, primes, part, correction.value())
+  fits_in(files.bytes(part), size)
+  prove correction.value().abs() >= place(word_bytes * correction.position)
+  if correction.position >= calculation.words(part) {
+    numbers.places_grow(size, word_bytes * correction.position)
   }
 }

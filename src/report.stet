@@ -7,7 +7,7 @@ import ./verdict { NoRepair, Repair }
 
 pub fn passed(calculation: Calculation) -> Text {
   """
-    PASSED: the {calculation.kind()} holds modulo {prime_count} random primes.
+    PASSED: the {calculation.kind().name} holds modulo {prime_count} random primes.
     This is a probabilistic check, not a proof. The chance that a wrong result
     of this size would pass is less than {odds(calculation.total_size(), prime_count)}.
     """
@@ -25,7 +25,7 @@ pub fn repairable(
   flipped = (repair.found ^ repair.proposed).count_ones()
   bytes = repair.proposed.le_bytes().map(byte => u64(byte).hex(2)).join(" ")
   """
-    WRONG: the {calculation.kind()} doesn't hold, but changing one word would repair it.
+    WRONG: the {calculation.kind().name} doesn't hold, but changing one word would repair it.
       file      {printf.replace_control_chars(file_name)}
       word      {repair.position} (bytes {offset} to {end - 1}{past_end})
       found     0x{repair.found.hex(16)}
@@ -38,7 +38,7 @@ pub fn repairable(
 }
 
 pub fn wrong(calculation: Calculation, reason: NoRepair) -> Text {
-  "WRONG: the {calculation.kind()} doesn't hold.\nNo repair is offered: {explanation(reason)}."
+  "WRONG: the {calculation.kind().name} doesn't hold.\nNo repair is offered: {explanation(reason)}."
 }
 
 table explanation(reason: NoRepair) -> Str {
