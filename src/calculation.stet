@@ -151,12 +151,6 @@ pub fn Calculation.passes(self, primes: Primes) -> Bool {
   @balances(primes) and not @has_oversized_remainder()
 }
 
-// The parts in which a changed word could make the calculation correct.
-pub fn Calculation.suspects(self) -> List<Part> {
-  if self is not :division(_) { return [:answer] }
-  if @has_oversized_remainder() { [:remainder] } else { [:remainder, :answer] }
-}
-
 // How many words of a part may be damaged. That covers all that its true value may have, since a
 // top word that became zero may not have been written to the file.
 pub fn Calculation.words(self, part: Part) -> Position {

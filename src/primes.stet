@@ -11,6 +11,9 @@ pub type PrimeIndex = Int where 0 <= it < prime_count
 
 // Six different primes.
 pub type Primes { pub readonly moduli: List<Modulus> } where moduli.size == prime_count
+  claim every j in 0..prime_count {
+    every i in 0..j { @moduli[i].value != @moduli[j].value }
+  }
 
 // One residue for each prime, in their order.
 pub type Residues = [Residue; prime_count]
@@ -19,7 +22,11 @@ pub const zero: Residues = [0; prime_count]
 
 // Returns none unless the values are six different primes.
 pub fn Primes.of(values: [ModulusValue]) -> Primes? {
-  if values.size != prime_count or Set.of(values).size != prime_count { return none }
+  are_different = every j in 0..values.size {
+    every i in 0..j { values[i] != values[j] }
+  }
+
+  if values.size != prime_count or not are_different { return none }
   if not values.all(value => is_prime(value)) { return none }
   Primes { moduli: values.map(value => Modulus(value)) }
 }
