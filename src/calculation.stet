@@ -148,6 +148,15 @@ pub fn Calculation.has_oversized_remainder(self) -> Bool {
 }
 
 pub fn Calculation.passes(self, primes: Primes) -> Bool {
+  claim every files: Contents {
+    if @stands_for(files, primes) { result == @kind().passes(files, primes) }
+  } by {
+    balancing_is_exact(self, files, primes, :answer, 0)
+    if self is :division(d) {
+      d.remainder_to_divisor.is_less_is_exact(files.remainder, files.b)
+    }
+  }
+
   @balances(primes) and not @has_oversized_remainder()
 }
 
@@ -216,17 +225,106 @@ pub spec fn Kind.is_correct_with(self, files: Contents, part: Part, change: Int)
   }
 }
 
+// What the claimed side of the files' equation would lack, if `change` were added to one part.
+pub spec fn Kind.error(self, files: Contents, part: Part, change: Int) -> Int {
+  (a, b, answer) = (value_in(files.a), value_in(files.b), value_in(files.answer))
+  match self {
+    :sum => a + b - answer - change
+    :product => a * b - answer - change
+    :division => a
+      - answer * b
+      - value_in(files.remainder)
+      - if part is :answer { change * b } else { change }
+  }
+}
+
+// Whether the files' equation would hold modulo all six primes, with that change.
+pub spec fn Kind.balances_with(
+  self,
+  files: Contents,
+  part: Part,
+  change: Int,
+  primes: Primes,
+) -> Bool {
+  opaque
+
+  every i in 0..primes.moduli.size { primes.moduli[i].equates(@error(files, part, change), 0) }
+}
+
 pub spec fn Contents.bytes(self, part: Part) -> [u8] {
   if part is :answer { @answer } else { @remainder }
 }
 
-pub proof fn correct_calculation_passes(calculation: Calculation, files: Contents, primes: Primes) {
-  claim if calculation.stands_for(files, primes) and calculation.kind().is_correct(files) {
-    calculation.passes(primes)
+// Whether the files' equation holds modulo all six primes, and any remainder is below its divisor.
+pub spec fn Kind.passes(self, files: Contents, primes: Primes) -> Bool {
+  claim if @is_correct(files) { result }
+
+  @balances_with(files, :answer, 0, primes)
+    and (self is not :division or value_in(files.remainder) < value_in(files.b))
+}
+
+pub proof fn balancing_is_exact(
+  calculation: Calculation,
+  files: Contents,
+  primes: Primes,
+  part: Part,
+  change: Int,
+) {
+  require calculation.stands_for(files, primes)
+  claim calculation.kind().balances_with(files, part, change, primes)
+    == every i, modulus in primes.moduli {
+      (calculation.shortfall(i) - change * calculation.multiplier(part, i)).floor_mod(modulus.value)
+        == 0
+    }
+
+  unfold calculation.kind().balances_with(files, part, change, primes)
+  prove every i, modulus in primes.moduli {
+    modulus.equates(calculation.kind().error(files, part, change), 0)
+      == ((calculation.shortfall(i) - change * calculation.multiplier(part, i)).floor_mod(
+        modulus.value
+      ) == 0)
+  } by {
+    shortfall_is_the_error(calculation, files, primes, part, change, i)
+  }
+}
+
+pub proof fn shortfall_is_the_error(
+  calculation: Calculation,
+  files: Contents,
+  primes: Primes,
+  part: Part,
+  change: Int,
+  i: PrimeIndex,
+) {
+  require calculation.stands_for(files, primes)
+
+  spec modulus = primes.moduli[i]
+  claim modulus.equates(
+    calculation.shortfall(i) - change * calculation.multiplier(part, i),
+    calculation.kind().error(files, part, change),
+  )
+
+  if calculation is :sum(s) {
+    prove modulus.equates(
+      s.excess[i],
+      value_in(files.answer) - value_in(files.a) - value_in(files.b),
+    )
   }
 
-  if calculation.stands_for(files, primes) and calculation is :division(d) {
-    d.remainder_to_divisor.is_less_is_exact(files.remainder, files.b)
+  if calculation is :product(a, b, product) {
+    prove modulus.equates(product.residues[i], value_in(files.answer))
+    modulus.products_equate(a.residues[i], value_in(files.a), b.residues[i], value_in(files.b))
+  }
+
+  if calculation is :division(d) {
+    prove modulus.equates(d.difference[i], value_in(files.a) - value_in(files.remainder))
+    modulus.products_equate(
+      d.quotient.residues[i],
+      value_in(files.answer),
+      d.divisor.residues[i],
+      value_in(files.b),
+    )
+    modulus.products_equate(change, change, d.divisor.residues[i], value_in(files.b))
   }
 }
 

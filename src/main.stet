@@ -1,12 +1,12 @@
 // limbcheck: checks a giant calculation from its residues, and looks for one damaged word.
 import cli
 import io
-import ./calculation { Calculation, Part }
+import ./calculation { Calculation, Contents, Kind, Part }
 import ./input { Input, reduce_division, reduce_sum }
 import ./primes { Primes }
 import ./reducer { Reducer }
 import ./report
-import ./verdict
+import ./verdict { Repair, Verdict }
 
 // Checks a giant calculation modulo random primes. Each file holds one unsigned number in raw
 // binary, lowest byte first. The files are never changed.
@@ -38,8 +38,30 @@ table file_index(part: Part) -> Int {
   :remainder => 3
 }
 
+spec fn Command.kind(self) -> Kind {
+  match self {
+    :sum(_, _, _) => :sum
+    :product(_, _, _) => :product
+    :division(_, _, _, _) => :division
+  }
+}
+
+// Whether the command's files had these sizes when they were opened, and these bytes when read.
+spec fn Command.has_read(self, inputs: [Input], files: Contents) -> Bool {
+  inputs.size >= 3
+    and inputs[0].holds(files.a)
+    and inputs[1].holds(files.b)
+    and inputs[2].holds(files.answer)
+    and (@kind() is not :division or (inputs.size >= 4 and inputs[3].holds(files.remainder)))
+}
+
 // Streams the inputs, which are the command's files in order.
 fn read_calculation(command: Command, inputs: [Input], reducer: Reducer) -> Calculation {
+  claim if succeeds { result.kind() == command.kind() }
+  claim every files: Contents {
+    if succeeds and command.has_read(inputs, files) { result.stands_for(files, reducer.primes) }
+  }
+
   (a, b, answer) = (inputs[0], inputs[1], inputs[2])
   match command {
     :sum(_, _, _) => :sum(reduce_sum(a, b, answer, reducer))
@@ -48,15 +70,57 @@ fn read_calculation(command: Command, inputs: [Input], reducer: Reducer) -> Calc
   }
 }
 
-fn run(options: Options) -> u8 {
-  // All the files are opened first, so that a mistyped name is reported at once.
-  inputs = options.command.files().map(file => Input.open(file.path()))
-  reducer = Reducer(Primes.draw(), inputs.sum(input => input.size))
-  calculation = read_calculation(options.command, inputs, reducer)
-  outcome = verdict.judge(calculation, reducer.primes, (part, position) => {
+fn decide(command: Command, inputs: [Input], primes: Primes) -> (Calculation, Verdict) {
+  spec kind = command.kind()
+
+  // A correct calculation passes, whatever the primes.
+  claim every files: Contents {
+    if succeeds and command.has_read(inputs, files) and kind.is_correct(files) {
+      result.1 is :passes
+    }
+  }
+
+  // A wrong one passes only if all six primes divide its error.
+  claim every files: Contents {
+    if succeeds and command.has_read(inputs, files) and result.1 is :passes {
+      kind.passes(files, primes)
+    }
+  }
+
+  // A repair passes all six primes too, and leaves a remainder below its divisor.
+  claim every files: Contents {
+    if succeeds and command.has_read(inputs, files) and result.1 is :repairable(repair) {
+      repair.passes(kind, files, primes)
+    }
+  }
+
+  // If just one word is damaged, that's the repair, unless the primes are unlucky.
+  claim every files: Contents {
+    every repair: Repair {
+      if succeeds
+          and command.has_read(inputs, files)
+          and repair.mends(kind, files)
+          and not verdict.are_unlucky(primes, result.0, files) {
+        result.1 == :repairable(repair)
+      }
+    }
+  } by {
+    repair.is_searched_for(result.0, files, primes)
+  }
+
+  reducer = Reducer(primes, inputs.sum(input => input.size))
+  calculation = read_calculation(command, inputs, reducer)
+  outcome = verdict.judge(calculation, primes, (part, position) => {
     inputs[file_index(part)].word(position)
   })
 
+  (calculation, outcome)
+}
+
+fn run(options: Options) -> u8 {
+  // All the files are opened first, so that a mistyped name is reported at once.
+  inputs = options.command.files().map(file => Input.open(file.path()))
+  (calculation, outcome) = decide(options.command, inputs, Primes.draw())
   for input in inputs { input.check_unchanged() }
 
   (exit_code, message): (u8, Text) = match outcome {
