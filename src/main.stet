@@ -120,8 +120,41 @@ fn decide(command: Command, inputs: [Input], primes: Primes) -> (Calculation, Ve
 fn run(options: Options) -> u8 {
   // All the files are opened first, so that a mistyped name is reported at once.
   inputs = options.command.files().map(file => Input.open(file.path()))
-  (calculation, outcome) = decide(options.command, inputs, Primes.draw())
-  for input in inputs { input.check_unchanged() }
+  give_verdict(options.command, inputs)
+}
+
+fn give_verdict(command: Command, inputs: [Input]) -> u8 {
+  // The primes were drawn in this run.
+  claim before decide(_, _, primes) {
+    any Primes.draw() returned drawn { drawn == primes }
+  }
+
+  // Nothing is printed until each file has been found unchanged, and nothing is read after that.
+  claim before Console.print(_) {
+    every input in inputs { is_checked(input) }
+  }
+
+  claim before Input.check_unchanged(_) { decide returned _ }
+  claim decide.calls.size <= 1
+  claim never uses Input.read except [decide]
+
+  // The exit code says what was decided.
+  claim if succeeds {
+    any decide(_, _, _) returned decided {
+      result == match decided.1 {
+        :passes => 0
+        :wrong(_) => 1
+        :repairable(_) => 3
+      }
+    }
+  }
+
+  (calculation, outcome) = decide(command, inputs, Primes.draw())
+  for _done, input in inputs {
+    invariant every earlier in inputs[.._done] { is_checked(earlier) }
+
+    input.check_unchanged()
+  }
 
   (exit_code, message): (u8, Text) = match outcome {
     :passes => (exit_passed, report.passed(calculation))
@@ -134,6 +167,10 @@ fn run(options: Options) -> u8 {
 
   Console.print(message)
   exit_code
+}
+
+spec fn is_checked(input: Input) -> Bool {
+  any Input.check_unchanged(checked) returned _ { identical(checked, input) }
 }
 
 fn main() -> u8 {
