@@ -65,26 +65,49 @@ and a product or a division in 1.3 s. Over half of that is the system copying th
 cache. A search adds up to 0.1 s. Each run used under 5 MB.
 
 ## What's proved, and what's tested
-Proved:
-- Reciprocal multiplication gives exact remainders for sums, differences, products and powers.
-- A correct calculation of any size passes, given the true residues. For a product those are its
-  three numbers'. For a sum they're those of SUM - A - B. For a division they're those of the
-  divisor, the quotient and DIVIDEND - REMAINDER, and its remainder must have been found to be below
-  its divisor.
+Proved from the files' bytes to the verdict, by the claims on `decide` in src/main.stet:
+- A correct calculation passes, whatever the primes.
+- A wrong one passes only if all six primes divide its error, and never with a remainder that isn't
+  below its divisor.
+- A repair gives the word that the file really has. With the proposed word, the equation holds modulo
+  all six primes, and a remainder is below its divisor. Each repair is checked for that as the program
+  runs, and the proof shows that the check is exact and can't be skipped.
+- If just one word of the result is damaged, the repair is that word and its true value, even past
+  the end of the file. The exception is unlucky primes: all six divide the error, two search primes
+  divide the divisor, or all three search primes agree with a change that doesn't balance the equation.
+
+Those proofs cover the tuned code as it runs: the subtraction and its borrows, the reducer and its
+wrapping totals, the joining of spans, the comparison, the sieve's error bound and the search's range.
+
+Also proved:
+- The search is given only the three search primes and the residues for them. A repair is just what
+  it found, and at most one is tried on the fresh primes. All six are different, and drawn in that run.
+- No verdict is printed until each file has been checked for changes, after the last read.
+- The exit code that goes with a verdict is the one in the table above.
 - The program uses files only to read them. Its limits also refuse any write as it runs.
 
-Checked on every run, with a proof that the check can't be skipped:
-- A repair is offered only if it balances the equation modulo all six primes.
+Where the proofs stop:
+- They're about runs that reach a verdict. That a run ends, and doesn't panic or refuse a good file,
+  is only tested.
+- They take each file to have at most 2^48 bytes, and to keep the size that it had when it was opened,
+  and its contents. A change that keeps both the size and the modification time isn't noticed.
+- They trust Stet's standard library, including that work on several cores gives a plain loop's result.
+- They say nothing about chance, so they don't show that unlucky primes are rare.
+
+Checked as it runs:
+- Each modular inverse that the search uses. A wrong one, from a modulus that isn't prime, would stop
+  the run with no verdict. No proof assumes that the primes are prime.
 
 Only tested:
-- Getting those residues from the files, including the subtractions, and comparing a remainder with
-  its divisor. Each is compared with a plain version, and the built program with Python's arithmetic.
-- That the primes are prime and different, and that the three fresh ones can each reject a repair.
-- That one damaged word is found, so that the estimate never rules it out, and that a repaired
-  remainder is below its divisor.
-- That the report says what was decided, with the right odds, and that each file is streamed once.
+- That the primes are prime, that each draw gives new ones, and that the odds are worked out rightly.
+- That the right files are opened, that a changed one is noticed, and that the report's words say
+  what was decided.
+- That each file is streamed once.
+- That memory doesn't grow with the files. test/memory.py has each command find a repair in files of
+  128 to 256 MiB, and of 2 to 4 GiB. On four cores, its peak may rise by 2 MiB at most, to 8 MiB at most.
 
-Memory use was measured by hand. `slow/huge.sh tmp/limbcheck` checks and repairs a 10 GiB product.
+Tests also compare the tuned code with plain versions, and the built program with Python's arithmetic.
+`slow/huge.sh tmp/limbcheck` checks and repairs a 10 GiB product.
 
 All of this assumes that the operands are sound, and so is the machine that runs the check. If you
 suspect its memory, run the check twice, or somewhere else.
