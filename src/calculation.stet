@@ -277,7 +277,6 @@ pub proof fn balancing_is_exact(
         == 0
     }
 
-  unfold calculation.kind().balances_with(files, part, change, primes)
   prove every i, modulus in primes.moduli {
     modulus.equates(calculation.kind().error(files, part, change), 0)
       == ((calculation.shortfall(i) - change * calculation.multiplier(part, i)).floor_mod(
@@ -304,27 +303,18 @@ pub proof fn shortfall_is_the_error(
     calculation.kind().error(files, part, change),
   )
 
-  if calculation is :sum(s) {
-    prove modulus.equates(
-      s.excess[i],
-      value_in(files.answer) - value_in(files.a) - value_in(files.b),
-    )
-  }
-
   if calculation is :product(a, b, product) {
     prove modulus.equates(product.residues[i], value_in(files.answer))
     modulus.products_equate(a.residues[i], value_in(files.a), b.residues[i], value_in(files.b))
   }
 
   if calculation is :division(d) {
-    prove modulus.equates(d.difference[i], value_in(files.a) - value_in(files.remainder))
     modulus.products_equate(
       d.quotient.residues[i],
       value_in(files.answer),
       d.divisor.residues[i],
       value_in(files.b),
     )
-    modulus.products_equate(change, change, d.divisor.residues[i], value_in(files.b))
   }
 }
 
@@ -343,7 +333,6 @@ pub proof fn search_covers_the_damage(
   spec size = calculation.words(part) * word_bytes
   true_value_fits(calculation, files, primes, part, correction.value())
   fits_in(files.bytes(part), size)
-  prove correction.value().abs() >= place(word_bytes * correction.position)
   if correction.position >= calculation.words(part) {
     numbers.places_grow(size, word_bytes * correction.position)
   }

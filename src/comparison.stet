@@ -75,7 +75,6 @@ pub fn Comparison.of(left: [u8], right: [u8], start: Position) -> Comparison {
     }
 
     proof numbers.load_is_word(left, i)
-    proof numbers.load_is_word(right, i)
     (a, b) = (left.load_le64(i * word_bytes), right.load_le64(i * word_bytes))
     if a == b { continue }
     difference = Difference { position: start + i, left: a, right: b }
@@ -149,9 +148,6 @@ pub proof fn Comparison.is_less_with_is_exact(
   spec words = left.size + right.size + position + 1
   numbers.padding_adds_nothing(left, words * word_bytes)
   numbers.padding_adds_nothing(right, words * word_bytes)
-  prove pair.gap(0) == 0
-  unfold pair.gap(words)
-  unfold @covers(left, right, 0, (max(left.size, right.size) + word_bytes - 1) / word_bytes)
   equal_words_add_nothing(pair, 0, words)
   highest_difference_decides(pair, position, words)
   if @highest is some(highest) { highest_difference_decides(pair, highest.position, words) }

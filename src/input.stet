@@ -70,8 +70,6 @@ pub fn Input.word(self, position: Position) -> u64 {
   proof numbers.load_is_word(bytes, 0)
   prove every contents: List<u8> {
     if @holds(contents) { word_at(contents, position) == word_at(bytes, 0) }
-  } by {
-    numbers.run_has_words(bytes, contents, position)
   }
 
   bytes.load_le64(0)
@@ -117,7 +115,6 @@ fn Input.reduce_span(self, span: Span, reducer: Reducer) -> Residues {
 
   var buffer = span.buffer(), tally = reducer.tally(span.start)
   for offset in span.start..span.end by chunk_bytes {
-    invariant reducer.accounts_for(tally), tally.added.end == min(offset, span.end)
     invariant every bytes: List<u8> {
       if @holds(bytes) {
         tally.added.value == share(bytes, span.start, tally.added.end)
@@ -337,8 +334,6 @@ fn DivisionPart.compare(edit self, remainder: [u8], divisor: [u8], offset: Size)
         and ends_at(files.b, @divisor_words, from, to)
     }
   } by {
-    prove higher.covers(files.remainder, files.b, start, to)
-    (old @comparison).join_covers_both(higher, files.remainder, files.b, from, start, to)
     numbers.run_has_words(divisor, files.b, start)
   }
 }
@@ -352,7 +347,6 @@ fn DivisionPart.join(self, higher: DivisionPart, primes: Primes) -> DivisionPart
   } by {
     unfold @stands_for(files, primes)
     unfold higher.stands_for(files, primes)
-    unfold result.stands_for(files, primes)
     @comparison.join_covers_both(
       higher.comparison,
       files.remainder,
@@ -455,9 +449,6 @@ fn highest_word(bytes: [u8]) -> Position? {
   claim ends_at(bytes, if result is some(top) { top + 1 } else { 0 }, 0, bytes.size / word_bytes)
 
   for i in reverse 0..bytes.size / word_bytes {
-    invariant every k in i..bytes.size / word_bytes { word_at(bytes, k) == 0 }
-
-    proof numbers.load_is_word(bytes, i)
     if bytes.load_le64(i * word_bytes) != 0 { return i }
   }
 
@@ -491,8 +482,6 @@ fn Span.repay(self, tally: Tally, borrows: Residue, reducer: Reducer) -> Residue
   (primes, residues) = (reducer.primes, reducer.total(tally))
   if borrows == 0 { return residues }
   owed = primes.multiply(primes.place_value(@end), [borrows; prime_count])
-  prove primes.reduces(borrows * place(@end), owed)
-  proof primes.differences_reduce(tally.added.value, residues, borrows * place(@end), owed)
   primes.subtract(residues, owed)
 }
 

@@ -150,11 +150,7 @@ fn give_verdict(command: Command, inputs: [Input]) -> u8 {
   }
 
   (calculation, outcome) = decide(command, inputs, Primes.draw())
-  for _done, input in inputs {
-    invariant every earlier in inputs[.._done] { is_checked(earlier) }
-
-    input.check_unchanged()
-  }
+  for input in inputs { input.check_unchanged() }
 
   (exit_code, message): (u8, Text) = match outcome {
     :passes => (exit_passed, report.passed(calculation))

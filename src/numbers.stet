@@ -72,26 +72,16 @@ pub spec fn is_run_of(run: [u8], bytes: [u8], offset: Int) -> Bool {
 pub proof fn small_places() {
   claim place(0) == 1, place(1) == 256, place(2) == 1 << 16, place(4) == 1 << 32
   claim place(8) == 1 << 64
-
-  prove place(0) == 1 and place(1) == 256
-
-  places_multiply(1, 1)
-  places_multiply(2, 2)
-  places_multiply(4, 4)
 }
 
 pub proof fn places_multiply(m: Int, n: Int) {
   require m >= 0, n >= 0
   claim place(m + n) == place(m) * place(n)
-
-  power_of_sum(256, m, n)
 }
 
 pub proof fn places_grow(m: Int, n: Int) {
   require 0 <= m <= n
   claim place(m) <= place(n)
-
-  power_grows_with_exponent(256, m, n)
 }
 
 pub proof fn value_splits(bytes: [u8], from: Int, low: Int, high: Int) {
@@ -100,10 +90,7 @@ pub proof fn value_splits(bytes: [u8], from: Int, low: Int, high: Int) {
   claim value_at(bytes, from, low + high)
     == value_at(bytes, from, low) + place(low) * value_at(bytes, from + low, high)
 
-  small_places()
-  unfold value_at(bytes, from, low)
   if low > 0 {
-    unfold value_at(bytes, from, low + high)
     value_splits(bytes, from + 1, low - 1, high)
     places_multiply(1, low - 1)
   }
@@ -114,12 +101,7 @@ pub proof fn value_fits(bytes: [u8], from: Int, count: Int) {
   decreases count
   claim value_at(bytes, from, count) < place(count)
 
-  small_places()
-  unfold value_at(bytes, from, count)
-  if count > 0 {
-    value_fits(bytes, from + 1, count - 1)
-    places_multiply(1, count - 1)
-  }
+  if count > 0 { value_fits(bytes, from + 1, count - 1) }
 }
 
 pub proof fn same_bytes_same_value(a: [u8], a_from: Int, b: [u8], b_from: Int, count: Int) {
@@ -127,8 +109,6 @@ pub proof fn same_bytes_same_value(a: [u8], a_from: Int, b: [u8], b_from: Int, c
   decreases count
   claim value_at(a, a_from, count) == value_at(b, b_from, count)
 
-  unfold value_at(a, a_from, count)
-  unfold value_at(b, b_from, count)
   if count > 0 {
     same_bytes_same_value(a, a_from + 1, b, b_from + 1, count - 1)
   }
@@ -139,7 +119,6 @@ pub proof fn zero_past_the_end(bytes: [u8], from: Int, count: Int) {
   decreases count
   claim value_at(bytes, from, count) == 0
 
-  unfold value_at(bytes, from, count)
   if count > 0 { zero_past_the_end(bytes, from + 1, count - 1) }
 }
 
@@ -156,17 +135,11 @@ pub proof fn loads_are_values(bytes: [u8], at: Int) {
   claim if at + 2 <= bytes.size { bytes.load_le16(at) == value_at(bytes, at, 2) }
   claim if at + 4 <= bytes.size { bytes.load_le32(at) == value_at(bytes, at, 4) }
   claim if at + 8 <= bytes.size { bytes.load_le64(at) == value_at(bytes, at, 8) }
-
-  unfold value_at(bytes, at, 2) 3
-  unfold value_at(bytes, at, 4) 5
-  unfold value_at(bytes, at, 8) 9
 }
 
 pub proof fn load_is_word(bytes: [u8], position: Int) {
   require 0 <= position, 8 * position + 8 <= bytes.size
   claim bytes.load_le64(8 * position) == word_at(bytes, position)
-
-  loads_are_values(bytes, 8 * position)
 }
 
 pub proof fn run_has_share(run: [u8], bytes: [u8], offset: Int) {
@@ -185,9 +158,6 @@ pub proof fn run_has_words(run: [u8], bytes: [u8], start: Int) {
   }
 
   if not is_run_of(run, bytes, 8 * start) { return }
-  prove every k in start..start + run.size / 8 { word_at(bytes, k) == word_at(run, k - start) } by {
-    same_bytes_same_value(run, 8 * (k - start), bytes, 8 * k, 8)
-  }
 }
 
 // This ties the definitions above to the standard library's.
@@ -196,6 +166,5 @@ pub proof fn value_is_little_endian(bytes: [u8], from: Int) {
   decreases bytes.size - from
   claim value_at(bytes, from, bytes.size - from) == little_endian(bytes[from..])
 
-  unfold value_at(bytes, from, bytes.size - from)
   if from < bytes.size { value_is_little_endian(bytes, from + 1) }
 }

@@ -114,10 +114,6 @@ pub proof fn Primes.sums_reduce(self, x: Int, a: Residues, y: Int, b: Residues) 
   claim if @reduces(x, a) and @reduces(y, b) { @reduces(x + y, @add(a, b)) }
 }
 
-pub proof fn Primes.differences_reduce(self, x: Int, a: Residues, y: Int, b: Residues) {
-  claim if @reduces(x, a) and @reduces(y, b) { @reduces(x - y, @subtract(a, b)) }
-}
-
 pub proof fn Primes.products_reduce(self, x: Int, a: Residues, y: Int, b: Residues) {
   require @reduces(x, a), @reduces(y, b)
   claim @reduces(x * y, @multiply(a, b))
@@ -128,5 +124,4 @@ pub proof fn Primes.place_values_multiply(self, m: Int, a: Residues, n: Int, b: 
   claim @reduces(place(m + n), @multiply(a, b))
 
   numbers.places_multiply(m, n)
-  @products_reduce(place(m), a, place(n), b)
 }

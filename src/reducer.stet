@@ -102,7 +102,6 @@ fn weights_of_tiles(primes: Primes, tiles: Size) -> List<[Weights; prime_count]>
   var weights = List<[Weights; prime_count]>(), place_value = primes.place_value(0)
   weights.reserve(tiles)
   for tile in 0..tiles {
-    invariant weights.size == tile and weighs_tiles(weights, 0, primes)
     invariant primes.reduces(place(tile * tile_bytes), place_value)
 
     var next = [no_weights; prime_count]
@@ -135,13 +134,6 @@ fn weights_of_tile(
 
   var weights = no_weights, place_value = modulus.reduce(first_value)
   for row in 0..tile_rows {
-    invariant every r in 0..row {
-      weighs_row(weights[r], place(offset + r * row_bytes), modulus)
-    }
-
-    invariant place_value < modulus.value
-    invariant modulus.equates(place_value, place(offset + row * row_bytes))
-
     weights[row] = weights_of_row(place_value, modulus)
     proof same_weights(weights[row], place_value, place(offset + row * row_bytes), modulus)
     proof numbers.places_multiply(offset + row * row_bytes, row_bytes)
@@ -183,13 +175,10 @@ fn biases_of_tiles(primes: Primes, tiles: Size) -> List<Residues> {
   claim every n, residues in result { primes.reduces(bias_of(n * tile_pieces), residues) }
 
   tile_bias = primes.residues((_, modulus) => bias_of_tile(modulus))
-  prove primes.reduces(bias_of(tile_pieces), tile_bias)
   tile_value = primes.place_value(tile_bytes)
   var biases: List<Residues> = [zero]
-  prove primes.reduces(bias_of(0), zero)
   for tile in 0..tiles {
     invariant biases.size == tile + 1
-    invariant every n, residues in biases { primes.reduces(bias_of(n * tile_pieces), residues) }
 
     shifted = primes.multiply(biases[tile], tile_value)
     proof {
@@ -209,12 +198,7 @@ fn bias_of_tile(modulus: Modulus) -> Residue {
   claim modulus.equates(result, bias_of(tile_pieces))
 
   var bias: Residue = 0
-  for _piece in 0..tile_pieces {
-    invariant modulus.equates(bias, bias_of(_piece))
-
-    proof unfold bias_of(_piece + 1)
-    bias = modulus.reduce((i128(bias) << 16) + piece_bias)
-  }
+  for _ in 0..tile_pieces { bias = modulus.reduce((i128(bias) << 16) + piece_bias) }
 
   bias
 }
@@ -223,10 +207,7 @@ fn TotalValues.new(modulus: Modulus) -> TotalValues {
   claim result.are_right(total_count, modulus)
 
   var values = TotalValues { low: [0; total_count], high: [0; total_count] }
-  proof numbers.small_places()
   for d in 0..digit_count {
-    invariant values.are_right(d * columns, modulus)
-
     var value = modulus.power(digit_base, d)
     for c in 0..columns {
       invariant values.are_right(d * columns + c, modulus)
@@ -234,8 +215,6 @@ fn TotalValues.new(modulus: Modulus) -> TotalValues {
 
       values.low[d * columns + c] = i32(value % (1 << half_bits))
       values.high[d * columns + c] = i32(value >> half_bits)
-      prove values.at(d * columns + c) == value
-      prove is_total_value(value, d * columns + c, modulus)
       proof numbers.places_multiply(c * column_bytes, column_bytes)
       value = modulus.multiply(value, 1 << (8 * column_bytes))
     }
@@ -292,7 +271,6 @@ pub fn Reducer.add(self, edit tally: Tally, bytes: [u8]) {
   claim tally.added.value == before.value + place(before.end) * value_in(bytes)
 
   var at: Size = 0
-  prove before.end >= 0 and value_at(bytes, 0, 0) == 0
   while at < bytes.size {
     invariant at <= bytes.size, @accounts_for(tally), tally.added.end == before.end + at
     invariant tally.added.value == before.value + place(before.end) * value_at(bytes, 0, at)
@@ -319,7 +297,6 @@ fn Reducer.add_to_block(self, edit tally: Tally, bytes: [u8], tiles: Size) {
   claim tally.added.value == before.added.value + place(before.added.end) * value_in(bytes)
 
   weights = @weights[tally.tiles..tally.tiles + tiles]
-  proof unfold @accounts_for(tally)
   add_tiles(bytes, weights, edit tally.totals)
   tally.tiles += tiles
   tally.added = proof_only(
@@ -334,14 +311,7 @@ fn Reducer.add_to_block(self, edit tally: Tally, bytes: [u8], tiles: Size) {
     tally.totals[i].fit(tally.tiles)
       and modulus.equates(tally.finished[i] + place(start) * tally.in_block(i), tally.added.value)
   } by {
-    prove every tile in 0..tiles {
-      weighs_tile(weights[tile][i], (before.tiles + tile) * tile_bytes, modulus)
-    }
-
     tiles_come_to(bytes, weights, i, before.tiles, tiles, modulus)
-    prove tally.totals[i].fit(tally.tiles)
-    prove tally.totals[i].worth(columns)
-      == before.totals[i].worth(columns) + tiles_worth(bytes, weights, i, tiles)
     biases_join(before.tiles * tile_pieces, tiles * tile_pieces)
     prove modulus.equates(
       tally.in_block(i),
@@ -349,15 +319,12 @@ fn Reducer.add_to_block(self, edit tally: Tally, bytes: [u8], tiles: Size) {
     )
     numbers.places_multiply(start, before.tiles * tile_bytes)
   }
-
-  proof unfold @accounts_for(tally)
 }
 
 fn Reducer.start_block(self, edit tally: Tally) {
   proved require @accounts_for(tally), tally.tiles == block_tiles
   claim @accounts_for(tally), tally.added == old tally.added, tally.tiles == 0
 
-  proof unfold @accounts_for(tally)
   proof @primes.place_values_multiply(
     tally.added.end - block_bytes,
     tally.place_value,
@@ -368,11 +335,7 @@ fn Reducer.start_block(self, edit tally: Tally) {
   tally.place_value = @primes.multiply(tally.place_value, @block_value)
   tally.tiles = 0
   tally.totals.fill(Totals {})
-  proof {
-    empty_totals(columns)
-    unfold @primes.reduces(tally.added.value, tally.finished)
-    unfold @accounts_for(tally)
-  }
+  proof empty_totals(columns)
 }
 
 pub fn Reducer.total(self, tally: Tally) -> Residues {
@@ -380,12 +343,9 @@ pub fn Reducer.total(self, tally: Tally) -> Residues {
   claim @primes.reduces(tally.added.value, result)
 
   block = @primes.residues((i, _) => @block_total(tally, i))
-  prove every i, modulus in @primes.moduli { modulus.equates(block[i], tally.in_block(i)) }
   total = @primes.add(tally.finished, @primes.multiply(block, tally.place_value))
   proof {
-    unfold @accounts_for(tally)
     spec start = tally.added.end - tally.tiles * tile_bytes
-    unfold @primes.reduces(place(start), tally.place_value)
     prove every i, modulus in @primes.moduli { modulus.equates(total[i], tally.added.value) } by {
       prove modulus.equates(total[i], tally.finished[i] + block[i] * tally.place_value[i])
       modulus.products_equate(tally.place_value[i], place(start), block[i], tally.in_block(i))
@@ -400,7 +360,6 @@ fn Reducer.block_total(self, tally: Tally, i: PrimeIndex) -> Residue {
 
   modulus = @primes.moduli[i]
   proof joining_gives_worth(tally.totals[i], @total_values[i], columns, modulus)
-  proof unfold @primes.reduces(bias_of(tally.tiles * tile_pieces), @biases[tally.tiles])
   prove tally.totals[i].joined(@total_values[i], 0) == 0
 
   // The totals may come to as little as -2^109, which this multiple of the prime outweighs.
@@ -427,10 +386,6 @@ simd fn add_tiles(block: [u8], weights: [[Weights; prime_count]], edit totals: [
         totals[j].exceed((old totals)[j], tile + 1, tiles_worth(block, weights, j, tile + 1))
       }
 
-      invariant every j in i..totals.size {
-        totals[j].exceed((old totals)[j], tile, tiles_worth(block, weights, j, tile))
-      }
-
       spec before = totals[i]
       sums = column_sums(pieces, weights[tile][i])
       totals[i].add(sums)
@@ -448,11 +403,7 @@ inline fn load_tile(block: [u8], at: Size) -> Tile {
     invariant every r in 0..row { is_row(pieces[r], block, at + r * row_bytes, 2 * columns) }
 
     for k in 0..2 * columns {
-      invariant every r in 0..row { is_row(pieces[r], block, at + r * row_bytes, 2 * columns) }
-      invariant is_row(pieces[row], block, at + row * row_bytes, k)
-
       pieces[row][k] = lowered(block.load_le16(at + row * row_bytes + k * piece_bytes))
-      proof numbers.loads_are_values(block, at + row * row_bytes + k * piece_bytes)
     }
   }
 
@@ -474,16 +425,13 @@ inline fn column_sums(pieces: Tile, weights: Weights) -> Sums {
     invariant every e in 0..d { are_sums(sums[e], pieces, weights, e, 1) }
 
     sums[d] = pair_products(pieces[0], weights[0][d])
-    proof first_row_sums(sums[d], pieces, weights, d)
   }
 
   for row in 1..tile_rows {
     // This is why a tile's sums fit in 32 bits, and need no guard.
     invariant every d in 0..digit_count { fits(sums[d], row) }
-    invariant every d in 0..digit_count { are_sums(sums[d], pieces, weights, d, row) }
 
     for d in 0..digit_count {
-      invariant every e in 0..digit_count { fits(sums[e], row + Int(e < d)) }
       invariant every e in 0..digit_count {
         are_sums(sums[e], pieces, weights, e, row + Int(e < d))
       }
@@ -522,21 +470,11 @@ inline fn Totals.add(edit self, sums: Sums) {
   claim @have_wrapped(old self, sums, total_count) and @have_tops(old self, sums, total_count)
 
   for d in 0..digit_count {
-    invariant @have_wrapped(old self, sums, d * columns), @have_tops(old self, sums, d * columns)
-
-    for c in 0..columns {
-      invariant @have_wrapped(old self, sums, d * columns + c)
-
-      @wrapped[d * columns + c] +%= sums[d][c]
-    }
+    for c in 0..columns { @wrapped[d * columns + c] +%= sums[d][c] }
 
     // A block's tops stay within a HalfTotal, and never wrap. join_totals checks that range once.
     tops = top_halves(sums[d])
-    for c in 0..columns {
-      invariant @have_tops(old self, sums, d * columns + c)
-
-      @tops[d * columns + c] +%= tops[c]
-    }
+    for c in 0..columns { @tops[d * columns + c] +%= tops[c] }
   }
 }
 
@@ -546,7 +484,6 @@ inline fn top_halves(sums: [i32; columns]) -> [i32; columns] {
 
   var halves = [i16(0); 2 * columns]
   for k in 0..2 * columns { halves[k] = i16.wrap(sums[k / 2] >> (16 * (k % 2))) }
-  prove every c in 0..columns { halves[2 * c + 1] == sums[c] >> 16 }
   pair_products(halves, [0, 1])
 }
 
@@ -561,8 +498,6 @@ simd fn join_totals(totals: Totals, values: TotalValues) -> i128 {
         + bottoms_low
       == totals.joined(values, n)
 
-    proof unfold totals.joined(values, n + 1)
-    proof unfold totals.at(n)
     top: HalfTotal = totals.tops[n]
     bottom: HalfTotal = totals.wrapped[n] -% (top <<% 16)
     bottoms_low += Int(bottom) * values.low[n]

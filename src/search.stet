@@ -78,7 +78,6 @@ pub fn locate(clues: [Clue], words: Position) -> Correction? {
     if hidden.fits(clues) { slide.points_to(hidden) }
   } by {
     unfold hidden.fits(clues)
-    unfold hidden.fits([usable[0], usable[1]])
   }
 
   // No amount but zero is a multiple of both primes, and zero would be found at every position.
@@ -94,8 +93,6 @@ pub fn locate(clues: [Clue], words: Position) -> Correction? {
 
   prove every hidden: Correction {
     if hidden.fits(clues) { not slide.is_clear_at(clues, hidden.position) }
-  } by {
-    unfold slide.is_clear_at(clues, hidden.position)
   }
 
   locate_on_all_cores(clues, words, slide)
@@ -113,9 +110,7 @@ fn locate_on_all_cores(clues: [Clue], words: Position, slide: Slide) -> Correcti
 
   // This gives only the job's number, so that one job is run again.
   first = parallel.find_where(jobs, job => cleared(job, clues, slide) is none) else {
-    prove every job in jobs { slide.is_clear(clues, job.start, job.end) }
     prove every position in 0..words { slide.is_clear_at(clues, position) } by {
-      prove 0 <= position / job_words < jobs.size
       spec job = jobs[position / job_words]
       prove job.start <= position < job.end
     }
@@ -144,6 +139,8 @@ fn locate_in(job: Job, clues: [Clue], slide: Slide) -> Correction? {
   var start: Int = job.start
   while start < job.end {
     decreases job.end - start
+
+    // The residues have slid down to `start`, and no correction below it fits.
     invariant start >= job.start, slide.is_at(start, residues)
     invariant slide.is_clear(clues, job.start, min(start, job.end))
 
@@ -196,7 +193,7 @@ fn Slide.examine(self, start: Position, residues: Pair, step: Size, clues: [Clue
 }
 
 fn explains(correction: Correction, clues: [Clue]) -> Bool {
-  claim result == correction.fits(clues) by { unfold correction.fits(clues) }
+  claim result == correction.fits(clues)
 
   clues.all(clue => clue.left_by(correction) == clue.discrepancy)
 }
@@ -227,7 +224,6 @@ fn Slide.new(first: Clue, second: Clue, words: Position) -> Slide {
   claim every hidden: Correction {
     if hidden.fits([first, second]) { result.points_to(hidden) }
   } by {
-    unfold hidden.fits([first, second])
     prove first.modulus.equates(hidden.value() * first.multiplier, first.discrepancy)
     prove second.modulus.equates(hidden.value() * second.multiplier, second.discrepancy)
   }
@@ -250,9 +246,6 @@ fn powers(moduli: [Modulus; 2], base: Pair, highest: Size) -> List<Pair> {
 
   var powers: List<Pair> = [[1, 1]]
   for step in 0..highest {
-    invariant powers.size == step + 1
-    invariant every n, power in powers { are_powers(power, base, n, moduli) }
-
     next = multiply(moduli, powers[step], base)
     proof next_powers(powers[step], base, step, moduli)
     powers.push(next)
@@ -274,10 +267,6 @@ fn Clue.missing(self) -> Residue {
     if @modulus.equates(hidden.value() * @multiplier, @discrepancy) {
       @modulus.equates(result, hidden.value())
     }
-  } by {
-    spec inverse = @modulus.inverse(@multiplier)
-    @modulus.products_equate(hidden.value() * @multiplier, @discrepancy, inverse, inverse)
-    @modulus.products_equate(inverse * @multiplier, 1, hidden.value(), hidden.value())
   }
 
   @modulus.multiply(@discrepancy, @modulus.inverse(@multiplier))
@@ -310,7 +299,6 @@ fn Slide.amount(self, residues: Pair) -> Amount? {
   ([p, q], [x, y]) = (@moduli, residues)
   steps = q.multiply(q.subtract(y, x), @inverses[1])
   value = i128(steps) * p.value + x
-  prove i128(p.value) * q.value > 1 << 122
   prove every amount: Amount {
     if @reduces(amount, residues) {
       value == if amount < 0 { amount + p.value * q.value } else { amount }

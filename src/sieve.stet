@@ -68,8 +68,6 @@ fn Group.set(edit self, k: Int, entries: [Fraction; 2 * pair_count]) {
   claim @has_entries(old self, k, entries, 2 * pair_count)
 
   for n, entry in entries {
-    invariant @has_entries(old self, k, entries, n)
-
     @low[n / 2][2 * k + n % 2] = entry[0]
     @high[n / 2][2 * k + n % 2] = entry[1]
   }
@@ -83,13 +81,6 @@ fn fractions(modulus: Modulus, factor: Residue, inverse: Residue) -> [Fraction; 
 
   var fractions: [Fraction; 4] = [[0; 2]; 4], numerator = modulus.multiply(factor, inverse)
   for piece in 0..4 {
-    invariant every j in 0..piece {
-      is_fraction(joined(fractions[j]), factor * inverse, j, modulus)
-    }
-
-    invariant numerator < modulus.value,
-      modulus.equates(numerator, shifted(factor * inverse, piece))
-
     fraction = ((i128(numerator) << 32) + modulus.value / 2) / modulus.value
     [low, high, _, _] = signed_pieces(Int(fraction))
     fractions[piece] = [low, high]
@@ -123,10 +114,7 @@ pub simd fn sift(groups: [Group], residues: Pair, edit suspects: [u32]) {
   pieces = pieces_of(residues)
   var rows = [[i16(0); 2 * group_words]; pair_count]
   for pair in 0..pair_count {
-    invariant every j in 0..pair { repeats(rows[j], pieces[j], 2 * group_words) }
-
     for n in 0..2 * group_words {
-      invariant every j in 0..pair { repeats(rows[j], pieces[j], 2 * group_words) }
       invariant repeats(rows[pair], pieces[pair], n)
 
       rows[pair][n] = pieces[pair][n % 2]
@@ -134,8 +122,6 @@ pub simd fn sift(groups: [Group], residues: Pair, edit suspects: [u32]) {
   }
 
   for g in 0..groups.size {
-    invariant every h in 0..g { groups[h].is_sifted(residues, suspects[h]) }
-
     // Adding the tolerance moves all the fractions that are near a whole number to just above it.
     var sums = [i32(tolerance >> 16); group_words]
     add_products(edit sums, groups[g].high, rows)
@@ -174,13 +160,7 @@ inline fn add_products(edit sums: [i32; group_words], a: [Row; pair_count], b: [
     wraps_to((old sums)[k] + products(a, b, k, pair_count), sums[k])
   }
 
-  for pair in 0..pair_count {
-    invariant every k in 0..group_words {
-      wraps_to((old sums)[k] + products(a, b, k, pair), sums[k])
-    }
-
-    add_row_products(edit sums, a[pair], b[pair])
-  }
+  for pair in 0..pair_count { add_row_products(edit sums, a[pair], b[pair]) }
 }
 
 inline fn add_row_products(edit sums: [i32; group_words], a: Row, b: Row) {
@@ -211,14 +191,9 @@ pub proof fn Group.misses_none(
   estimate_is_close(self, k, 1, residues[1], y, moduli[1])
   spec (p, q) = (moduli[0].value, moduli[1].value)
   spec rest = residues[0] * x * q + residues[1] * y * p - amount
-  prove moduli[0].equates(rest, 0) by {
-    moduli[0].products_equate(residues[0] * factor[0], amount, inverses[0] * q, 1)
-  }
 
-  prove moduli[1].equates(rest, 0) by {
-    moduli[1].products_equate(residues[1] * factor[1], amount, inverses[1] * p, 1)
-  }
-
+  // So the two fractions add up to amount / (p * q), and a whole number.
+  prove moduli[0].equates(rest, 0) and moduli[1].equates(rest, 0)
   both_divide(moduli, inverses, rest)
   sum_is_nearly_whole(
     p,
@@ -230,7 +205,6 @@ pub proof fn Group.misses_none(
     amount,
     rest / (p * q),
   )
-  unfold @suspects(k, residues)
 }
 
 // Whether each is the inverse of the other prime.

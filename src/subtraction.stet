@@ -19,7 +19,6 @@ pub simd fn subtract(edit left: [u8], right: [u8], borrow_in: Borrow) -> Borrow 
     == value_in(old left) - value_in(right) - Int(borrow_in)
 
   var borrow: Borrow = borrow_in
-  proof nothing_subtracted(left, left, right, 0, borrow)
   for group in 0..left.size / group_bytes {
     invariant is_difference(left, old left, right, 0, group * group_bytes, borrow_in, borrow)
     invariant every i in group * group_bytes..left.size { left[i] == (old left)[i] }
@@ -29,7 +28,6 @@ pub simd fn subtract(edit left: [u8], right: [u8], borrow_in: Borrow) -> Borrow 
     spec owed = borrow
     borrow = subtract_group(edit left, right, at, borrow)
     proof {
-      numbers.same_bytes_same_value(left, 0, before, 0, at)
       numbers.same_bytes_same_value(before, at, old left, at, group_bytes)
       differences_join(left, old left, right, 0, at, group_bytes, borrow_in, owed, borrow)
     }
@@ -57,7 +55,6 @@ inline fn subtract_group(edit left: [u8], right: [u8], at: Size, borrow: Borrow)
   }
 
   prove every k in 0..group_limbs { ((lenders >> k) & 1 != 0) == (bit(borrows, k) == 1) }
-  prove limbs_subtract(a, minuend, b, borrows)
   store_limbs(edit left, at, a)
   proof limbs_join(left, old left, right, at, a, minuend, b, borrows, group_limbs)
   borrows >> group_limbs
@@ -73,9 +70,6 @@ inline fn borrows_between(a: Limbs, b: Limbs, borrow: Borrow) -> u64 {
   // A borrow ripples up through equal limbs, just as a carry does through a mask's set bits.
   less = u64(masks.bitmask_x32(k => a[k] < b[k]))
   equal = u64(masks.bitmask_x32(k => a[k] == b[k]))
-  prove every k in 0..group_limbs {
-    (bit(less, k) == 1) == (a[k] < b[k]) and (bit(equal, k) == 1) == (a[k] == b[k])
-  }
 
   borrows = ((less << 1) + borrow + equal) ^ equal
   proof carries_ripple(less, equal, borrow, borrows)
@@ -96,10 +90,5 @@ inline fn store_limbs(edit bytes: [u8], at: Size, limbs: Limbs) {
   claim has_limbs(bytes, at, limbs)
   claim every i in 0..bytes.size { at <= i < at + group_bytes or bytes[i] == (old bytes)[i] }
 
-  for k in 0..group_limbs {
-    invariant every j in 0..k { bytes.load_le32(at + j * limb_bytes) == limbs[j] }
-    invariant every i in 0..bytes.size { at <= i < at + group_bytes or bytes[i] == (old bytes)[i] }
-
-    bytes.store_le32(at + k * limb_bytes, limbs[k])
-  }
+  for k in 0..group_limbs { bytes.store_le32(at + k * limb_bytes, limbs[k]) }
 }

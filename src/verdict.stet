@@ -162,7 +162,6 @@ fn try_part<E>(
 fn can_search(part: Part, calculation: Calculation, primes: Primes) -> Bool {
   claim every files: Contents { result or are_unlucky(primes, calculation, files) } by {
     prove result == (usable_primes(part, calculation, primes) >= 2)
-    unfold are_unlucky(primes, calculation, files)
   }
 
   search.can_locate(clues_about(part, calculation, primes))
@@ -267,10 +266,6 @@ fn propose(
         }
       }
     }
-  } by {
-    unfold repair.is_owed(calculation, files, primes)
-    unfold repair.mends(calculation.kind(), files)
-    unfold repair.is_served_by(correction, part, calculation, files)
   }
 
   // If the amount would carry into the next word, then more than one word is wrong.
@@ -291,7 +286,6 @@ fn is_confirmed(repair: Repair, calculation: Calculation, primes: Primes) -> Boo
       result == calculation.kind().balances_with(files, repair.part, repair.change(), primes)
     }
   } by {
-    prove repair.change() == repair.correction().value()
     balancing_is_exact(calculation, files, primes, repair.part, repair.correction().value())
   }
 

@@ -5,7 +5,6 @@ proof fn fits_in(bytes: [u8], size: Int) {
   require size >= bytes.size
   claim value_in(bytes) < place(size)
 
-  numbers.padding_adds_nothing(bytes, size)
   numbers.value_fits(bytes, 0, size)
 }
 
@@ -35,7 +34,6 @@ pub proof fn top_word_bounds(bytes: [u8], words: Int) {
   } else {
     numbers.value_splits(bytes, 0, words * word_bytes, (bytes.size - words) * word_bytes)
     numbers.value_splits(bytes, 0, (words - 1) * word_bytes, word_bytes)
-    unfold word_at(bytes, words - 1)
   }
 }
 
@@ -48,7 +46,6 @@ proof fn quotient_fits(dividend: [u8], divisor: Int, divisor_size: Int, size: In
 
   fits_in(dividend, size + divisor_size)
   numbers.places_multiply(size, divisor_size)
-  quotient_bound(value_in(dividend), divisor, place(size))
 }
 
 proof fn true_value_fits(
@@ -67,8 +64,6 @@ proof fn true_value_fits(
   if calculation is :sum(_) {
     fits_in(files.a, size - 1)
     fits_in(files.b, size - 1)
-    numbers.small_places()
-    numbers.places_multiply(size - 1, 1)
   }
 
   if calculation is :product(_, _, _) {

@@ -24,10 +24,6 @@ proof fn next_gap(pair: Changed, k: Int) {
 
   numbers.value_splits(pair.left, 0, k * word_bytes, word_bytes)
   numbers.value_splits(pair.right, 0, k * word_bytes, word_bytes)
-  unfold pair.gap(k + 1)
-  unfold pair.gap(k)
-  unfold word_at(pair.left, k)
-  unfold word_at(pair.right, k)
 }
 
 proof fn gap_is_small(pair: Changed, words: Int) {
@@ -35,7 +31,6 @@ proof fn gap_is_small(pair: Changed, words: Int) {
   decreases words
   claim -place(words * word_bytes) < pair.gap(words) < place(words * word_bytes)
 
-  numbers.small_places()
   if words > 0 {
     gap_is_small(pair, words - 1)
     next_gap(pair, words - 1)

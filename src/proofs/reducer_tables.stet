@@ -53,10 +53,7 @@ proof fn biases_join(low: Int, high: Int) {
   decreases low
   claim bias_of(low + high) == bias_of(low) + place(low * piece_bytes) * bias_of(high)
 
-  numbers.small_places()
-  unfold bias_of(low)
   if low > 0 {
-    unfold bias_of(low + high)
     biases_join(low - 1, high)
     numbers.places_multiply(piece_bytes, (low - 1) * piece_bytes)
   }

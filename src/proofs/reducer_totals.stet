@@ -42,16 +42,6 @@ spec fn are_sums(sums: [i32; columns], pieces: Tile, weights: Weights, d: Int, r
   every c in 0..columns { sums[c] == digit_sum(pieces, weights, d, c, rows) }
 }
 
-proof fn first_row_sums(sums: [i32; columns], pieces: Tile, weights: Weights, d: Int) {
-  require 0 <= d < digit_count
-  require every c in 0..columns { sums[c] == pair_product(pieces[0], weights[0][d], c) }
-  claim are_sums(sums, pieces, weights, d, 1)
-
-  prove every c in 0..columns { sums[c] == digit_sum(pieces, weights, d, c, 1) } by {
-    unfold digit_sum(pieces, weights, d, c, 1) 2
-  }
-}
-
 proof fn next_row_sums(
   next: [i32; columns],
   sums: [i32; columns],
@@ -66,11 +56,6 @@ proof fn next_row_sums(
   }
 
   claim are_sums(next, pieces, weights, d, row + 1)
-
-  unfold are_sums(sums, pieces, weights, d, row)
-  prove every c in 0..columns { next[c] == digit_sum(pieces, weights, d, c, row + 1) } by {
-    unfold digit_sum(pieces, weights, d, c, row + 1)
-  }
 }
 
 // The pieces of the column that starts at `at`, each times its weight.
@@ -204,11 +189,7 @@ proof fn empty_totals(count: Int) {
   require 0 <= count <= columns
   claim Totals {}.worth(count) == 0, Totals {}.fit(0), bias_of(0) == 0
 
-  unfold Totals {}.worth(count)
-  if count > 0 {
-    empty_totals(count - 1)
-    unfold Totals {}.column(count - 1)
-  }
+  if count > 0 { empty_totals(count - 1) }
 }
 
 spec fn Totals.have_sums(self, before: Totals, sums: Sums) -> Bool {
@@ -222,11 +203,7 @@ proof fn wrapping_loses_nothing(before: Totals, after: Totals, sums: Sums, had: 
   require 0 <= n < total_count
   claim after.fit_at(n, had + 1), after.at(n) == before.at(n) + sums[n / columns][n % columns]
 
-  spec sum = sums[n / columns][n % columns]
   prove before.fit_at(n, had)
-  prove after.wrapped[n] == before.wrapped[n] +% sum
-    and after.tops[n] == before.tops[n] +% (sum >> 16)
-  prove after.tops[n] == Int(before.tops[n]) + (sum >> 16)
 }
 
 proof fn digits_make_weights(
@@ -247,12 +224,6 @@ proof fn digits_make_weights(
     digit_sum(pieces, weights, 4, c, rows),
   )
 
-  unfold column_worth(bytes, at + c * column_bytes, weights, rows)
-  unfold digit_sum(pieces, weights, 0, c, rows)
-  unfold digit_sum(pieces, weights, 1, c, rows)
-  unfold digit_sum(pieces, weights, 2, c, rows)
-  unfold digit_sum(pieces, weights, 3, c, rows)
-  unfold digit_sum(pieces, weights, 4, c, rows)
   if rows > 0 {
     digits_make_weights(pieces, bytes, at, weights, c, rows - 1)
     spec offset = at + c * column_bytes + (rows - 1) * row_bytes
@@ -278,9 +249,6 @@ proof fn columns_add_up(
   decreases count
   claim after.worth(count) == before.worth(count) + tile_worth(bytes, at, weights, tile_rows, count)
 
-  unfold after.worth(count)
-  unfold before.worth(count)
-  unfold tile_worth(bytes, at, weights, tile_rows, count)
   if count > 0 { columns_add_up(before, after, bytes, at, weights, count - 1) }
 }
 
@@ -302,7 +270,6 @@ proof fn tile_adds_up(
   claim after.exceed(first, tile + 1, tiles_worth(bytes, weights, i, tile + 1))
 
   spec (at, own) = (tile * tile_bytes, weights[tile][i])
-  unfold tiles_worth(bytes, weights, i, tile + 1)
   prove every had in 0..block_tiles {
     if before.fit(had) {
       after.fit(had + 1)
@@ -324,8 +291,6 @@ proof fn tile_adds_up(
       digit_adds_up(before, after, sums, had, pieces, own, 3, c)
       digit_adds_up(before, after, sums, had, pieces, own, 4, c)
       digits_make_weights(pieces, bytes, at, own, c, tile_rows)
-      unfold after.column(c)
-      unfold before.column(c)
     }
 
     columns_add_up(before, after, bytes, at, own, columns)
@@ -346,9 +311,6 @@ proof fn digit_adds_up(
   require 0 <= d < digit_count, 0 <= c < columns, are_sums(sums[d], pieces, weights, d, tile_rows)
   claim after.at(d * columns + c)
     == before.at(d * columns + c) + digit_sum(pieces, weights, d, c, tile_rows)
-
-  wrapping_loses_nothing(before, after, sums, had, d * columns + c)
-  unfold are_sums(sums[d], pieces, weights, d, tile_rows)
 }
 
 // The number in some pieces, once each of them is lowered.
@@ -382,13 +344,8 @@ proof fn row_comes_to(
     unit * lowered_value(bytes, at + row * row_bytes, 2 * count),
   )
 
-  unfold tile_worth(bytes, at, weights, row + 1, count)
-  unfold tile_worth(bytes, at, weights, row, count)
   spec start = at + row * row_bytes
-  if count == 0 {
-    prove lowered_value(bytes, start, 0) == 0
-    return
-  }
+  if count == 0 { return }
 
   spec offset = (count - 1) * column_bytes
   spec pair = lowered_value(bytes, start + offset, 2)
@@ -397,24 +354,11 @@ proof fn row_comes_to(
       - column_worth(bytes, at + offset, weights, row),
     unit * pair,
   ) by {
-    numbers.small_places()
-    prove bias_of(1) == piece_bias
     lowered_value_splits(bytes, start + offset, 1, 1)
-    unfold column_worth(bytes, at + offset, weights, row + 1)
-    unfold weighs_row(weights[row], unit, modulus)
   }
 
   row_comes_to(bytes, at, weights, row, count - 1, unit, modulus)
   lowered_value_splits(bytes, start, 2 * (count - 1), 2)
-}
-
-proof fn no_rows_come_to_nothing(bytes: [u8], at: Int, weights: Weights, count: Int) {
-  decreases count
-  claim tile_worth(bytes, at, weights, 0, count) == 0
-
-  unfold tile_worth(bytes, at, weights, 0, count)
-  unfold column_worth(bytes, at + (count - 1) * column_bytes, weights, 0)
-  if count > 0 { no_rows_come_to_nothing(bytes, at, weights, count - 1) }
 }
 
 proof fn tile_comes_to(
@@ -432,11 +376,7 @@ proof fn tile_comes_to(
     place(offset) * lowered_value(bytes, at, rows * 2 * columns),
   )
 
-  if rows == 0 {
-    no_rows_come_to_nothing(bytes, at, weights, columns)
-    prove lowered_value(bytes, at, 0) == 0
-    return
-  }
+  if rows == 0 { return }
 
   spec row = rows - 1
   tile_comes_to(bytes, at, weights, row, offset, modulus)
@@ -464,11 +404,7 @@ proof fn tiles_come_to(
     place(first * tile_bytes) * lowered_value(bytes, 0, tiles * tile_pieces),
   )
 
-  unfold tiles_worth(bytes, weights, i, tiles)
-  if tiles == 0 {
-    prove lowered_value(bytes, 0, 0) == 0
-    return
-  }
+  if tiles == 0 { return }
 
   spec tile = tiles - 1
   tiles_come_to(bytes, weights, i, first, tile, modulus)
@@ -512,9 +448,7 @@ proof fn joining_one(totals: Totals, values: TotalValues, d: Int, c: Int, modulu
   )
 
   spec n = d * columns + c
-  unfold totals.joined(values, n + 1)
   unfold is_total_value(values.at(n), n, modulus)
-  prove n / columns == d and n % columns == c
 }
 
 spec fn Totals.joined_columns(self, values: TotalValues, count: Int) -> Int {
@@ -532,7 +466,6 @@ proof fn joining_gives_worth(totals: Totals, values: TotalValues, count: Int, mo
   decreases count
   claim modulus.equates(totals.joined_columns(values, count), totals.worth(count))
 
-  unfold totals.worth(count)
   if count == 0 { return }
   spec c = count - 1
   prove modulus.equates(

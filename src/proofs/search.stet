@@ -62,8 +62,6 @@ proof fn Slide.slides_down(self, position: Int, residues: Pair, words: Int) {
   require position >= 0, 0 <= words < @factors.size, @is_at(position, residues)
   claim @is_at(position + words, @down(residues, words))
 
-  unfold @is_at(position, residues)
-  unfold are_powers(@factors[words], @one_word, words, @moduli)
   prove every i, modulus in @moduli {
     modulus.equates(
       residues[i] * @factors[words][i],
@@ -85,17 +83,10 @@ proof fn sliding_undoes_place(modulus: Modulus, one_word: Int, position: Int) {
   decreases position
   claim modulus.equates(one_word.power(position) * place(word_bytes * position), 1)
 
-  numbers.small_places()
   if position > 0 {
     spec below = position - 1
     sliding_undoes_place(modulus, one_word, below)
     numbers.places_multiply(word_bytes * below, word_bytes)
-    modulus.products_equate(
-      one_word.power(below) * place(word_bytes * below),
-      1,
-      one_word * word_base,
-      1,
-    )
   }
 }
 
@@ -103,18 +94,8 @@ proof fn Slide.leaves_the_amount(self, hidden: Correction, residues: Pair) {
   require @points_to(hidden), @is_at(hidden.position, residues)
   claim @reduces(hidden.amount, residues)
 
-  unfold @points_to(hidden)
-  unfold @is_at(hidden.position, residues)
   prove every i, modulus in @moduli { modulus.equates(residues[i], hidden.amount) } by {
-    spec factor = @one_word[i].power(hidden.position)
     sliding_undoes_place(modulus, @one_word[i], hidden.position)
-    modulus.products_equate(@missing[i], hidden.value(), factor, factor)
-    modulus.products_equate(
-      factor * place(word_bytes * hidden.position),
-      1,
-      hidden.amount,
-      hidden.amount,
-    )
   }
 }
 
@@ -124,7 +105,6 @@ proof fn Slide.only_zero_is_missing(self, hidden: Correction) {
 
   @leaves_the_amount(hidden, [0, 0])
   @joining_gives_amount([0, 0], 0, hidden.amount)
-  prove @moduli[0].value * @moduli[1].value > 1 << 122
 }
 
 proof fn Slide.joining_gives_amount(self, residues: Pair, steps: Int, amount: Amount) {
@@ -136,17 +116,8 @@ proof fn Slide.joining_gives_amount(self, residues: Pair, steps: Int, amount: Am
 
   claim value == if amount < 0 { amount + p * q } else { amount }
 
-  spec gap = residues[1] - residues[0]
-  prove @moduli[1].equates(value - amount, 0) by {
-    @moduli[1].products_equate(steps, gap * @inverses[1], p, p)
-    @moduli[1].products_equate(@inverses[1] * p, 1, gap, gap)
-  }
-
   sieve.both_divide(@moduli, @inverses, value - amount)
   prove p * q > 1 << 122 and 0 <= value < p * q
-  spec whole = (value - amount) / (p * q)
-  scaling_keeps_order(whole, 0, p * q)
-  scaling_keeps_order(whole, 1, p * q)
 }
 
 proof fn Slide.sieve_clears_the_rest(
@@ -165,8 +136,6 @@ proof fn Slide.sieve_clears_the_rest(
   spec first = start + g * group_words
   claim every position in first..first + group_words {
     has_bit(u64(mask), position - first) or @is_clear_at(clues, position)
-  } by {
-    unfold @is_clear_at(clues, position)
   }
 
   prove every hidden: Correction {
@@ -179,6 +148,5 @@ proof fn Slide.sieve_clears_the_rest(
     @leaves_the_amount(hidden, @down(residues, step))
     unfold is_group(@groups[g], g, @moduli, @inverses, @factors)
     @groups[g].misses_none(k, @moduli, @inverses, @factors[step], residues, hidden.amount)
-    unfold @groups[g].is_sifted(residues, mask)
   }
 }

@@ -72,7 +72,6 @@ proof fn whole_numbers_drop_out(
 
   spec whole = (shifted(numerator, piece) - residue) / p
   prove shifted(numerator, piece) == residue + whole * p
-  unfold rounded(shifted(numerator, piece), modulus)
   prove rounded(shifted(numerator, piece), modulus) == fraction + whole * (1 << 32)
 }
 
@@ -101,10 +100,6 @@ proof fn term_is_close(entry: Int, numerator: Int, modulus: Modulus, piece: Int,
   require wraps_to(rounded(numerator, modulus), entry), -largest <= piece <= largest
   claim wraps_to(rounded(numerator, modulus) * piece, entry * piece)
   claim is_within(rounded(numerator, modulus) * piece, numerator * piece, modulus.value, largest)
-
-  spec error = 2 * (rounded(numerator, modulus) * modulus.value - numerator * (1 << 32))
-  product_grows(error.abs(), piece.abs(), modulus.value, largest)
-  prove -largest * modulus.value <= error * piece <= largest * modulus.value
 }
 
 proof fn estimate_is_close(
@@ -127,16 +122,11 @@ proof fn estimate_is_close(
   spec pieces = signed_pieces(residue)
   spec (a, b, c, d) = (pieces[0], pieces[1], pieces[2], pieces[3])
   unfold shifted(numerator, 3) 4
-  unfold is_fraction(group.entry(k, 4 * i), numerator, 0, modulus)
-  unfold is_fraction(group.entry(k, 4 * i + 1), numerator, 1, modulus)
-  unfold is_fraction(group.entry(k, 4 * i + 2), numerator, 2, modulus)
-  unfold is_fraction(group.entry(k, 4 * i + 3), numerator, 3, modulus)
   term_is_close(group.entry(k, 4 * i), numerator, modulus, a, 1 << 15)
   term_is_close(group.entry(k, 4 * i + 1), numerator * (1 << 16), modulus, b, 1 << 15)
   term_is_close(group.entry(k, 4 * i + 2), numerator * (1 << 32), modulus, c, 1 << 15)
   term_is_close(group.entry(k, 4 * i + 3), numerator * (1 << 48), modulus, d, 1 << 14)
   multiply_both_sides(from_pieces(a, b, c, d), residue, numerator)
-  unfold unwrapped_estimate(residue, numerator, modulus)
 }
 
 // A multiple of both primes is a multiple of their product.
@@ -148,9 +138,6 @@ pub proof fn both_divide(moduli: [Modulus; 2], inverses: Pair, number: Int) {
   claim number == number / (p * q) * p * q
 
   spec part = number / p
-  prove number == part * p
-  moduli[1].products_equate(number, 0, inverses[1], inverses[1])
-  moduli[1].products_equate(inverses[1] * p, 1, part, part)
   prove part % q == 0
   prove number == part / q * (p * q)
 }
@@ -175,8 +162,6 @@ proof fn sum_is_nearly_whole(
   prove is_within(x_estimate, x * q, p * q, 7 << 14)
   prove is_within(y_estimate, y * p, p * q, 7 << 14)
   prove p * q > 1 << 122
-  scaling_keeps_order(error, 7 << 14, p * q)
-  scaling_keeps_order(error, -(7 << 14), p * q)
 }
 
 spec fn repeats(row: Row, pair: [i16; 2], count: Int) -> Bool {
@@ -230,10 +215,5 @@ proof fn lane_is_estimate(
       == group.estimate(k, 0, residues[0]) + group.estimate(k, 1, residues[1]) by {
     prove rows[0][m] == x[0] and rows[0][n] == x[1] and rows[1][m] == x[2] and rows[1][n] == x[3]
     prove rows[2][m] == y[0] and rows[2][n] == y[1] and rows[3][m] == y[2] and rows[3][n] == y[3]
-    unfold products(group.high, rows, k, pair_count) 5
-    unfold products(group.low, rows, k, pair_count) 5
   }
-
-  prove wraps_to(highs * (1 << 16) + lows + tolerance, sum)
-  unfold group.suspects(k, residues)
 }

@@ -43,12 +43,6 @@ proof fn carries_ripple(less: u64, equal: u64, borrow: u64, borrows: u64) {
   } by bits
 }
 
-proof fn nothing_subtracted(out: [u8], left: [u8], right: [u8], from: Int, borrow: u64) {
-  claim is_difference(out, left, right, from, 0, borrow, borrow)
-
-  numbers.small_places()
-}
-
 proof fn differences_join(
   out: [u8],
   left: [u8],
@@ -94,18 +88,13 @@ proof fn limbs_join(
     bit(borrows, count),
   )
 
-  if count == 0 {
-    nothing_subtracted(out, left, right, at, bit(borrows, 0))
-    return
-  }
+  if count == 0 { return }
 
   spec k = count - 1
   spec low = k * limb_bytes
   limbs_join(out, left, right, at, c, a, b, borrows, k)
   numbers.small_places()
-  prove c[k] == value_at(out, at + low, 4) by { numbers.loads_are_values(out, at + low) }
   prove a[k] == value_at(left, at + low, 4) by { numbers.loads_are_values(left, at + low) }
-  prove b[k] == value_at(right, at + low, 4) by { numbers.loads_are_values(right, at + low) }
   differences_join(
     out,
     left,

@@ -41,9 +41,7 @@ pub proof fn Repair.is_searched_for(
   claim calculation.kind().balances_with(files, @part, @change(), primes)
 
   unfold @mends(calculation.kind(), files)
-  unfold are_unlucky(primes, calculation, files)
   balancing_is_exact(calculation, files, primes, :answer, 0)
-  prove calculation.kind().error(files, @part, @change()) == 0
   if calculation is :division(d) {
     top_word_bounds(files.b, d.divisor_words)
     d.remainder_to_divisor.is_less_is_exact(files.remainder, files.b)
@@ -66,11 +64,7 @@ proof fn Repair.is_within_reach(
   }
 
   if part != @part { return }
-  unfold @is_owed(calculation, files, primes)
-  unfold @mends(calculation.kind(), files)
-  prove hidden.value() == @change()
   search_covers_the_damage(calculation, files, primes, part, hidden)
-  prove calculation.kind().error(files, part, hidden.value()) == 0
   fitting_is_exact(hidden, clues, part, calculation, files, primes)
 }
 
@@ -87,8 +81,6 @@ proof fn fitting_is_exact(
   spec error = calculation.kind().error(files, part, correction.value())
   claim correction.fits(clues) == every i in 0..search_count { primes.moduli[i].equates(error, 0) }
 
-  unfold are_search_clues(clues, part, calculation, primes)
-  unfold correction.fits(clues)
   prove every i, clue in clues {
     primes.moduli[i].equates(error, 0)
       == ((correction.value() * clue.multiplier).floor_mod(clue.modulus.value) == clue.discrepancy)
@@ -119,11 +111,8 @@ proof fn Repair.has_no_rival(
   if found is some(other) {
     prove calculation.kind().error(files, part, other.value()) == 0 by {
       fitting_is_exact(other, clues, part, calculation, files, primes)
-      unfold are_unlucky(primes, calculation, files)
-      unfold is_decoy(other, part, primes, calculation, files)
     }
 
-    unfold @mends(calculation.kind(), files)
     only_one_change_is_right(calculation.kind(), files, @part, @change(), part, other.value())
     if part == @part {
       only_one_word_makes_a_change(@correction(), other)
@@ -151,8 +140,6 @@ proof fn only_one_change_is_right(
     not (0 <= remainder < b)
   }
 
-  prove kind.error(files, part, change) == 0
-  scaling_keeps_order(change, other, b)
   if kind is :division and other_part is :remainder and 0 <= remainder < b {
     division_is_unique(a, b, value_in(files.answer), remainder)
   }
@@ -163,11 +150,8 @@ proof fn only_one_word_makes_a_change(low: Correction, high: Correction) {
   claim if low.position <= high.position { low == high }
 
   if low.position < high.position {
-    numbers.small_places()
     numbers.places_multiply(8 * low.position, 8)
     numbers.places_grow(8 * low.position + 8, 8 * high.position)
-    prove low.value().abs() < place(8 * low.position + 8)
-    prove high.value().abs() >= place(8 * high.position)
   }
 }
 
@@ -178,5 +162,4 @@ proof fn word_is_part_of_number(bytes: [u8], position: Position) {
   numbers.padding_adds_nothing(bytes, 8 * position + 8 + bytes.size)
   numbers.value_splits(bytes, 0, 8 * position + 8, bytes.size)
   numbers.value_splits(bytes, 0, 8 * position, 8)
-  unfold word_at(bytes, position)
 }
