@@ -90,6 +90,12 @@ test "a file that grows is noticed" {
   expect input.check_unchanged() fails io.Error { reason: :changed, .. }
 }
 
+test "a file that's replaced by another is noticed" {
+  input = input_of("a", [1, 2, 3])
+  io.save("a", [4, 5, 6, 7])
+  expect input.check_unchanged() fails io.Error { reason: :changed, .. }
+}
+
 test "a division reads each of its files once" {
   inputs = ["a", "b", "c", "d"].map(name => input_of(name, noise(chunk_bytes + 1, 1)))
   _ = reduce_division(
