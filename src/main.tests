@@ -1,5 +1,7 @@
 // These tests run the real main on a simulated machine.
 import big { Nat }
+import file_details
+import io
 import sim
 import system { FakeDisk, FakeEnv }
 import server/scenarios { CommandResult, read_file_bytes, run_command, write_file }
@@ -144,21 +146,42 @@ test "whatever the disk does, a correct calculation isn't called wrong" with sce
   })
 }
 
+// The ways in which a name can come to hold other bytes.
+type Change = overwritten | renamed_over | made_again | linked_elsewhere
+
+fn Change.apply(self, name: Str, bytes: [u8]) {
+  path: Path = "./{name}"
+  match self {
+    :overwritten => write_file(name, bytes)
+    :renamed_over => io.save(path, bytes)
+    :made_again => {
+      io.remove(path)
+      io.save_new(path, bytes)
+    }
+    :linked_elsewhere => {
+      write_file("other", bytes)
+      io.remove(path)
+      file_details.make_symlink("other", path)
+    }
+  }
+}
+
 test "a file that changes during a run gets no verdict" with scenarios {
   set_time_limit(120s)
-  name = each("a", "b", "c", "d")
+  (name, how) = (each("a", "b", "c", "d"), each(Change.all))
   changed: List<u8> = each([], [1], [1, 1])
   with_tool(() => {
     // The change comes before each of the run's file operations in turn, and lastly not at all.
     var outcomes = List<CommandResult>(), verdict_on_changed = CommandResult {}
     loop {
+      io.remove("./{name}")
       expect check("division", [[100], [7], [14], [2]]) == passed("division", 95)
       scenarios.wait(1s)
       (outcome, change) = sim.pause_at_file_operation(
         outcomes.size + 1,
         1m,
         () => run_command("division a b c d"),
-        _ => write_file(name, changed),
+        _ => how.apply(name, changed),
       )
 
       outcomes.push(outcome)
