@@ -16,7 +16,7 @@ const chunk_bytes = 64 * tile_bytes
 // A span is one core's job. Spans are handed out in order, so the disk is read nearly in order.
 const span_bytes = 64 * chunk_bytes
 
-pub type Input { file: io.File, when_opened: io.Stat, pub readonly size: Size }
+pub type Input { path: Path, file: io.File, when_opened: io.Stat, pub readonly size: Size }
 
 pub fn Input.open(path: Path) -> Input {
   file = io.open(path)
@@ -24,7 +24,7 @@ pub fn Input.open(path: Path) -> Input {
   if when_opened.kind is :folder { fail file.error(:is_folder) }
   if when_opened.kind is not :file { fail file.error(:not_file) }
   size = Size.of(when_opened.size) else fail file.error(:too_large)
-  Input { file, when_opened, size }
+  Input { path, file, when_opened, size }
 }
 
 // Whether the file had this size when it was opened, and every read so far gave these bytes.
@@ -37,7 +37,8 @@ pub fn Input.name(self) -> Str { @file.name }
 // A file that was still being written would make a correct calculation look wrong, so this has to
 // be called after the last read and before any verdict is given.
 pub fn Input.check_unchanged(self) {
-  if @file.stat() != @when_opened { fail @file.error(:changed) }
+  // The user takes a verdict to be about what has this name, which may now be another file.
+  if io.stat(@path) != @when_opened { fail @file.error(:changed) }
 }
 
 // Fills the buffer with the number's bytes, which are zero past the end of its file.
