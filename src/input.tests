@@ -1,5 +1,7 @@
+import file_details
 import io
 import system { FakeDisk }
+import tasks
 import ./samples { fixed_primes, noise, number, plain_difference, plain_sum }
 
 with Fs, Disk, FileInfo, FileControl = FakeDisk.new()
@@ -93,6 +95,15 @@ test "a file that grows is noticed" {
 test "a file that's replaced by another is noticed" {
   input = input_of("a", [1, 2, 3])
   io.save("a", [4, 5, 6, 7])
+  expect input.check_unchanged() fails io.Error { reason: :changed, .. }
+}
+
+test "a write is noticed even if the modification time is put back" {
+  input = input_of("a", [1, 2, 3])
+  opened = file_details.metadata_of(input.file)
+  _ = tasks.sleep(1s)
+  io.open_to_write("a").write_at(0, [4])
+  file_details.set_times("a", opened.modified, opened.accessed)
   expect input.check_unchanged() fails io.Error { reason: :changed, .. }
 }
 
