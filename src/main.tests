@@ -147,12 +147,17 @@ test "whatever the disk does, a correct calculation isn't called wrong" with sce
 }
 
 // The ways in which a name can come to hold other bytes.
-type Change = overwritten | renamed_over | made_again | linked_elsewhere
+type Change = overwritten | backdated | renamed_over | made_again | linked_elsewhere
 
 fn Change.apply(self, name: Str, bytes: [u8]) {
   path: Path = "./{name}"
   match self {
     :overwritten => write_file(name, bytes)
+    :backdated => {
+      before = file_details.metadata_of(io.open(path))
+      write_file(name, bytes)
+      file_details.set_times(path, before.modified, before.accessed)
+    }
     :renamed_over => io.save(path, bytes)
     :made_again => {
       io.remove(path)
