@@ -27,6 +27,6 @@
   either the quotient or the remainder can be repaired, but not one of each.
 - If two of a run's three search primes divide the divisor, a damaged quotient can't be found, and
   the report says to run it again.
-- A file counts as changed if its size or its modification time changes during the run, or if its name
-  no longer leads to it.
+- A file counts as changed if its size, its modification time or its change time (ctime) changes during
+  the run, or if its name no longer leads to it. So a `chmod`, a new hard link or a move counts too.
 - If the verdict can't be written, the exit code is 101, or 141 for a closed pipe.

@@ -90,7 +90,8 @@ Where the proofs stop:
 - They're about runs that reach a verdict. That a run ends, and doesn't panic or refuse a good file,
   is only tested.
 - They take each file to have at most 2^48 bytes, and to keep the size that it had when it was opened,
-  and its contents. A change that keeps both the size and the modification time isn't noticed.
+  and its contents. A change that leaves the file's size and timestamps alone isn't noticed, as when
+  another program writes through a memory mapping. That can give a wrong verdict, or a wrong repair.
 - They trust Stet's standard library, including that work on several cores gives a plain loop's result.
 - They say nothing about chance, so they don't show that unlucky primes are rare.
 

@@ -1,6 +1,9 @@
 // The files that hold the numbers. They're only ever opened for reading.
 import cores
+import file_details
 import io
+import system { FileTime }
+import unix { Metadata }
 import ./calculation { Contents, Division, Number, Sum }
 import ./comparison { Comparison }
 import ./modular { Residue }
@@ -16,15 +19,24 @@ const chunk_bytes = 64 * tile_bytes
 // A span is one core's job. Spans are handed out in order, so the disk is read nearly in order.
 const span_bytes = 64 * chunk_bytes
 
-pub type Input { path: Path, file: io.File, when_opened: io.Stat, pub readonly size: Size }
+pub type Input { path: Path, file: io.File, when_opened: Version, pub readonly size: Size }
 
 pub fn Input.open(path: Path) -> Input {
   file = io.open(path)
-  when_opened = file.stat()
-  if when_opened.kind is :folder { fail file.error(:is_folder) }
-  if when_opened.kind is not :file { fail file.error(:not_file) }
-  size = Size.of(when_opened.size) else fail file.error(:too_large)
-  Input { path, file, when_opened, size }
+  metadata = file_details.metadata_of(file)
+  if metadata.kind is :folder { fail file.error(:is_folder) }
+  if metadata.kind is not :file { fail file.error(:not_file) }
+  size = Size.of(metadata.size) else fail file.error(:too_large)
+  Input { path, file, when_opened: Version.of(metadata), size }
+}
+
+// Which file it is, and what shows that it's been written to. A writer can put the modification
+// time back, but not the time of the last change.
+data Version { device: Int, inode: Int, size: Int, modified: FileTime, changed: FileTime }
+
+fn Version.of(metadata: Metadata) -> Version {
+  Metadata { device, inode, size, modified, changed, .. } = metadata
+  Version { device, inode, size, modified, changed }
 }
 
 // Whether the file had this size when it was opened, and every read so far gave these bytes.
@@ -38,7 +50,8 @@ pub fn Input.name(self) -> Str { @file.name }
 // be called after the last read and before any verdict is given.
 pub fn Input.check_unchanged(self) {
   // The user takes a verdict to be about what has this name, which may now be another file.
-  if io.stat(@path) != @when_opened { fail @file.error(:changed) }
+  now = file_details.metadata(@path, follow: true) else fail @file.error(:changed)
+  if Version.of(now) != @when_opened { fail @file.error(:changed) }
 }
 
 // Fills the buffer with the number's bytes, which are zero past the end of its file.
