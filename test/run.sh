@@ -35,5 +35,12 @@ mkfifo pipe
 expect_exit 2 "$PROGRAM" sum a b pipe
 expect_text err "it's a pipe"
 
+# Linux gives this regular file a size of 0, though it has bytes. It mustn't be read as zero either.
+if [ -f /proc/version ]; then
+  : > zero
+  expect_exit 2 "$PROGRAM" sum /proc/version zero zero
+  expect_text err "it holds more bytes than its size says"
+fi
+
 expect_exit 0 "$PROGRAM" --help
 expect_text out usage
