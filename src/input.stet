@@ -22,6 +22,11 @@ const span_bytes = 64 * chunk_bytes
 pub type Input { path: Path, file: io.File, when_opened: Version, pub readonly size: Size }
 
 pub fn Input.open(path: Path) -> Input {
+  // The file has no bytes past the size at which it will be taken to end.
+  claim every bytes: List<u8> {
+    if succeeds and io.holds(result.file.name, bytes) { bytes.size <= result.size }
+  }
+
   file = io.open(path)
   metadata = file_details.metadata_of(file)
   if metadata.kind is :folder { fail file.error(:is_folder) }
