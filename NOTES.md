@@ -29,4 +29,5 @@
   the report says to run it again.
 - A file counts as changed if its size, its modification time or its change time (ctime) changes during
   the run, or if its name no longer leads to it. So a `chmod`, a new hard link or a move counts too.
+- A file that holds more bytes than its size says, as those in /proc do, gets no verdict.
 - If the verdict can't be written, the exit code is 101, or 141 for a closed pipe.

@@ -32,7 +32,22 @@ pub fn Input.open(path: Path) -> Input {
   if metadata.kind is :folder { fail file.error(:is_folder) }
   if metadata.kind is not :file { fail file.error(:not_file) }
   size = Size.of(metadata.size) else fail file.error(:too_large)
-  Input { path, file, when_opened: Version.of(metadata), size }
+  input = Input { path, file, when_opened: Version.of(metadata), size }
+  if input.file.read_exact(size, 1) is not none {
+    input.check_unchanged()  // It may just have grown.
+    fail UnderstatedSize { name: input.name() }
+  }
+
+  input
+}
+
+// Some file systems, such as /proc, report a size of 0 for a file that has bytes.
+pub type UnderstatedSize { name: Text }
+
+UnderstatedSize is Shown {
+  fn text(self) -> LogLine {
+    "{@name}: it holds more bytes than its size says, so check a copy"
+  }
 }
 
 // Which file it is, and what shows that it's been written to. A writer can put the modification
