@@ -41,6 +41,9 @@ It prints:
     This is a probabilistic check, not a proof. The chance that a wrong repair
     of this size would pass is less than 1 in 10^36. No file was changed.
 
+A repair assumes that the operands are sound. If a word of A was damaged after a sum was calculated,
+the repair changes the correct SUM to match it, so compare the operands with a backup if you have one.
+
 To apply the repair, write those bytes into a copy, and check the copy.
 
     cp c repaired
@@ -69,9 +72,9 @@ Proved from the files' bytes to the verdict, by the claims on `decide` in src/ma
 - A correct calculation passes, whatever the primes.
 - A wrong one passes only if all six primes divide its error, and never with a remainder that isn't
   below its divisor.
-- A repair gives the word that the file really has. With the proposed word, the equation holds modulo
-  all six primes, and a remainder is below its divisor. Each repair is checked for that as the program
-  runs, and the proof shows that the check is exact and can't be skipped.
+- The word that a repair shows as found is the one in the file. With the proposed word in its place,
+  the equation holds modulo all six primes, and a remainder is below its divisor. Each repair is checked
+  for that as the program runs, and the proof shows that the check is exact and can't be skipped.
 - If just one word of the result is damaged, the repair is that word and its true value, even past
   the end of the file. The exception is unlucky primes: all six divide the error, two search primes
   divide the divisor, or all three search primes agree with a change that doesn't balance the equation.
@@ -83,7 +86,8 @@ Also proved:
 - The search is given only the three search primes and the residues for them. A repair is just what
   it found, and at most one is tried on the fresh primes. All six are different, and drawn in that run.
 - No verdict is printed until each file has been checked for changes, after the last read.
-- The exit code that goes with a verdict is the one in the table above.
+- A file is refused if, when it's opened, it has bytes past the size that the system reports.
+- The exit code that's chosen for a verdict is the one in the table above.
 - The program uses files only to read them. Its limits also refuse any write as it runs.
 
 Where the proofs stop:
@@ -101,8 +105,9 @@ Checked as it runs:
 
 Only tested:
 - That the primes are prime, that each draw gives new ones, and that the odds are worked out rightly.
-- That the right files are opened, that a changed one is noticed, and that the report's words say
-  what was decided.
+- That the right files are opened, and that one that's changed or replaced is noticed.
+- That the report's words say what was decided, and that the program exits with the chosen code.
+- The reason that's given when no repair is offered.
 - That each file is streamed once.
 - That memory doesn't grow with the files. test/memory.py has each command find a repair in files of
   128 to 256 MiB, and of 2 to 4 GiB. On four cores, its peak may rise by 2 MiB at most, to 8 MiB at most.
