@@ -73,7 +73,16 @@ test "any one fresh prime can reject a repair that fooled the search" {
 }
 
 fn division_verdict(dividend: [u8], divisor: [u8], quotient: [u8], remainder: [u8]) -> Verdict {
-  primes = fixed_primes()
+  division_verdict_with(fixed_primes(), dividend, divisor, quotient, remainder)
+}
+
+fn division_verdict_with(
+  primes: Primes,
+  dividend: [u8],
+  divisor: [u8],
+  quotient: [u8],
+  remainder: [u8],
+) -> Verdict {
   size = max(divisor.size, remainder.size) / 8 + 1
   division = Division {
     dividend_size: dividend.size,
@@ -112,7 +121,9 @@ test "any one damaged word of a quotient or a remainder is put right" (
   position = Int(place) % (damaged.size / 8 + 2)
   proposed = word_of(damaged, position)
   damaged = with_word(damaged, position, found)
-  expect division_verdict(dividend, divisor, quotient, remainder)
+
+  // The primes are drawn, as in a real run, since a generated input can be aimed at fixed ones.
+  expect division_verdict_with(Primes.draw(), dividend, divisor, quotient, remainder)
     == if found == proposed {
       :passes
     } else {
@@ -157,4 +168,13 @@ test "two primes that divide the divisor can't spoil a pass, and are owned up to
   divisor = Operation.product.answer(words([u64(prime_values[0])]), words([u64(prime_values[2])]))
   expect division_verdict(divisor, divisor, [1], []) == :passes
   expect division_verdict(divisor, divisor, [2], []) == :wrong(:unlucky_primes)
+}
+
+// The divisor is the first search prime. To the other two, this error looks like one in word 0.
+test "a quotient that fools one run's search gets no repair there, and the right one in another" {
+  (divisor, found) = (words([u64(prime_values[0])]), u64((1 << 59) - 8))
+  quotient = words([0, found])
+  expect division_verdict([], divisor, quotient, []) == :wrong(:failed_fresh_primes)
+  expect division_verdict_with(Primes.draw(), [], divisor, quotient, [])
+    == :repairable(Repair { part: :answer, position: 1, found, proposed: 0 })
 }
