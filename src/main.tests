@@ -90,6 +90,74 @@ test "a repair says when it would lengthen the file" with scenarios {
   })
 }
 
+fn caution(part: Str) -> Text {
+  "Caution: this assumes that the operands are sound. If one of them is damaged,\n"
+    + "the repair may spoil a correct {part}, so make it only in a copy.\n"
+}
+
+// The whole report of a repair, given its lines about the word.
+fn repairable(kind: Str, part: Str, odds: Int, details: [Str]) -> CommandResult {
+  CommandResult {
+    exit_code: 3,
+    stdout: "WRONG: the {kind} doesn't hold, but changing one word would repair it.\n"
+      + details.map(line => "  {line}\n").join("")
+      + "The repair was found with 3 random primes, and then passed 3 fresh ones.\n"
+      + "This is a probabilistic check, not a proof. The chance that a wrong repair\n"
+      + "of this size would pass is less than 1 in 10^{odds}. No file was changed.\n"
+      + caution(part),
+  }
+}
+
+test "a damaged operand gets a repair of the correct sum, with a caution" with scenarios {
+  with_tool(() => {
+    write_file("a", "1111111122222222")
+    write_file("b", " ".repeat(16))
+    write_file("c", "QQQQQQQQRRRRRRRR")
+    expect run_command("sum a b c") == passed("sum", 91)
+
+    write_file("a", "1111111122322222")
+    expect run_command("sum a b c") == repairable("sum", "sum", 45, [
+      "file      c",
+      "word      1 (bytes 8 to 15)",
+      "found     0x5252525252525252",
+      "proposed  0x5252525252535252 (1 bit differs)",
+      "as bytes  52 52 53 52 52 52 52 52",
+    ])
+
+    write_file("a", "1111111122222222")
+    write_file("c", "SQQQQQQQRRRRRRRS")
+    expect run_command("sum a b c")
+      == wrong("sum", "no single word of the result explains the error")
+  })
+}
+
+test "a product's repair and a remainder's come with the caution too" with scenarios {
+  with_tool(() => {
+    write_file("a", "        !!!!!!!!")
+    write_file("b", [2])
+    write_file("c", "@@@@@@@@BBBBBBCB")
+    expect run_command("product a b c") == repairable("product", "product", 46, [
+      "file      c",
+      "word      1 (bytes 8 to 15)",
+      "found     0x4243424242424242",
+      "proposed  0x4242424242424242 (1 bit differs)",
+      "as bytes  42 42 42 42 42 42 42 42",
+    ])
+
+    write_file("a", "RemaindeBBBBBBBBbbbbbbbb")
+    write_file("b", [0, 0, 0, 0, 0, 0, 0, 0, 2])
+    write_file("q", "!!!!!!!!11111111")
+    write_file("r", "remainde")
+    expect run_command("division a b q r") == repairable("division", "remainder", 45, [
+      "file      r",
+      "word      0 (bytes 0 to 7)",
+      "found     0x65646e69616d6572",
+      "proposed  0x65646e69616d6552 (1 bit differs)",
+      "as bytes  52 65 6d 61 69 6e 64 65",
+    ])
+  })
+}
+
 fn wrong(kind: Str, reason: Str) -> CommandResult {
   CommandResult {
     exit_code: 1,
