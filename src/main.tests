@@ -158,6 +158,40 @@ test "a product's repair and a remainder's come with the caution too" with scena
   })
 }
 
+test "a repair names its number, even if that number's file was given twice" with scenarios {
+  with_tool(() => {
+    write_file("a", [65])
+    write_file("b", [66])
+    write_file("e", "")
+    expect run_command("division a b e e") == repairable("division", "remainder", 47, [
+      "file      e",
+      "word      0 (bytes 0 to 7, which run past the end of the file)",
+      "found     0x0000000000000000",
+      "proposed  0x0000000000000041 (2 bits differ)",
+      "as bytes  41 00 00 00 00 00 00 00",
+    ])
+
+    write_file("a", [66])
+    expect run_command("division a b e e") == repairable("division", "quotient", 47, [
+      "file      e",
+      "word      0 (bytes 0 to 7, which run past the end of the file)",
+      "found     0x0000000000000000",
+      "proposed  0x0000000000000001 (1 bit differs)",
+      "as bytes  01 00 00 00 00 00 00 00",
+    ])
+
+    write_file("a", "1111111122222222")
+    write_file("b", [5])
+    expect run_command("sum a b a") == repairable("sum", "sum", 46, [
+      "file      a",
+      "word      0 (bytes 0 to 7)",
+      "found     0x3131313131313131",
+      "proposed  0x3131313131313136 (3 bits differ)",
+      "as bytes  36 31 31 31 31 31 31 31",
+    ])
+  })
+}
+
 fn wrong(kind: Str, reason: Str) -> CommandResult {
   CommandResult {
     exit_code: 1,
