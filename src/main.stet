@@ -149,6 +149,15 @@ fn give_verdict(command: Command, inputs: [Input]) -> u8 {
     }
   }
 
+  // Every repair that's offered ends with the caution, which names the number that it changes.
+  claim before Console.print(printed) {
+    every decide(_, _, _) returned decided {
+      if decided.1 is :repairable(repair) {
+        report.ends_with_caution(printed, command.kind(), repair.part)
+      }
+    }
+  }
+
   (calculation, outcome) = decide(command, inputs, Primes.draw())
   for input in inputs { input.check_unchanged() }
 

@@ -5,7 +5,7 @@ import io
 import sim
 import system { FakeDisk, FakeEnv }
 import server/scenarios { CommandResult, read_file_bytes, run_command, write_file }
-import ./samples { bytes_of, prime_values, value_of, with_word }
+import ./samples { bytes_of, prime_values, value_of, with_word, words }
 
 fn with_tool(scene: fn()) { scenarios.run(main, autostart: false, scene) }
 
@@ -189,6 +189,39 @@ test "a repair names its number, even if that number's file was given twice" wit
       "proposed  0x3131313131313136 (3 bits differ)",
       "as bytes  36 31 31 31 31 31 31 31",
     ])
+  })
+}
+
+// Which of three files stands for a number. With so few, a file is often given twice.
+type Choice = Int where 0 <= it < 3
+
+test "just the repairs have the caution, and a repaired copy passes in the place that it names" (
+  kind: Kind,
+  values: [u8; 3],
+  choices: [Choice; 4],
+) with scenarios {
+  numbers: List<Text> = match kind {
+    :sum => ["a", "b", "sum"]
+    :product => ["a", "b", "product"]
+    :division => ["dividend", "divisor", "quotient", "remainder"]
+  }
+
+  with_tool(() => {
+    for i, value in values { write_file("file{i}", [value]) }
+    var names = choices[..numbers.size].map(choice => "file{choice}")
+    outcome = run_command("{kind.name} {names.join(" ")}")
+    expect outcome.stdout.count("Caution") == if outcome.exit_code == 3 { 1 } else { 0 }
+    if outcome.exit_code == 3 {
+      place = numbers.find_where(number => outcome.stdout.ends_with(caution(number)))
+        else panic("the report ends with a caution that names a number")
+      expect outcome.stdout.contains("file      {names[place]}\n  word      0 ")
+
+      (_, rest) = outcome.stdout.cut_text("proposed  0x")
+      word = rest?.first_bytes(16).parse_digits(16) else panic("the report proposes a word")
+      write_file("repaired", words([u64(word)]))
+      names[place] = "repaired"
+      expect run_command("{kind.name} {names.join(" ")}").exit_code == 0
+    }
   })
 }
 

@@ -1,6 +1,6 @@
 // The words of a verdict.
 import printf
-import ./calculation { Calculation }
+import ./calculation { Calculation, Kind, Part }
 import ./primes { fresh_count, prime_count, search_count }
 import ./reducer { word_bytes }
 import ./verdict { NoRepair, Repair }
@@ -13,12 +13,30 @@ pub fn passed(calculation: Calculation) -> Text {
     """
 }
 
+// Whether a report's last two lines are the caution, and name this part of the result.
+pub spec fn ends_with_caution(report: Str, kind: Kind, part: Part) -> Bool {
+  number = if kind is not :division {
+    kind.name
+  } else if part is :answer {
+    "quotient"
+  } else {
+    "remainder"
+  }
+
+  report.ends_with(
+    "\nCaution: this assumes that the operands are sound. If one of them is damaged,\n"
+      + "the repair may spoil a correct {number}, so make it only in a copy."
+  )
+}
+
 pub fn repairable(
   calculation: Calculation,
   repair: Repair,
   file_name: Str,
   file_size: Size,
 ) -> Text {
+  claim ends_with_caution(result, calculation.kind(), repair.part)
+
   offset = repair.position * word_bytes
   end = offset + word_bytes
   past_end = if end > file_size { ", which run past the end of the file" } else { "" }
