@@ -10,14 +10,9 @@
 - **Must each number be reduced by itself?** The spec says that they're reduced modulo the primes.
   Terms that are only added or subtracted are combined first, which gives the same discrepancy. What's
   left is always reduced, even though it's zero in a correct sum, since the spec calls for remainders.
-- **Should the report warn that an operand may be the damaged file?** It blames only the result, as the
-  spec says. One damaged word of A, B or a dividend can look just the same, and then the repair spoils
-  a correct result. Only README.md warns of that.
 - **Should a file that another program has open for writing be refused?** It isn't. A write through a
   memory mapping can leave the timestamps alone, and then a correct result can get a wrong repair. Linux
   can tell if it's open, but that would also refuse a finished result that's merely still open.
-- **May one file be given as the result and as another number too?** It may. A repair then names that
-  file, and only works on a copy that's given in the damaged number's place alone.
 - **Should files over 2^48 bytes be refused?** The proofs stop there, but the program goes on. It
   refuses a file over 2^56 bytes, and panics if smaller ones add up to more than that.
 
@@ -28,6 +23,7 @@
 4. A wrong calculation passes only by a tiny chance, and a pass is always called probabilistic.
 5. My files are never altered.
 6. The numbers are streamed once, in memory that doesn't grow with their size.
+7. Every repair that I'm offered comes with the caution, which names the number that it changes.
 
 ## Other rules
 - A file's last word may be short, and bytes past its end count as zero. A repair may lengthen the

@@ -40,9 +40,12 @@ It prints:
     The repair was found with 3 random primes, and then passed 3 fresh ones.
     This is a probabilistic check, not a proof. The chance that a wrong repair
     of this size would pass is less than 1 in 10^36. No file was changed.
+    Caution: this assumes that the operands are sound. If one of them is damaged,
+    the repair may spoil a correct product, so make it only in a copy.
 
-A repair assumes that the operands are sound. If a word of A was damaged after a sum was calculated,
-the repair changes the correct SUM to match it, so compare the operands with a backup if you have one.
+Every repair ends with that caution, since the files can't settle which of them is damaged. If a word
+of A was damaged after a sum was calculated, the repair changes the correct SUM to match it, so compare
+the operands with a backup if you have one.
 
 To apply the repair, write those bytes into a copy, and check the copy.
 
@@ -52,6 +55,10 @@ To apply the repair, write those bytes into a copy, and check the copy.
         file.seek(25000)
         file.write(bytes.fromhex("af ab 52 6d 98 3f 3f 6f"))'
     limbcheck product a b repaired
+
+The caution names the number that the repair changes: the sum, product, quotient or remainder. If you
+gave its file twice, the repaired copy takes that number's place alone. So when `division a b e e`
+offers a repair of the remainder, check it with `division a b e repaired`.
 
 ## How it works
 The terms that the equation only adds or subtracts are combined as they stream past, and reduced
@@ -85,6 +92,7 @@ wrapping totals, the joining of spans, the comparison, the sieve's error bound a
 Also proved:
 - The search is given only the three search primes and the residues for them. A repair is just what
   it found, and at most one is tried on the fresh primes. All six are different, and drawn in that run.
+- Every report of a repair ends with the caution, which names the number that the repair changes.
 - No verdict is printed until each file has been checked for changes, after the last read.
 - A file is refused if, when it's opened, it has bytes past the size that the system reports.
 - The exit code that's chosen for a verdict is the one in the table above.
@@ -106,7 +114,8 @@ Checked as it runs:
 Only tested:
 - That the primes are prime, that each draw gives new ones, and that the odds are worked out rightly.
 - That the right files are opened, and that one that's changed or replaced is noticed.
-- That the report's words say what was decided, and that the program exits with the chosen code.
+- That the report's other words say what was decided, and that only a repair has the caution.
+- That the program exits with the chosen code.
 - The reason that's given when no repair is offered.
 - That each file is streamed once.
 - That memory doesn't grow with the files. test/memory.py has each command find a repair in files of

@@ -74,6 +74,8 @@ test "a repair is described, and the files are left as they were" with scenarios
         The repair was found with 3 random primes, and then passed 3 fresh ones.
         This is a probabilistic check, not a proof. The chance that a wrong repair
         of this size would pass is less than 1 in 10^46. No file was changed.
+        Caution: this assumes that the operands are sound. If one of them is damaged,
+        the repair may spoil a correct product, so make it only in a copy.
 
         """,
     }

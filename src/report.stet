@@ -52,7 +52,16 @@ pub fn repairable(
     The repair was found with {search_count} random primes, and then passed {fresh_count} fresh ones.
     This is a probabilistic check, not a proof. The chance that a wrong repair
     of this size would pass is less than {odds(calculation.total_size(), fresh_count)}. No file was changed.
+    Caution: this assumes that the operands are sound. If one of them is damaged,
+    the repair may spoil a correct {part_name(calculation.kind(), repair.part)}, so make it only in a copy.
     """
+}
+
+table part_name(kind: Kind, part: Part) -> Str {
+  :sum      | _          => "sum"
+  :product  | _          => "product"
+  :division | :answer    => "quotient"
+  :division | :remainder => "remainder"
 }
 
 pub fn wrong(calculation: Calculation, reason: NoRepair) -> Text {
