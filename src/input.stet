@@ -20,6 +20,8 @@ const chunk_bytes = 64 * tile_bytes
 const span_bytes = 64 * chunk_bytes
 
 pub type Input { path: Path, file: io.File, when_opened: Version, pub readonly size: Size }
+  // The proofs take a file's bytes to be a list, so they cover only the sizes that a list can have.
+  claim @size <= Size.max_items()
 
 pub fn Input.open(path: Path) -> Input {
   // The file has no bytes past the size at which it will be taken to end.

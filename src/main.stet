@@ -118,6 +118,9 @@ fn decide(command: Command, inputs: [Input], primes: Primes) -> (Calculation, Ve
 }
 
 fn run(options: Options) -> u8 {
+  // The files' sizes can be added up without a panic.
+  claim before give_verdict(_, opened) { opened.sum(input => input.size) <= Size.largest() }
+
   // All the files are opened first, so that a mistyped name is reported at once.
   inputs = options.command.files().map(file => Input.open(file.path()))
   give_verdict(options.command, inputs)

@@ -3,7 +3,8 @@ import big { Nat }
 import file_details
 import io
 import sim
-import system { FakeDisk, FakeEnv }
+import system { FakeDisk, FakeEnv, FakeLog }
+import unix { Metadata }
 import server/scenarios { CommandResult, read_file_bytes, run_command, write_file }
 import ./samples { bytes_of, prime_values, value_of, with_word, words }
 
@@ -273,6 +274,40 @@ test "a file that can't be read gets no verdict" with scenarios {
     expect run_command("sum a . a") == trouble(`".": it's a folder`)
     expect run_command("sum a a").exit_code == 2
   })
+}
+
+// A size from 1 byte to about 2^62. Small values, which are drawn most often, put it near 2^48.
+data AnySize { doublings: Int, offset: Int } where -47 <= doublings <= 14, -1 <= offset <= 1
+
+test "whatever their sizes, files are streamed unless one has over 2^48 bytes" (
+  kind: Kind,
+  drawn: [AnySize; 4],
+)
+    with Env = FakeEnv { trusts_arguments: true },
+      Log = FakeLog.new(),
+      Fs, Disk, FileInfo, FileControl = FakeDisk.new() {
+  names = ["a", "b", "c", "d"].first_items(if kind is :division { 4 } else { 3 })
+  sizes = drawn[..names.size].map(size => (1 << (48 + size.doublings)) + size.offset)
+  Env.arguments = [kind.name]
+  for name in names {
+    Env.arguments.push(name)
+    Fs.files[name] = []
+  }
+
+  // The files only say that they're this large, so a run that streams them finds them cut short.
+  metadata = file_details.metadata_of(io.open("a"))
+  for size in sizes {
+    FileInfo.stat_of.answer_next(:ok(Metadata { ..metadata, size }))
+  }
+
+  expect main() == exit_trouble
+  expect Console.print never called
+  if sizes.find_where(size => size > 1 << 48) is some(place) {
+    expect Log.lines == ["limbcheck: \"{names[place]}\": it's too large"]
+    expect Disk.read_at_yielding never called
+  } else {
+    expect Log.lines is [line] and line.ends_with("it has changed since it was read")
+  }
 }
 
 test "whatever the disk does, a correct calculation isn't called wrong" with scenarios {
