@@ -13,8 +13,6 @@
 - **Should a file that another program has open for writing be refused?** It isn't. A write through a
   memory mapping can leave the timestamps alone, and then a correct result can get a wrong repair. Linux
   can tell if it's open, but that would also refuse a finished result that's merely still open.
-- **Should files over 2^48 bytes be refused?** The proofs stop there, but the program goes on. It
-  refuses a file over 2^56 bytes, and panics if smaller ones add up to more than that.
 
 ## Rules that must always hold
 1. A correct calculation is never reported as wrong.
@@ -24,6 +22,7 @@
 5. My files are never altered.
 6. The numbers are streamed once, in memory that doesn't grow with their size.
 7. Every repair that I'm offered comes with the caution, which names the number that it changes.
+8. No size of file, and no total of sizes, makes the program panic.
 
 ## Other rules
 - A file's last word may be short, and bytes past its end count as zero. A repair may lengthen the

@@ -12,12 +12,13 @@ Build it with `stet build -o tmp/limbcheck`, and put that file on your PATH.
 
 Each operand is a regular file that holds one unsigned number in raw binary, lowest byte first, as
 GMP's limbs lie in memory on a PC. An empty file is zero. A word is 64 bits, and word 0 is the lowest.
+A file may have up to 2^48 bytes (256 TiB). A larger one is refused before anything is streamed.
 
 | Exit code | Meaning |
 |-|-|
 | 0 | The calculation passed. That's a probabilistic check, and the output gives its odds. |
 | 1 | It's wrong, and no repair is offered. |
-| 2 | There's no verdict: the command was mistyped, or a file couldn't be read or changed meanwhile. |
+| 2 | There's no verdict: the command was mistyped, or a file was too large, couldn't be read or changed meanwhile. |
 | 3 | It's wrong, and a repair is offered. |
 
 ## An example
@@ -94,6 +95,8 @@ Also proved:
   it found, and at most one is tried on the fresh primes. All six are different, and drawn in that run.
 - Every report of a repair ends with the caution, which names the number that the repair changes.
 - No verdict is printed until each file has been checked for changes, after the last read.
+- A file of over 2^48 bytes is refused, so these proofs cover every size that's accepted. The sizes of
+  a command's files can always be added up without a panic.
 - A file is refused if, when it's opened, it has bytes past the size that the system reports.
 - The exit code that's chosen for a verdict is the one in the table above.
 - The program uses files only to read them. Its limits also refuse any write as it runs.
@@ -101,9 +104,9 @@ Also proved:
 Where the proofs stop:
 - They're about runs that reach a verdict. That a run ends, and doesn't panic or refuse a good file,
   is only tested.
-- They take each file to have at most 2^48 bytes, and to keep the size that it had when it was opened,
-  and its contents. A change that leaves the file's size and timestamps alone isn't noticed, as when
-  another program writes through a memory mapping. That can give a wrong verdict, or a wrong repair.
+- They take each file to keep the size that it had when it was opened, and its contents. A change
+  that leaves the file's size and timestamps alone isn't noticed, as when another program writes
+  through a memory mapping. That can give a wrong verdict, or a wrong repair.
 - They trust Stet's standard library, including that work on several cores gives a plain loop's result.
 - They say nothing about chance, so they don't show that unlucky primes are rare.
 
@@ -118,6 +121,8 @@ Only tested:
 - That the program exits with the chosen code.
 - The reason that's given when no repair is offered.
 - That each file is streamed once.
+- That a file of 2^48 bytes is accepted, and that a larger one is named as too large, before any is
+  streamed. test/limit.py tries both in every place of every command, and stops the runs that start.
 - That memory doesn't grow with the files. test/memory.py has each command find a repair in files of
   128 to 256 MiB, and of 2 to 4 GiB. On four cores, its peak may rise by 2 MiB at most, to 8 MiB at most.
 

@@ -19,6 +19,9 @@ const chunk_bytes = 64 * tile_bytes
 // A span is one core's job. Spans are handed out in order, so the disk is read nearly in order.
 const span_bytes = 64 * chunk_bytes
 
+// A larger file is refused.
+const max_file_bytes = 1 << 48
+
 pub type Input { path: Path, file: io.File, when_opened: Version, pub readonly size: Size }
   // The proofs take a file's bytes to be a list, so they cover only the sizes that a list can have.
   claim @size <= Size.max_items()
@@ -33,7 +36,8 @@ pub fn Input.open(path: Path) -> Input {
   metadata = file_details.metadata_of(file)
   if metadata.kind is :folder { fail file.error(:is_folder) }
   if metadata.kind is not :file { fail file.error(:not_file) }
-  size = Size.of(metadata.size) else fail file.error(:too_large)
+  size = metadata.size
+  if not (0 <= size <= max_file_bytes) { fail file.error(:too_large) }
   input = Input { path, file, when_opened: Version.of(metadata), size }
   if input.file.read_exact(size, 1) is not none {
     input.check_unchanged()  // It may just have grown.
