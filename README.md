@@ -123,6 +123,8 @@ Only tested:
 - That each file is streamed once.
 - That a file of 2^48 bytes is accepted, and that a larger one is named as too large, before any is
   streamed. test/limit.py tries both in every place of every command, and stops the runs that start.
+- That nothing else panics at that size. No test streams a whole such file, so its last bytes, the end
+  of its search and its report are each tested alone.
 - That memory doesn't grow with the files. test/memory.py has each command find a repair in files of
   128 to 256 MiB, and of 2 to 4 GiB. On four cores, its peak may rise by 2 MiB at most, to 8 MiB at most.
 

@@ -119,3 +119,20 @@ test "a division reads each of its files once" {
   expect Disk.read_at_yielding.calls.map(call => call.args.at).sorted()
     == List.filled(4, 0) + List.filled(4, chunk_bytes)
 }
+
+test "the last tile of the largest file is reduced and compared" {
+  reducer = Reducer(fixed_primes(), 4 * max_file_bytes)
+  end = max_file_bytes.round_up(tile_bytes)
+  span = Span { start: end - tile_bytes, end }
+  ones = List.filled(tile_bytes, u8(255))
+
+  // With a borrow from above, a tile of ones stands for -1.
+  var tally = reducer.tally(span.start)
+  reducer.add(edit tally, ones)
+  expect span.repay(tally, 1, reducer)
+    == reducer.primes.subtract(zero, reducer.primes.place_value(span.start))
+
+  var part = DivisionPart { span }
+  part.compare(span.buffer(), ones, span.start)
+  expect part.comparison.is_less() and part.divisor_words == end / word_bytes
+}

@@ -59,6 +59,15 @@ test "the words at the edges of a group, a stride and a job are searched" {
   expect locate(clues_of(fixed_primes(), correction), 5 * least_job_words + 1) == correction
 }
 
+// That's the search of a product whose operands have 2^48 bytes each.
+test "the last word of the longest search is found" {
+  words = 1 << 46
+  correction = Correction { position: words - 1, amount: -77 }
+  clues = clues_of(fixed_primes(), correction)
+  last_stride = Job { start: words - stride_words, end: words }
+  expect locate_in(last_stride, clues, Slide(clues[0], clues[1], words)) == correction
+}
+
 test "the sieve misses no position of a stride" (right: u64, wrong: u64) {
   primes = Primes.draw()
   amount = i128(right) - wrong
