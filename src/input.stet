@@ -27,6 +27,11 @@ pub type Input { path: Path, file: io.File, when_opened: Version, pub readonly s
   claim @size <= Size.max_items()
 
 pub fn Input.open(path: Path) -> Input {
+  // The size is the one that the system reports, so a file that's too large can't be cut to fit.
+  claim if succeeds {
+    any file_details.metadata_of(_) returned reported { reported.size == result.size }
+  }
+
   // The file has no bytes past the size at which it will be taken to end.
   claim every bytes: List<u8> {
     if succeeds and io.holds(result.file.name, bytes) { bytes.size <= result.size }
