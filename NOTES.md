@@ -12,17 +12,28 @@ None.
 6. The numbers are streamed once, in memory that doesn't grow with their size.
 7. Every repair that I'm offered comes with the caution, which names the number that it changes.
 8. No size of file, and no total of sizes, makes the program panic.
+9. The same numbers get the same verdict and repaired word in every format.
+10. A file that doesn't fit its format never gets a verdict.
+11. Making a report's changes in a copy gives exactly the repaired number.
 
 ## Other rules
-- A number is raw binary, lowest byte first, in words of 64 bits.
+- A number is in the format that `--format` gives for its file, or else raw. A format is never guessed.
+  In each of them a word is 64 bits, and word 0 is the lowest.
+- A number's size, which sets the odds, is a raw file's size, gmp's count, or half of hex's digits,
+  rounded up. The limit of 2^48 bytes is on the whole file, and is tested before its format is.
+- A gmp file of under four bytes has no count, so it's never called negative.
+- A CR with no LF after it isn't a line ending, and nor is any but the last. They're stray bytes.
 - Pipes are refused, since a repair needs a second look at the suspect word, and a pipe whose writer
   died looks like a shorter number.
 - A division needs its remainder. An exact one takes an empty file.
 - Terms that are only added or subtracted may be combined before they're reduced. What's left is always
   reduced, even though it's zero in a correct sum, since the spec calls for remainders.
-- A file's last word may be short, and bytes past its end count as zero. A repair may lengthen the
-  file, as when a top word that became zero wasn't written, and the report then says so. If that takes
-  it past 2^48 bytes, the repair is still offered, though the repaired copy is too large to check.
+- A number's top word may be short, and what's missing counts as zero. A repair may lengthen the
+  file, as when a top word that became zero wasn't written, and the report then says so. A gmp or hex
+  number is first widened just to the top of that word, by zeros that go after any count or prefix.
+- If a repair takes a file past 2^48 bytes, or a gmp count to 2^31 or more, it's still offered, though
+  the repaired copy can't be checked in that format.
+- A repair's offsets, its count and its number of zeros are written without commas.
 - An error that would carry from one word into the next is damage to two words, and gets no repair.
 - A division is wrong if its divisor is zero, or its remainder isn't below its divisor. One word of
   either the quotient or the remainder can be repaired, but not one of each.
