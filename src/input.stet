@@ -6,6 +6,8 @@ import system { FileTime }
 import unix { Metadata }
 import ./calculation { Contents, Division, Number, Sum }
 import ./comparison { Comparison }
+import ./hex_digits
+import ./layout { Format, Layout, Misfit, count_bytes }
 import ./modular { Residue }
 import ./numbers { ends_at, is_run_of, place, run_has_share, share, value_in, word_at }
 import ./primes { Primes, Residues, prime_count, zero }
@@ -22,11 +24,25 @@ const span_bytes = 64 * chunk_bytes
 // A larger file is refused.
 const max_file_bytes = 1 << 48
 
-pub type Input { path: Path, file: io.File, when_opened: Version, pub readonly size: Size }
+pub type Input {
+  path: Path,
+  file: io.File,
+  when_opened: Version,
+  pub readonly layout: Layout,
+  pub readonly size: Size,  // of the number, in bytes
+}
+  claim @size == @layout.size()
   // The proofs take a file's bytes to be a list, so they cover only the sizes that a list can have.
   claim @size <= Size.max_items()
 
-pub fn Input.open(path: Path) -> Input {
+pub fn Input.open(path: Path, format: Format) -> Input {
+  whole = Input.open_raw(path)
+  if format is :raw { return whole }
+  layout = whole.find_layout(format) catch Misfit(misfit) { whole.refuse(misfit) }
+  Input { ..whole, layout, size: layout.size() }
+}
+
+fn Input.open_raw(path: Path) -> Input {
   // The size is the one that the system reports, so a file that's too large can't be cut to fit.
   claim if succeeds {
     any file_details.metadata_of(_) returned reported { reported.size == result.size }
@@ -43,13 +59,34 @@ pub fn Input.open(path: Path) -> Input {
   if metadata.kind is not :file { fail file.error(:not_file) }
   size = metadata.size
   if not (0 <= size <= max_file_bytes) { fail file.error(:too_large) }
-  input = Input { path, file, when_opened: Version.of(metadata), size }
+  layout = Layout { format: :raw, start: 0, end: size }
+  input = Input { path, file, when_opened: Version.of(metadata), layout, size }
   if input.file.read_exact(size, 1) is not none {
     input.check_unchanged()  // It may just have grown.
     fail UnderstatedSize { name: input.name() }
   }
 
   input
+}
+
+// Looks at each end of a file that's open as raw.
+fn Input.find_layout(self, format: Format) -> Layout {
+  count = min(@size, count_bytes)
+  head = @file.read_exact(0, count) else fail @file.error(:changed)
+  tail = @file.read_exact(@size - count, count) else fail @file.error(:changed)
+  Layout.of(format, @size, head, tail)
+}
+
+pub type Malformed { name: Text, misfit: Misfit }
+
+Malformed is Shown {
+  fn text(self) -> LogLine { "{@name}: {@misfit}" }
+}
+
+// A file that has changed may only seem not to fit, by a mix of its old bytes and its new ones.
+fn Input.refuse(self, misfit: Misfit) -> never {
+  if @has_changed() { fail @file.error(:changed) }
+  fail Malformed { name: @name(), misfit }
 }
 
 // Some file systems, such as /proc, report a size of 0 for a file that has bytes.
@@ -80,12 +117,16 @@ pub fn Input.name(self) -> Str { @file.name }
 // A file that was still being written would make a correct calculation look wrong, so this has to
 // be called after the last read and before any verdict is given.
 pub fn Input.check_unchanged(self) {
-  // The user takes a verdict to be about what has this name, which may now be another file.
-  now = file_details.metadata(@path, follow: true) else fail @file.error(:changed)
-  if Version.of(now) != @when_opened { fail @file.error(:changed) }
+  if @has_changed() { fail @file.error(:changed) }
 }
 
-// Fills the buffer with the number's bytes, which are zero past the end of its file.
+fn Input.has_changed(self) -> Bool {
+  // The user takes a verdict to be about what has this name, which may now be another file.
+  now = file_details.metadata(@path, follow: true) else return true
+  Version.of(now) != @when_opened
+}
+
+// Fills the buffer with the number's bytes, lowest first, which are zero past its size.
 fn Input.read(self, offset: Int, edit buffer: [u8]) {
   require offset >= 0
   claim every bytes: List<u8> {
@@ -101,8 +142,31 @@ fn Input.read(self, offset: Int, edit buffer: [u8]) {
   }
 
   count = (@size - offset).clamp(0, buffer.size)
-  if @file.read_at(offset, edit buffer[..count]) < count { fail @file.error(:changed) }
   buffer[count..].fill(0)
+  if count == 0 { return }
+
+  edit held = buffer[..count]
+  match @layout.format {
+    :raw => @read_file(offset, edit held)
+    :gmp => {
+      @read_file(@layout.end - offset - count, edit held)
+      held.reverse()
+    }
+    :hex => @read_hex(offset, edit held)
+  }
+}
+
+fn Input.read_hex(self, offset: Size, edit buffer: [u8]) {
+  // With an odd number of digits, the top byte has no high one in the file.
+  from = @layout.end - 2 * (offset + buffer.size)
+  missing = max(@layout.start - from, 0)
+  var digits = List.filled(2 * buffer.size, u8('0'))
+  @read_file(from + missing, edit digits[missing..])
+  if hex_digits.decode(digits, edit buffer) is some(stray) { @refuse(:stray_byte(from + stray)) }
+}
+
+fn Input.read_file(self, at: Int, edit buffer: [u8]) {
+  if @file.read_at(at, edit buffer) < buffer.size { fail @file.error(:changed) }
 }
 
 pub fn Input.word(self, position: Position) -> u64 {
@@ -546,7 +610,7 @@ fn Span.next(edit self) -> Span? {
 inline fn fold_spans<S: Copy + Owned>(
   size: Size,
   take empty: S,
-  summarize: concurrent fn(Span) -> S fails io.Error,
+  summarize: concurrent fn(Span) -> S fails io.Error | Malformed,
   join: concurrent fn(S, S) -> S,
 ) -> S {
   (total, _) = cores.fold_stream(

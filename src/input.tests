@@ -2,13 +2,13 @@ import file_details
 import io
 import system { FakeDisk }
 import tasks
-import ./samples { fixed_primes, noise, number, plain_difference, plain_sum }
+import ./samples { fixed_primes, noise, number, plain_difference, plain_sum, saved_as, word_of }
 
 with Fs, Disk, FileInfo, FileControl = FakeDisk.new()
 
-fn input_of(name: Str, bytes: [u8]) -> Input {
+fn input_of(name: Str, bytes: [u8], format: Format = :raw) -> Input {
   Fs.files[name] = bytes
-  Input.open("./{name}")
+  Input.open("./{name}", format)
 }
 
 test "a file of several chunks or spans is reduced as a whole" {
@@ -135,4 +135,43 @@ test "the last tile of the largest file is reduced and compared" {
   var part = DivisionPart { span }
   part.compare(span.buffer(), ones, span.start)
   expect part.comparison.is_less() and part.divisor_words == end / word_bytes
+}
+
+test "a gmp or hex file of several chunks is reduced as its raw file is, and read once" {
+  (format, bytes) = (each(Format.gmp, Format.hex), noise(each(chunk_bytes, 2 * chunk_bytes + 9), 1))
+  reducer = Reducer(fixed_primes(), span_bytes)
+  input = input_of("a", saved_as(format, bytes), format)
+  expect input.reduce(reducer) == number(reducer.primes, bytes)
+  expect Disk.read_at_yielding.calls.size == bytes.size.ceil_div(chunk_bytes)
+}
+
+test "a number has the same words in every format" (bytes: List<u8>, format: Format) {
+  input = input_of("a", saved_as(format, bytes), format)
+  for position in 0..bytes.size / word_bytes + 2 {
+    expect input.word(position) == word_of(bytes, position)
+  }
+}
+
+test "an odd digit at the top is a byte by itself, even in a chunk of its own" {
+  (prefix, size) = (each("", "0x"), each(0, 7, 8, chunk_bytes))
+  reducer = Reducer(fixed_primes(), span_bytes)
+  expect input_of("a", "{prefix}F{"1e".repeat(size)}", :hex).reduce(reducer)
+    == number(reducer.primes, List.filled(size, u8(0x1e)) + [15])
+}
+
+test "a stray byte is found at its offset, at each end of each chunk" {
+  var file = copy "0x1{"00".repeat(chunk_bytes + 1)}\r\n".bytes
+  at = each(2, 3, 4, 5, file.size - 3)
+  file[at] = 'g'
+  expect input_of("a", file, :hex).reduce(Reducer(fixed_primes(), span_bytes)) fails Malformed {
+    name: "./a",
+    misfit: :stray_byte(at),
+  }
+}
+
+test "a file that's rewritten is said to have changed, and not to have a stray byte" {
+  input = input_of("a", "1234", :hex)
+  _ = tasks.sleep(1s)
+  io.open_to_write("a").write_at(0, "123\n")
+  expect input.word(0) fails io.Error { reason: :changed, .. }
 }

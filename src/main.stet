@@ -122,7 +122,7 @@ fn run(options: Options) -> u8 {
   claim before give_verdict(_, opened) { opened.sum(input => input.size) <= Size.largest() }
 
   // All the files are opened first, so that a mistyped name is reported at once.
-  inputs = options.command.files().map(file => Input.open(file.path()))
+  inputs = options.command.files().map(file => Input.open(file.path(), :raw))
   give_verdict(options.command, inputs)
 }
 

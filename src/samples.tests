@@ -1,7 +1,9 @@
 // Fixed primes, sample data and plain arithmetic that the tests share.
 import big { Nat }
+import codec
 import random
 import ./calculation { Number, Sum }
+import ./layout { Format }
 import ./modular { ModulusValue }
 import ./primes { Primes, Residues }
 
@@ -38,6 +40,15 @@ pub fn value_of(bytes: [u8]) -> Nat { Nat.from_bytes(bytes.reversed()) }
 
 // A number's file, with no zeros at the top.
 pub fn bytes_of(value: Nat) -> List<u8> { value.bytes().reversed() }
+
+// The file that holds the same number as this raw one, and has the same size if that isn't zero.
+pub fn saved_as(format: Format, raw: [u8]) -> List<u8> {
+  match format {
+    :raw => raw
+    :gmp => concat([u32(raw.size).be_bytes(), raw.reversed()])
+    :hex => concat([if raw.is_empty() { "0" } else { codec.hex(raw.reversed()) }, "\n"])
+  }
+}
 
 pub fn number(primes: Primes, bytes: [u8]) -> Number {
   Number { size: bytes.size, residues: plain_residues(primes, bytes) }
