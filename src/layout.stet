@@ -1,6 +1,13 @@
 // The formats that a number can be saved in, and where each puts the number in its file.
+import ./reducer { word_bytes }
+import ./search { Position }
 
-pub type Format = raw | gmp | hex
+// A word takes up `word_width` bytes of the file.
+pub table Format | word_width: Size {
+  raw            | word_bytes
+  gmp            | word_bytes
+  hex            | 2 * word_bytes
+}
 
 // A gmp file starts with its count. No other format has as much before or after its number.
 pub const count_bytes = 4
@@ -45,4 +52,16 @@ pub fn Layout.of(format: Format, file_size: Size, head: [u8], tail: [u8]) -> Lay
 // The size of a raw file of the same number.
 pub fn Layout.size(self) -> Size {
   if @format is :hex { (@end - @start).ceil_div(2) } else { @end - @start }
+}
+
+// Where a word is to be written. The offsets are those of the file once `zeros` zero bytes or
+// digits have been inserted at the number's start.
+pub data Patch { zeros: Size, start: Size, end: Size }
+
+// A raw file needs no zeros, since writing past its end lengthens it.
+pub fn Layout.patch(self, position: Position) -> Patch {
+  (below, through) = (position * @format.word_width, (position + 1) * @format.word_width)
+  if @format is :raw { return Patch { zeros: 0, start: below, end: through } }
+  zeros = max(through - (@end - @start), 0)
+  Patch { zeros, start: @end + zeros - through, end: @end + zeros - below }
 }

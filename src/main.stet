@@ -168,7 +168,7 @@ fn give_verdict(command: Command, inputs: [Input]) -> u8 {
     :passes => (exit_passed, report.passed(calculation))
     :repairable(repair) => {
       damaged = inputs[file_index(repair.part)]
-      (exit_repairable, report.repairable(calculation, repair, damaged.name(), damaged.size))
+      (exit_repairable, report.repairable(calculation, repair, damaged.name(), damaged.layout))
     }
     :wrong(reason) => (exit_wrong, report.wrong(calculation, reason))
   }

@@ -1,8 +1,8 @@
 // The words of a verdict.
 import printf
 import ./calculation { Calculation, Kind, Part }
+import ./layout { Format, Layout, Patch }
 import ./primes { fresh_count, prime_count, search_count }
-import ./reducer { word_bytes }
 import ./verdict { NoRepair, Repair }
 
 pub fn passed(calculation: Calculation) -> Text {
@@ -33,22 +33,20 @@ pub fn repairable(
   calculation: Calculation,
   repair: Repair,
   file_name: Str,
-  file_size: Size,
+  layout: Layout,
 ) -> Text {
   claim ends_with_caution(result, calculation.kind(), repair.part)
 
-  offset = repair.position * word_bytes
-  end = offset + word_bytes
-  past_end = if end > file_size { ", which run past the end of the file" } else { "" }
+  Patch { zeros, start, end } = layout.patch(repair.position)
+  past_end = if end > layout.end + zeros { ", which run past the end of the file" } else { "" }
   flipped = (repair.found ^ repair.proposed).count_ones()
-  bytes = repair.proposed.le_bytes().map(byte => u64(byte).hex(2)).join(" ")
   """
     WRONG: the {calculation.kind().name} doesn't hold, but changing one word would repair it.
-      file      {printf.replace_control_chars(file_name)}
-      word      {repair.position} (bytes {offset} to {end - 1}{past_end})
+      file      {printf.replace_control_chars(file_name)}{widening(layout, zeros)}
+      word      {repair.position} (bytes {start} to {end - 1}{past_end})
       found     0x{repair.found.hex(16)}
       proposed  0x{repair.proposed.hex(16)} ({flipped.with_noun("bit differs", "bits differ")})
-      as bytes  {bytes}
+      {spelling(layout.format, repair.proposed)}
     The repair was found with {search_count} random primes, and then passed {fresh_count} fresh ones.
     This is a probabilistic check, not a proof. The chance that a wrong repair
     of this size would pass is less than {odds(calculation.total_size(), fresh_count)}. No file was changed.
@@ -56,6 +54,26 @@ pub fn repairable(
     the repair may spoil a correct {part_name(calculation.kind(), repair.part)}, so make it only in a copy.
     """
 }
+
+// The line that says how to make room for the word, after a line break, if it needs room.
+fn widening(layout: Layout, zeros: Size) -> Text {
+  if zeros == 0 { return "" }
+  unit = if layout.format is :hex { "digit" } else { "byte" }
+  plural = if zeros == 1 { "" } else { "s" }
+  count = if layout.format is :gmp { ", and set the count to {layout.size() + zeros}" } else { "" }
+  "\n  first     insert {zeros} zero {unit}{plural} at byte {layout.start}{count}"
+}
+
+// The line that gives the word as its file has to hold it.
+fn spelling(format: Format, word: u64) -> Text {
+  match format {
+    :raw => as_bytes(word.le_bytes())
+    :gmp => as_bytes(word.be_bytes())
+    :hex => "as digits {word.hex(16)}"
+  }
+}
+
+fn as_bytes(bytes: [u8]) -> Text { "as bytes  {bytes.map(byte => u64(byte).hex(2)).join(" ")}" }
 
 table part_name(kind: Kind, part: Part) -> Str {
   :sum      | _          => "sum"
