@@ -3,14 +3,21 @@ import cli
 import io
 import ./calculation { Calculation, Contents, Kind, Part }
 import ./input { Input, reduce_division, reduce_sum }
+import ./layout { Format }
 import ./primes { Primes }
 import ./reducer { Reducer }
 import ./report
 import ./verdict { Repair, Verdict }
 
-// Checks a giant calculation modulo random primes. Each file holds one unsigned number in raw
-// binary, lowest byte first. The files are never changed.
-data Options { command: Command }
+// Checks a giant calculation modulo random primes. The files are never changed.
+// Each holds one unsigned number, in one of these formats:
+//   raw  binary, lowest byte first (the default)
+//   gmp  a count of four bytes, and then that many bytes of the number, both highest first
+//   hex  an optional 0x or 0X, hex digits highest first, and at most one LF or CRLF
+data Options {
+  format: Formats?,  // raw, gmp or hex for all the files, or one for each, as in gmp,gmp,hex
+  command: Command,
+} where (format?.suit(command) else true), "--format needs one format, or one for each file"
 
 type Command =
   | sum(a: cli.File, b: cli.File, sum: cli.File)          // check that A + B = SUM
@@ -18,7 +25,33 @@ type Command =
   // check that DIVIDEND / DIVISOR is QUOTIENT, and leaves REMAINDER
   | division(dividend: cli.File, divisor: cli.File, quotient: cli.File, remainder: cli.File)
 
-Options is cli.Cli { command as "COMMAND" }
+Options is cli.Cli { format as "--format FORMAT", command as "COMMAND" }
+
+data Formats { listed: List<Format> }
+
+Formats is Shown {
+  fn text(self) -> Text { @listed.map(format => format.name).join(",") }
+}
+
+Formats is FromText {
+  misfit = "must be raw, gmp or hex, or a list of those with commas between"
+
+  fn read(text: Str) -> Formats? {
+    var listed = List<Format>()
+    for name in text.split(',') { listed.push(try Format.from_name(name)) }
+    Formats { listed }
+  }
+}
+
+fn Formats.suit(self, command: Command) -> Bool {
+  @listed.size == 1 or @listed.size == command.files().size
+}
+
+// The format of the command's file at this index.
+fn Options.format_of(self, index: Size) -> Format {
+  formats = @format else return :raw
+  if formats.listed is [only] { only } else { formats.listed[index] }
+}
 
 const exit_passed = 0
 const exit_wrong = 1
@@ -122,7 +155,8 @@ fn run(options: Options) -> u8 {
   claim before give_verdict(_, opened) { opened.sum(input => input.size) <= Size.largest() }
 
   // All the files are opened first, so that a mistyped name is reported at once.
-  inputs = options.command.files().map(file => Input.open(file.path(), :raw))
+  files = options.command.files()
+  inputs = List.filled_by(files.size, i => Input.open(files[i].path(), options.format_of(i)))
   give_verdict(options.command, inputs)
 }
 

@@ -391,3 +391,117 @@ test "each run draws new primes, so an error that hides from one run doesn't hid
   expect main() == exit_passed
   expect main() == exit_wrong
 }
+
+test "a product in hex passes, or is repaired in digits" with scenarios {
+  with_tool(() => {
+    write_file("a", "0x88f924eeceeda7fe92e1f5b1\n")
+    write_file("b", "0X0018FAED9951A5676B05F89D07\r\n")
+    write_file("c", "d5d9de52463d8bb7b85ae536baf149bca6454b8105344d7")
+    expect run_command("product --format hex a b c") == passed("product", 91)
+    expect run_command("product a b c").exit_code == exit_wrong  // A format is never guessed.
+
+    write_file("a", "88f924eeceeda7fe92e1f5b1\n")
+    write_file("b", "18faed9951a5676b05f89d07\n")
+    write_file("c", "0xD5D9DE52463D8BB7B85AE536BAF14DBCA6454B8105344D7\n")
+    expect run_command("product --format hex a b c") == repairable("product", "product", 45, [
+      "file      c",
+      "word      1 (bytes 17 to 32)",
+      "found     0x7b85ae536baf14db",
+      "proposed  0x7b85ae536baf149b (1 bit differs)",
+      "as digits 7b85ae536baf149b",
+    ])
+  })
+}
+
+test "a sum in gmp is repaired highest byte first, and widened if need be" with scenarios {
+  with_tool(() => {
+    write_file("a", concat([[0, 0, 0, 19], "!!!1234567812345678"]))
+    write_file("b", concat([[0, 0, 0, 16], " ".repeat(16)]))
+    write_file("c", concat([[0, 0, 0, 19], "!!!QRSTUVWXQRSTUVWx"]))
+    expect run_command("sum --format gmp a b c") == repairable("sum", "sum", 45, [
+      "file      c",
+      "word      0 (bytes 15 to 22)",
+      "found     0x5152535455565778",
+      "proposed  0x5152535455565758 (1 bit differs)",
+      "as bytes  51 52 53 54 55 56 57 58",
+    ])
+
+    write_file("a", "87654321CBA")
+    write_file("b", "0x2020202020202020\n")
+    write_file("c", concat([[0, 0, 0, 11], "ABGQRSTUVWX"]))
+    expect run_command("sum --format raw,hex,gmp a b c") == repairable("sum", "sum", 46, [
+      "file      c",
+      "first     insert 5 zero bytes at byte 4, and set the count to 16",
+      "word      1 (bytes 4 to 11)",
+      "found     0x0000000000414247",
+      "proposed  0x0000000000414243 (1 bit differs)",
+      "as bytes  00 00 00 00 00 41 42 43",
+    ])
+  })
+}
+
+test "each of a division's files can have its own format" with scenarios {
+  with_tool(() => {
+    write_file("a", "414200000000000000000000000004a3e56d\n")
+    write_file("b", concat([[0, 0, 0, 2], "AB"]))
+    write_file("q", "1234\n")
+    write_file("r", "5\n")
+    expect run_command("division --format hex,gmp,hex,hex a b q r")
+      == repairable("division", "quotient", 46, [
+        "file      q",
+        "first     insert 44 zero digits at byte 0",
+        "word      2 (bytes 0 to 15)",
+        "found     0x0000000000000000",
+        "proposed  0x0000000000000001 (1 bit differs)",
+        "as digits 0000000000000001",
+      ])
+
+    write_file("a", "707\n")
+    write_file("b", [0, 0, 0, 4, 0, 0, 1, 'A'])
+    write_file("q", "4")
+    write_file("r", [3, 2])
+    expect run_command("division --format hex,gmp,hex,raw a b q r")
+      == wrong("division", "the remainder isn't below the divisor, and the quotient is wrong too")
+  })
+}
+
+test "a file that doesn't fit its format is named, with the reason" with scenarios {
+  with_tool(() => {
+    expect check("sum --format hex", ["0x1111\n", "0x2222\n", "0x33s3\n"])
+      == trouble(`"c": byte 4 isn't a hex digit`)
+    expect check("sum --format hex", ["1", "0x\r\n", "1"]) == trouble(`"b": it has no digits`)
+    expect check("sum --format gmp", [[0, 0, 0, 2, '1', '2'], [0, 0, 0, 0], [0, 0, 0, 2, '1']])
+      == trouble(`"c": its count doesn't match its size`)
+    expect check("sum --format gmp", [[255, 255, 255, 255, 1], [0, 0, 0, 0], [0, 0, 0, 0]])
+      == trouble(`"a": it's negative`)
+  })
+}
+
+test "a stray byte in any place stops any verdict, even that the divisor is zero" with scenarios {
+  (command, count) = each(("sum", 3), ("product", 3), ("division", 4))
+  place = each(0..count)
+  with_tool(() => {
+    for (text, at) in [("1\r", 1), ("1\n\n", 1), (" 1", 0), ("-1", 0), ("0x0x1", 3), ("00x1", 2)] {
+      var numbers = List.filled(count, copy "0".bytes)
+      numbers[place] = text.bytes
+      expect check("{command} --format hex", numbers)
+        == trouble("\"{Char(u8('a' + place))}\": byte {at} isn't a hex digit")
+    }
+  })
+}
+
+test "an unknown format, or a list of another length, is a usage error" with scenarios {
+  with_tool(() => {
+    for formats in ["decimal", "HEX", "raw,", ",raw", "raw,,raw", "raw,raw,dec"] {
+      expect check("sum --format {formats}", [[], [], []]) == trouble(
+        "--format must be raw, gmp or hex, or a list of those with commas between (see --help)"
+      )
+    }
+
+    miscounted = trouble("--format needs one format, or one for each file (see --help)")
+    expect check("sum --format raw,raw", [[], [], []]) == miscounted
+    expect check("product --format raw,raw,raw,raw", [[], [], []]) == miscounted
+    expect check("division --format raw,raw,raw", [[], [], [], []]) == miscounted
+    expect check("sum --format raw", [[], [], []]) == passed("sum", 95)
+  })
+}

@@ -44,3 +44,6 @@ fi
 
 expect_exit 0 "$PROGRAM" --help
 expect_text out usage
+for format in raw gmp hex; do
+  expect_text out "$format  "
+done
