@@ -2,7 +2,9 @@ import file_details
 import io
 import system { FakeDisk }
 import tasks
-import ./samples { fixed_primes, noise, number, plain_difference, plain_sum, saved_as, word_of }
+import ./samples {
+  fixed_primes, noise, number, plain_difference, plain_read, plain_sum, saved_as, word_of,
+}
 
 with Fs, Disk, FileInfo, FileControl = FakeDisk.new()
 
@@ -174,4 +176,19 @@ test "a file that's rewritten is said to have changed, and not to have a stray b
   _ = tasks.sleep(1s)
   io.open_to_write("a").write_at(0, "123\n")
   expect input.word(0) fails io.Error { reason: :changed, .. }
+}
+
+test "every short text is read as hex just as the plain reader reads it, or refused" {
+  alphabet = "0xXfg\r\n"
+  size = each(0..=4)
+  for code in 0..alphabet.size.pow(size) {
+    file = List.filled_by(size, i => alphabet[code / alphabet.size.pow(i) % alphabet.size])
+    word = input_of("a", file, :hex).word(0) catch Malformed(e) {
+      expect plain_read(:hex, file) is none
+      if e.misfit is :stray_byte(at) { expect file[at].to_digit(16) is none }
+      continue
+    }
+
+    expect plain_read(:hex, file) is some(raw) and word == word_of(raw, 0)
+  }
 }

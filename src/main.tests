@@ -6,7 +6,7 @@ import sim
 import system { FakeDisk, FakeEnv, FakeLog }
 import unix { Metadata }
 import server/scenarios { CommandResult, read_file_bytes, run_command, write_file }
-import ./samples { bytes_of, prime_values, value_of, with_word, words }
+import ./samples { bytes_of, plain_read, prime_values, saved_as, value_of, with_word, words }
 
 fn with_tool(scene: fn()) { scenarios.run(main, autostart: false, scene) }
 
@@ -503,5 +503,96 @@ test "an unknown format, or a list of another length, is a usage error" with sce
     expect check("product --format raw,raw,raw,raw", [[], [], []]) == miscounted
     expect check("division --format raw,raw,raw", [[], [], [], []]) == miscounted
     expect check("sum --format raw", [[], [], []]) == passed("sum", 95)
+  })
+}
+
+// One of the ways to save a number.
+data Style { format: Format, has_prefix: Bool, is_upper: Bool, is_trimmed: Bool, ending: Choice }
+
+fn Style.save(self, raw: [u8]) -> List<u8> {
+  file = saved_as(@format, raw)
+  if @format is not :hex { return file }
+  digits = if @is_trimmed and file.size > 2 and file[0] == '0' { file[1..] } else { file[..] }
+  text = concat([if @has_prefix { "0x" } else { "" }, digits.trim(), ["", "\n", "\r\n"][@ending]])
+  if @is_upper { text.upper_ascii() } else { text }
+}
+
+// The words that follow a label on its line of a report.
+fn after(label: Str, report: Str) -> List<Str>? {
+  (_, rest) = report.cut_text("\n  {label} ")
+  (try rest).cut('\n').0.words().list()
+}
+
+fn number_in(word: Str, radix: Int = 10) -> Int {
+  word.trim_chars(ascii_set("(),")).parse_digits(radix) else panic("{word} is a number")
+}
+
+// Makes a report's changes in a copy of the file, going only by what it says.
+fn follow(report: Str, file: [u8]) -> List<u8> {
+  var changed = copy file
+  if after("first", report) is some(step) {
+    (zeros, at) = (number_in(step[1]), number_in(step[6]))
+    zero: u8 = if step[3].starts_with("digit") { '0' } else { 0 }
+    changed = concat([file[..at], List.filled(zeros, zero), file[at..]])
+    if step.has("count") { changed.store_be32(0, u32(number_in(step[12]))) }
+  }
+
+  (some(place), some(word)) =
+    (after("word", report), after("as", report)) else panic("the report gives a word")
+  (start, end) = (number_in(place[2]), number_in(place[4]) + 1)
+  if place.has("past") { changed.grow_to(end, 0) }
+  written = if word[0] == "digits" {
+    copy word[1].bytes
+  } else {
+    word[1..].map(byte => u8(number_in(byte, 16)))
+  }
+
+  concat([changed[..start], written, changed[end..]])
+}
+
+fn without_offsets(report: Str) -> List<Str> {
+  report.lines()
+    .filter(line => not line.starts_with("  first") and not line.starts_with("  as"))
+    .map(line => line.cut_text(" (bytes").0)
+}
+
+test "every format gets the raw files' verdict, and following a repair gives the right number" (
+  kind: Kind,
+  operands: [List<u8>; 2],
+  styles: [Style; 4],
+  part: Part,
+  damage: List<(Choice, u64)>,
+) with scenarios {
+  (x, y) = (value_of(operands[0]), value_of(operands[1]))
+  results: List<Nat> = match kind {
+    :sum => [x.add(y)]
+    :product => [x.mul(y)]
+    :division => if x.div_rem(y) is some(exact) {
+      [exact.quotient, exact.remainder]
+    } else {
+      [x, y]
+    }
+  }
+
+  var numbers = operands.map(operand => copy operand) + results.map(bytes_of)
+  place = min(file_index(part), numbers.size - 1)
+  for (position, word) in damage.first_items(2) {
+    numbers[place] = bytes_of(value_of(with_word(numbers[place], position, word)))
+  }
+
+  // Hex has no empty number, so the raw files are made from the others, to have the same sizes.
+  files = List.filled_by(numbers.size, i => styles[i].save(numbers[i]))
+  raws =
+    List.filled_by(files.size, i => plain_read(styles[i].format, files[i]) else panic("it fits"))
+  formats = styles[..files.size].map(style => style.format.name).join(",")
+  with_tool(() => {
+    (expected, outcome) = (check(kind.name, raws), check("{kind.name} --format {formats}", files))
+    expect outcome.exit_code == expected.exit_code and outcome.stderr == ""
+    expect without_offsets(outcome.stdout) == without_offsets(expected.stdout)
+    if after("file", outcome.stdout) is some([name]) {
+      i = name[0] - 'a'
+      expect plain_read(styles[i].format, follow(outcome.stdout, files[i]))
+        == follow(expected.stdout, raws[i])
+    }
   })
 }

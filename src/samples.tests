@@ -50,6 +50,23 @@ pub fn saved_as(format: Format, raw: [u8]) -> List<u8> {
   }
 }
 
+// The raw file of the number that a file holds, or none if the file doesn't fit its format.
+pub fn plain_read(format: Format, file: [u8]) -> List<u8>? {
+  match format {
+    :raw => copy file
+    :gmp => {
+      count = try file.be32(0)
+      if count < 1 << 31 and count == file.size - 4 { file[4..].reversed() } else { none }
+    }
+    :hex => {
+      line = file.strip_prefix("0x") else file.strip_prefix("0X") else file
+      digits = line.strip_suffix("\r\n") else line.strip_suffix("\n") else line
+      if digits.is_empty() { return none }
+      (try codec.from_hex(concat(["0".repeat(digits.size % 2), digits]))).reversed()
+    }
+  }
+}
+
 pub fn number(primes: Primes, bytes: [u8]) -> Number {
   Number { size: bytes.size, residues: plain_residues(primes, bytes) }
 }

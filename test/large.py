@@ -2,7 +2,9 @@
 """Runs the built program on large numbers, with Python's arithmetic as the reference."""
 import os
 import random
+import re
 import subprocess
+from pathlib import Path
 
 MIB = 1 << 20
 rng = random.Random(1)
@@ -63,6 +65,70 @@ def try_damage(command, values, results):
         flip_bits(name, top, 1)
 
 
+def encode(format, value):
+    if format == "hex":
+        return f"{value:#x}\r\n".encode()
+    size = (value.bit_length() + 7) // 8
+    if format == "gmp":
+        return size.to_bytes(4, "big") + value.to_bytes(size, "big")
+    return value.to_bytes(size, "little")
+
+
+def follow(report, data):
+    """Makes a report's changes, going only by what it says."""
+    data = bytearray(data)
+    if step := re.search(r"first     insert (\d+) zero (byte|digit)s? at byte (\d+)", report):
+        at = int(step[3])
+        data[at:at] = (b"0" if step[2] == "digit" else b"\0") * int(step[1])
+    if count := re.search(r"set the count to (\d+)\n", report):
+        data[:4] = int(count[1]).to_bytes(4, "big")
+    first, last = map(int, re.search(r"\(bytes (\d+) to (\d+)\)", report).groups())
+    unit, word = re.search(r"as (bytes|digits) +(.*)", report).groups()
+    data[first : last + 1] = word.encode() if unit == "digits" else bytes.fromhex(word)
+    return data
+
+
+def decode(format, data):
+    if format == "hex":
+        return int(data, 16)
+    assert int.from_bytes(data[:4], "big") == len(data) - 4
+    return int.from_bytes(data[4:], "big")
+
+
+def try_formats(command, formats, values):
+    """Damages the last number, which is in gmp or hex, and repairs it in its own terms."""
+    names = "abcd"[: len(values)]
+    arguments = ["--format", ",".join(formats), *names]
+    for name, format, value in zip(names, formats, values):
+        Path(name).write_bytes(encode(format, value))
+    expect_pass(command, arguments)
+
+    # The last change clears the top word, which shortens the file.
+    top = (value.bit_length() - 1) // 64
+    for mask in [1, rng.getrandbits(64) << 64 * rng.randrange(top), value >> 64 * top << 64 * top]:
+        damaged = encode(format, value ^ mask)
+        Path(name).write_bytes(damaged)
+        code, out = run(command, arguments)
+        assert code == 3 and f"file      {name}\n" in out, out
+        assert decode(format, follow(out, damaged)) == value, out
+
+
+def try_stray_bytes(command, values):
+    names = "abcd"[: len(values)]
+    for name, value in zip(names, values):
+        Path(name).write_bytes(encode("hex", value))
+
+    for name in names:
+        sound = Path(name).read_bytes()
+        for at in [2, rng.randrange(2, len(sound) - 2), len(sound) - 3]:
+            Path(name).write_bytes(sound[:at] + b"g" + sound[at + 1 :])
+            arguments = [os.environ["PROGRAM"], command, "--format", "hex", *names]
+            done = subprocess.run(arguments, capture_output=True, text=True)
+            error = f'limbcheck: "{name}": byte {at} isn\'t a hex digit\n'
+            assert (done.returncode, done.stdout, done.stderr) == (2, "", error), done
+        Path(name).write_bytes(sound)
+
+
 def main():
     large, other = rng.getrandbits(8 * (9 * MIB + 3)), rng.getrandbits(8 * 5 * MIB)
     small = rng.getrandbits(8 * 301)
@@ -74,6 +140,13 @@ def main():
 
     # This remainder differs from its divisor only in the lowest words.
     try_damage("division", [small * large + large - 1, large, small, large - 1], "cd")
+
+    division = [small * large + other, large, small, other]
+    try_formats("sum", ["gmp", "raw", "hex"], [large, other, large + other])
+    try_formats("product", ["hex", "hex", "gmp"], [large, small, large * small])
+    try_formats("division", ["hex", "gmp", "raw", "hex"], division)
+    try_stray_bytes("sum", [other, large, large + other])
+    try_stray_bytes("division", division)
 
 
 main()
