@@ -1,6 +1,7 @@
 #!/usr/bin/env python3
-"""Tries the built program on each side of the limit on a file's size."""
+"""Tries the built program on each side of the limits on a file's size."""
 import os
+import re
 import subprocess
 import time
 
@@ -8,12 +9,14 @@ LIMIT = 1 << 48
 COMMANDS = {"sum": 3, "product": 3, "division": 4}
 
 
-def start(command, sizes):
+def start(command, sizes, format="raw", head=b""):
     """Starts a command on sparse files. They're in memory, as ext4 can't hold one this large."""
     files = [os.memfd_create("number") for _ in sizes]
     for file, size in zip(files, sizes):
+        os.write(file, head)
         os.ftruncate(file, size)
-    arguments = [os.environ["PROGRAM"], command, *(f"/dev/fd/{file}" for file in files)]
+    names = [f"/dev/fd/{file}" for file in files]
+    arguments = [os.environ["PROGRAM"], command, "--format", format, *names]
     pipe = subprocess.PIPE
     return subprocess.Popen(arguments, pass_fds=files, stdout=pipe, stderr=pipe, text=True), files
 
@@ -27,8 +30,8 @@ def expect_no_verdict(run, file, reason):
     assert (run.returncode, out, err) == (2, "", expected), (run.args, run.returncode, out, err)
 
 
-def expect_refusal(command, sizes, place):
-    run, files = start(command, sizes)
+def expect_refusal(command, sizes, place, format="raw"):
+    run, files = start(command, sizes, format)
     expect_no_verdict(run, files[place], "it's too large")
 
 
@@ -51,6 +54,25 @@ def expect_streaming(command, sizes):
     expect_no_verdict(run, files[0], "it has changed since it was read")
 
 
+def try_largest_gmp(command, count):
+    """The files hold zero, so only the division is wrong."""
+    largest = (1 << 31) - 1
+    run, _ = start(command, [4 + largest] * count, "gmp", largest.to_bytes(4, "big"))
+    out, err = run.communicate()
+    assert ("the divisor is zero" if command == "division" else "PASSED") in out, (out, err)
+
+    run, files = start(command, [4 + largest + 1] * count, "gmp", (largest + 1).to_bytes(4, "big"))
+    expect_no_verdict(run, files[0], "it's negative")
+
+
+def try_largest_hex(command, count):
+    """A sparse file has no digits, so the run ends at the first chunk that it streams."""
+    run, _ = start(command, [LIMIT] * count, "hex")
+    out, err = run.communicate()
+    stray = re.search(r": byte (\d+) isn't a hex digit\n", err)
+    assert run.returncode == 2 and out == "" and stray and int(stray[1]) < LIMIT, (out, err)
+
+
 def main():
     expect_refusal("sum", [1 << 55] * 3, 0)
     for command, count in COMMANDS.items():
@@ -60,6 +82,11 @@ def main():
         for place in range(count):
             for size in LIMIT + 1, 1 << 56, (1 << 63) - 1:
                 expect_refusal(command, [size if i == place else LIMIT for i in range(count)], place)
+
+        try_largest_gmp(command, count)
+        try_largest_hex(command, count)
+        for format in "gmp", "hex":
+            expect_refusal(command, [LIMIT + 1] * count, 0, format)
 
 
 main()

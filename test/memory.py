@@ -1,5 +1,5 @@
 #!/usr/bin/env python3
-"""Checks that the built program's memory doesn't grow with its files, which are sparse."""
+"""Checks that the built program's memory doesn't grow with its files, in any format."""
 import ctypes
 import os
 import subprocess
@@ -8,22 +8,29 @@ MIB = 1 << 20
 PR_SET_CHILD_SUBREAPER = 36
 
 
-def save(name, bytes_at):
+def save(name, format, bytes_at):
+    """Raw and gmp files are sparse, but hex has to have its zeros written out."""
+    top = max(bytes_at)
     with open(name, "wb") as file:
+        if format == "gmp":
+            file.write((top + 1).to_bytes(4, "big"))
+            file.truncate(4 + top + 1)
+        if format == "hex":
+            file.write(b"00" * (top + 1))
         for offset, byte in bytes_at.items():
-            file.seek(offset)
-            file.write(bytes([byte]))
+            file.seek({"raw": offset, "gmp": 4 + top - offset, "hex": 2 * (top - offset)}[format])
+            file.write(b"%02x" % byte if format == "hex" else bytes([byte]))
 
 
-def peak_kib(command, numbers):
+def peak_kib(command, format, numbers):
     names = "abcd"[: len(numbers)]
     for name, number in zip(names, numbers):
-        save(name, number)
+        save(name, format, number)
 
     # A child's peak starts at its parent's size, and Python is larger than the program. So a shell
     # starts the program and exits, which leaves it for this script to wait for.
     launch = 'exec 3<&0; { read go <&3; exec "$@" > /dev/null; } &'
-    arguments = ["sh", "-c", launch, "sh", os.environ["PROGRAM"], command, *names]
+    arguments = ["sh", "-c", launch, "sh", os.environ["PROGRAM"], command, "--format", format, *names]
     shell = subprocess.Popen(arguments, stdin=subprocess.PIPE)
     shell.wait()
     shell.stdin.close()
@@ -32,14 +39,14 @@ def peak_kib(command, numbers):
     return usage.ru_maxrss
 
 
-def peaks(high):
+def peaks(format, high):
     """With x = 256^high, runs each command on a result whose top word is damaged."""
     a, b = {0: 3, high: 5}, {0: 7, high: 11}  # 5x + 3 and 11x + 7
     dividend = {0: 21, high: 69, 2 * high: 55}  # their product, and x more
     return {
-        "sum": peak_kib("sum", [a, b, {0: 10, high: 17}]),
-        "product": peak_kib("product", [a, b, {0: 21, high: 68, 2 * high: 54}]),
-        "division": peak_kib("division", [dividend, b, {0: 3, high: 4}, {high: 1}]),
+        "sum": peak_kib("sum", format, [a, b, {0: 10, high: 17}]),
+        "product": peak_kib("product", format, [a, b, {0: 21, high: 68, 2 * high: 54}]),
+        "division": peak_kib("division", format, [dividend, b, {0: 3, high: 4}, {high: 1}]),
     }
 
 
@@ -48,11 +55,12 @@ def main():
 
     # Each core has its own buffers, so the smaller files have to be enough to keep them all busy.
     os.sched_setaffinity(0, sorted(os.sched_getaffinity(0))[:4])
-    small, large = peaks(128 * MIB), peaks(2048 * MIB)
-    print("peak KiB:", small, large)
-    for command in small:
-        assert large[command] <= small[command] + 2 * 1024, command
-        assert large[command] <= 8 * 1024, command
+    for format, low, high in ("raw", 128, 2048), ("gmp", 128, 512), ("hex", 16, 64):
+        small, large = peaks(format, low * MIB), peaks(format, high * MIB)
+        print(format, "peak KiB:", small, large)
+        for command in small:
+            assert large[command] <= small[command] + 2 * 1024, (format, command)
+            assert large[command] <= 8 * 1024, (format, command)
 
 
 main()
