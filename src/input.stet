@@ -33,9 +33,27 @@ pub type Input {
 }
   claim @size == @layout.size()
   // The proofs take a file's bytes to be a list, so they cover only the sizes that a list can have.
-  claim @size <= Size.max_items()
+  claim @size <= Size.max_items(), @layout.end <= @when_opened.size <= Size.max_items()
 
 pub fn Input.open(path: Path, format: Format) -> Input {
+  // The size is the one that the system reports, so a file that's too large can't be cut to fit.
+  claim if succeeds {
+    any file_details.metadata_of(_) returned reported { reported.size == result.when_opened.size }
+  }
+
+  // The file has no bytes past the size at which it will be taken to end.
+  claim every bytes: List<u8> {
+    if succeeds and io.holds(result.file.name, bytes) { bytes.size <= result.when_opened.size }
+  }
+
+  // Its number is taken to lie where its format says.
+  claim if succeeds { result.layout.format == format }
+  claim every bytes: List<u8> {
+    if succeeds and io.holds(result.file.name, bytes) and bytes.size == result.when_opened.size {
+      result.has(bytes)
+    }
+  }
+
   whole = Input.open_raw(path)
   if format is :raw { return whole }
   layout = whole.find_layout(format) catch Misfit(misfit) { whole.refuse(misfit) }
@@ -43,16 +61,6 @@ pub fn Input.open(path: Path, format: Format) -> Input {
 }
 
 fn Input.open_raw(path: Path) -> Input {
-  // The size is the one that the system reports, so a file that's too large can't be cut to fit.
-  claim if succeeds {
-    any file_details.metadata_of(_) returned reported { reported.size == result.size }
-  }
-
-  // The file has no bytes past the size at which it will be taken to end.
-  claim every bytes: List<u8> {
-    if succeeds and io.holds(result.file.name, bytes) { bytes.size <= result.size }
-  }
-
   file = io.open(path)
   metadata = file_details.metadata_of(file)
   if metadata.kind is :folder { fail file.error(:is_folder) }
@@ -107,9 +115,15 @@ fn Version.of(metadata: Metadata) -> Version {
   Version { device, inode, size, modified, changed }
 }
 
-// Whether the file had this size when it was opened, and every read so far gave these bytes.
+// Whether the file had these contents' layout when it was opened, and every read so far agreed.
+pub spec fn Input.has(self, contents: [u8]) -> Bool {
+  @layout.is_of(contents) and io.holds(@file.name, contents)
+}
+
+// Whether the file holds, in its format, the number that a raw file of these bytes does.
 pub spec fn Input.holds(self, bytes: [u8]) -> Bool {
-  @size == bytes.size and io.holds(@file.name, bytes)
+  @size == bytes.size
+    and any contents: List<u8> { @has(contents) and @layout.spells(contents, bytes) }
 }
 
 pub fn Input.name(self) -> Str { @file.name }
@@ -157,6 +171,13 @@ fn Input.read(self, offset: Int, edit buffer: [u8]) {
 }
 
 fn Input.read_hex(self, offset: Size, edit buffer: [u8]) {
+  proved require @layout.format is :hex, buffer.size > 0, offset + buffer.size <= @size
+  claim every contents: List<u8> {
+    if succeeds and @has(contents) {
+      every i in 0..buffer.size { buffer[i] == @layout.number_byte(contents, offset + i) }
+    }
+  }
+
   // With an odd number of digits, the top byte has no high one in the file.
   from = @layout.end - 2 * (offset + buffer.size)
   missing = max(@layout.start - from, 0)
@@ -530,9 +551,23 @@ fn reduce_division_span(
     part.compare(remainder_chunk, chunk, offset)
 
     dividend.read(offset, edit chunk)
+    spec end = offset + chunk.size
+    prove every files: Contents {
+      if hold_division(dividend, divisor, remainder, files) {
+        after_repaying(difference_tally, Int(borrow))
+            == share(files.a, span.start, offset) - share(files.remainder, span.start, offset)
+          and place(offset) * value_in(chunk) == share(files.a, offset, end)
+          and place(offset) * value_in(remainder_chunk) == share(files.remainder, offset, end)
+      }
+    }
+
     proof numbers.places_multiply(offset, chunk.size)
+    spec owed = after_repaying(difference_tally, Int(borrow))
+      + place(offset) * value_in(chunk)
+      - place(offset) * value_in(remainder_chunk)
     borrow = subtract(edit chunk, remainder_chunk, borrow)
     reducer.add(edit difference_tally, chunk)
+    prove after_repaying(difference_tally, Int(borrow)) == owed
   }
 
   prove difference_tally.added.end == span.end and divisor_tally.added.end == span.end

@@ -1,4 +1,5 @@
 // The formats that a number can be saved in, and where each puts the number in its file.
+import ./numbers { byte_at }
 import ./reducer { word_bytes }
 import ./search { Position }
 
@@ -14,6 +15,63 @@ pub const count_bytes = 4
 
 // The number's bytes or digits are those in `start..end` of its file.
 pub data Layout { format: Format, start: Size, end: Size } where start <= end
+
+// Whether this is where the file's format puts its number, and any count is right.
+pub spec fn Layout.is_of(self, file: [u8]) -> Bool {
+  opaque
+
+  claim if result { @end <= file.size }
+
+  match @format {
+    :raw => @start == 0 and @end == file.size
+    :gmp => @start == 4 and @end == file.size and count_in(file) == file.size - 4 and file[0] < 128
+    :hex => @start == prefix_size(file) and @end == file.size - ending_size(file) and @start < @end
+  }
+}
+
+spec fn count_in(file: [u8]) -> Int {
+  claim result >= 0
+
+  ((byte_at(file, 0) * 256 + byte_at(file, 1)) * 256 + byte_at(file, 2)) * 256 + byte_at(file, 3)
+}
+
+spec fn prefix_size(file: [u8]) -> Int {
+  if byte_at(file, 0) == '0' and byte_at(file, 1) is 'x' | 'X' { 2 } else { 0 }
+}
+
+spec fn ending_size(file: [u8]) -> Int {
+  if byte_at(file, file.size - 1) != '\n' { return 0 }
+  if byte_at(file, file.size - 2) == '\r' { 2 } else { 1 }
+}
+
+// Whether the file has no stray byte where it holds the number's bytes in `from..to`.
+pub spec fn Layout.is_sound(self, file: [u8], from: Int, to: Int) -> Bool {
+  @format is not :hex
+    or every at in max(@end - 2 * to, @start)..@end - 2 * from { digit_of(byte_at(file, at)) < 16 }
+}
+
+pub spec fn Layout.fits(self, file: [u8]) -> Bool { @is_of(file) and @is_sound(file, 0, @size()) }
+
+// Whether the file fits, and a raw file of the same number and size would have these bytes.
+pub spec fn Layout.spells(self, file: [u8], number: [u8]) -> Bool {
+  opaque
+
+  @fits(file)
+    and number.size == @size()
+    and every i in 0..number.size { number[i] == @number_byte(file, i) }
+}
+
+pub spec fn Layout.number_byte(self, file: [u8], i: Int) -> Int {
+  match @format {
+    :raw => byte_at(file, i)
+    :gmp => byte_at(file, @end - 1 - i)
+    :hex => 16 * @digit(file, @end - 2 - 2 * i) + @digit(file, @end - 1 - 2 * i)
+  }
+}
+
+spec fn Layout.digit(self, file: [u8], at: Int) -> Int {
+  if at < @start { 0 } else { digit_of(byte_at(file, at)) }
+}
 
 // Why a file doesn't fit its format.
 pub type Misfit = negative | wrong_count | no_digits | stray_byte(offset: Int)
@@ -32,6 +90,19 @@ Misfit is Shown {
 // `head` and `tail` are the file's first and last `count_bytes` bytes, or all of a shorter file.
 // Hex digits aren't checked here, so that they needn't be streamed twice.
 pub fn Layout.of(format: Format, file_size: Size, head: [u8], tail: [u8]) -> Layout {
+  claim if succeeds { result.format == format and result.end <= file_size }
+
+  // It finds the file's layout, and only fails if there's none.
+  claim every file: List<u8> {
+    if has_ends(file, file_size, head, tail) {
+      if succeeds {
+        result.is_of(file)
+      } else {
+        every layout: Layout { layout.format != format or not layout.is_of(file) }
+      }
+    }
+  }
+
   match format {
     :raw => Layout { format, start: 0, end: file_size }
     :gmp => {
@@ -47,6 +118,11 @@ pub fn Layout.of(format: Format, file_size: Size, head: [u8], tail: [u8]) -> Lay
       Layout { format, start: prefix, end: file_size - ending }
     }
   }
+}
+
+pub spec fn has_ends(file: [u8], size: Int, head: [u8], tail: [u8]) -> Bool {
+  count = min(size, count_bytes)
+  file.size == size and head == file[..count] and tail == file[size - count..]
 }
 
 // The size of a raw file of the same number.
