@@ -126,6 +126,16 @@ pub spec fn Input.holds(self, bytes: [u8]) -> Bool {
     and any contents: List<u8> { @has(contents) and @layout.spells(contents, bytes) }
 }
 
+// Whether the file has no stray byte where it holds the number's bytes in `from..to`.
+spec fn Input.is_sound_in(self, from: Int, to: Int) -> Bool {
+  every contents: List<u8> {
+    if @has(contents) { @layout.is_sound(contents, from, to) }
+  }
+}
+
+// Whether all of the file fits its format.
+pub spec fn Input.is_sound(self) -> Bool { @is_sound_in(0, @size) }
+
 pub fn Input.name(self) -> Str { @file.name }
 
 // A file that was still being written would make a correct calculation look wrong, so this has to
@@ -143,6 +153,7 @@ fn Input.has_changed(self) -> Bool {
 // Fills the buffer with the number's bytes, lowest first, which are zero past its size.
 fn Input.read(self, offset: Int, edit buffer: [u8]) {
   require offset >= 0
+  claim if succeeds { @is_sound_in(offset, offset + buffer.size) }
   claim every bytes: List<u8> {
     if succeeds and @holds(bytes) { is_run_of(buffer, bytes, offset) }
   }
@@ -172,6 +183,7 @@ fn Input.read(self, offset: Int, edit buffer: [u8]) {
 
 fn Input.read_hex(self, offset: Size, edit buffer: [u8]) {
   proved require @layout.format is :hex, buffer.size > 0, offset + buffer.size <= @size
+  claim if succeeds { @is_sound_in(offset, offset + buffer.size) }
   claim every contents: List<u8> {
     if succeeds and @has(contents) {
       every i in 0..buffer.size { buffer[i] == @layout.number_byte(contents, offset + i) }
@@ -183,6 +195,14 @@ fn Input.read_hex(self, offset: Size, edit buffer: [u8]) {
   missing = max(@layout.start - from, 0)
   var digits = List.filled(2 * buffer.size, u8('0'))
   @read_file(from + missing, edit digits[missing..])
+  prove every contents: List<u8> {
+    if @has(contents) {
+      every at in from + missing..from + digits.size {
+        numbers.byte_at(contents, at) == digits[at - from]
+      }
+    }
+  }
+
   if hex_digits.decode(digits, edit buffer) is some(stray) { @refuse(:stray_byte(from + stray)) }
 }
 
@@ -206,6 +226,7 @@ pub fn Input.word(self, position: Position) -> u64 {
 }
 
 pub fn Input.reduce(self, reducer: Reducer) -> Number {
+  claim if succeeds { @is_sound() }
   claim every bytes: List<u8> {
     if succeeds and @holds(bytes) { result.stands_for(bytes, reducer.primes) }
   }
@@ -215,6 +236,7 @@ pub fn Input.reduce(self, reducer: Reducer) -> Number {
 
 fn Input.reduce_spans(self, reducer: Reducer) -> Reduced {
   claim if succeeds { result.span.start == 0 and result.span.end >= @size }
+  claim if succeeds { @is_sound_in(0, result.span.end) }
   claim every bytes: List<u8> {
     if succeeds and @holds(bytes) {
       reducer.primes.reduces(share(bytes, 0, result.span.end), result.residues)
@@ -237,6 +259,7 @@ fn Reduced.join(self, higher: Reduced, primes: Primes) -> Reduced {
 }
 
 fn Input.reduce_span(self, span: Span, reducer: Reducer) -> Residues {
+  claim if succeeds { @is_sound_in(span.start, span.end) }
   claim every bytes: List<u8> {
     if succeeds and @holds(bytes) {
       reducer.primes.reduces(share(bytes, span.start, span.end), result)
@@ -245,6 +268,7 @@ fn Input.reduce_span(self, span: Span, reducer: Reducer) -> Residues {
 
   var buffer = span.buffer(), tally = reducer.tally(span.start)
   for offset in span.start..span.end by chunk_bytes {
+    invariant @is_sound_in(span.start, tally.added.end)
     invariant every bytes: List<u8> {
       if @holds(bytes) {
         tally.added.value == share(bytes, span.start, tally.added.end)
@@ -261,6 +285,7 @@ fn Input.reduce_span(self, span: Span, reducer: Reducer) -> Residues {
 
 // The three files are read in step, so that they can share one reduction.
 pub fn reduce_sum(a: Input, b: Input, sum: Input, reducer: Reducer) -> Sum {
+  claim if succeeds { a.is_sound() and b.is_sound() and sum.is_sound() }
   claim every files: Contents {
     if succeeds and hold_sum(a, b, sum, files) { result.stands_for(files, reducer.primes) }
   }
@@ -273,12 +298,17 @@ spec fn hold_sum(a: Input, b: Input, sum: Input, files: Contents) -> Bool {
   a.holds(files.a) and b.holds(files.b) and sum.holds(files.answer)
 }
 
+spec fn are_sound_in(a: Input, b: Input, c: Input, from: Int, to: Int) -> Bool {
+  a.is_sound_in(from, to) and b.is_sound_in(from, to) and c.is_sound_in(from, to)
+}
+
 spec fn excess_in(files: Contents, from: Int, to: Int) -> Int {
   share(files.answer, from, to) - share(files.a, from, to) - share(files.b, from, to)
 }
 
 fn reduce_sum_spans(a: Input, b: Input, sum: Input, reducer: Reducer) -> Reduced {
   claim if succeeds { result.span.end >= max(max(a.size, b.size), sum.size) }
+  claim if succeeds { are_sound_in(a, b, sum, 0, result.span.end) }
   claim every files: Contents {
     if succeeds and hold_sum(a, b, sum, files) {
       reducer.primes.reduces(excess_in(files, 0, result.span.end), result.residues)
@@ -294,6 +324,7 @@ fn reduce_sum_spans(a: Input, b: Input, sum: Input, reducer: Reducer) -> Reduced
 }
 
 fn reduce_sum_span(a: Input, b: Input, sum: Input, span: Span, reducer: Reducer) -> Residues {
+  claim if succeeds { are_sound_in(a, b, sum, span.start, span.end) }
   claim every files: Contents {
     if succeeds and hold_sum(a, b, sum, files) {
       reducer.primes.reduces(excess_in(files, span.start, span.end), result)
@@ -304,6 +335,7 @@ fn reduce_sum_span(a: Input, b: Input, sum: Input, span: Span, reducer: Reducer)
   var a_borrow: Borrow = 0, b_borrow: Borrow = 0
   for offset in span.start..span.end by chunk_bytes {
     invariant reducer.accounts_for(tally), tally.added.end == min(offset, span.end)
+    invariant are_sound_in(a, b, sum, span.start, tally.added.end)
     invariant every files: Contents {
       if hold_sum(a, b, sum, files) {
         after_repaying(tally, Int(a_borrow) + Int(b_borrow))
@@ -331,6 +363,7 @@ fn Input.subtract_from(
 ) -> Borrow {
   require scratch.size == chunk.size
   spec end = offset + old chunk.size
+  claim if succeeds { @is_sound_in(offset, end) }
   claim every bytes: List<u8> {
     if succeeds and @holds(bytes) {
       place(offset) * value_in(chunk) - Int(result) * place(end)
@@ -355,6 +388,10 @@ pub fn reduce_division(
   remainder: Input,
   reducer: Reducer,
 ) -> Division {
+  claim if succeeds {
+    dividend.is_sound() and divisor.is_sound() and quotient.is_sound() and remainder.is_sound()
+  }
+
   claim every files: Contents {
     if succeeds
         and hold_division(dividend, divisor, remainder, files)
@@ -387,6 +424,10 @@ fn reduce_division_spans(
   reducer: Reducer,
 ) -> DivisionPart {
   claim if succeeds { result.span.start == 0 }
+  claim if succeeds {
+    are_sound_in(dividend, divisor, remainder, 0, result.span.end)
+  }
+
   claim if succeeds {
     result.span.end >= max(max(dividend.size, divisor.size), remainder.size)
   }
@@ -504,6 +545,10 @@ fn reduce_division_span(
   reducer: Reducer,
 ) -> DivisionPart {
   claim if succeeds { result.span == span }
+  claim if succeeds {
+    are_sound_in(dividend, divisor, remainder, span.start, span.end)
+  }
+
   claim every files: Contents {
     if succeeds and hold_division(dividend, divisor, remainder, files) {
       result.stands_for(files, reducer.primes)
@@ -533,6 +578,7 @@ fn reduce_division_span(
 
     invariant reducer.accounts_for(difference_tally), reducer.accounts_for(divisor_tally)
     invariant done == min(offset, span.end), divisor_tally.added.end == done, part.span == span
+    invariant are_sound_in(dividend, divisor, remainder, span.start, done)
     invariant every files: Contents {
       if hold_division(dividend, divisor, remainder, files) {
         after_repaying(difference_tally, Int(borrow))

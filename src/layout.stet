@@ -1,5 +1,7 @@
 // The formats that a number can be saved in, and where each puts the number in its file.
-import ./numbers { byte_at }
+part proofs/layout
+
+import ./numbers { byte_at, value_at, value_in }
 import ./reducer { word_bytes }
 import ./search { Position }
 
@@ -56,7 +58,11 @@ pub spec fn Layout.fits(self, file: [u8]) -> Bool { @is_of(file) and @is_sound(f
 pub spec fn Layout.spells(self, file: [u8], number: [u8]) -> Bool {
   opaque
 
-  @fits(file)
+  @is_of(file) and @has_number(file, number)
+}
+
+pub spec fn Layout.has_number(self, file: [u8], number: [u8]) -> Bool {
+  @is_sound(file, 0, @size())
     and number.size == @size()
     and every i in 0..number.size { number[i] == @number_byte(file, i) }
 }
@@ -140,4 +146,103 @@ pub fn Layout.patch(self, position: Position) -> Patch {
   if @format is :raw { return Patch { zeros: 0, start: below, end: through } }
   zeros = max(through - (@end - @start), 0)
   Patch { zeros, start: @end + zeros - through, end: @end + zeros - below }
+}
+
+// So what's proved of the numbers in files is proved of every raw file's own bytes.
+pub proof fn raw_spells_itself(file: List<u8>) {
+  require file.size <= Size.max_items()
+  claim Layout { format: :raw, start: 0, end: file.size }.spells(file, file)
+}
+
+// The number that the proofs take a file to hold is the one that the standard library reads in it.
+pub proof fn Layout.spells_its_value(self, file: [u8], number: [u8]) {
+  require @spells(file, number)
+  claim value_in(number) == match @format {
+    :raw => little_endian(file)
+    :gmp => big_endian(file[4..])
+    :hex => value_of_digits(file[@start..@end], 16)
+  }
+
+  unfold @spells(file, number)
+  match @format {
+    :raw => {
+      prove number == file
+      numbers.value_is_little_endian(file, 0)
+    }
+    :gmp => gmp_value_from(self, file, number, 0)
+    :hex => hex_value_from(self, file, number, 0)
+  }
+}
+
+// Whether `wide` is the file with a patch's zeros inserted, and any count set to match.
+pub spec fn Layout.widens(self, file: [u8], zeros: Int, wide: [u8]) -> Bool {
+  wide.size == file.size + zeros
+    and if @format is :gmp {
+      count_in(wide) == @size() + zeros
+    } else {
+      wide[..@start] == file[..@start]
+    }
+    and (every at in @start..@start + zeros {
+      wide[at] == if @format is :hex { '0' } else { 0 }
+    })
+    and every at in @start + zeros..wide.size { wide[at] == file[at - zeros] }
+}
+
+// A patch's zeros leave the number as it was, and widen it just to the top of the word.
+pub proof fn Layout.widening_is_exact(
+  self,
+  file: [u8],
+  number: [u8],
+  position: Position,
+  wide: [u8],
+) {
+  require @format is not :raw, @spells(file, number), position < 1 << 48, @end <= 1 << 48
+
+  spec zeros = @patch(position).zeros
+  spec padded = number + repeated_byte(0, 8 * position + 8 - number.size)
+  claim if @widens(file, zeros, wide) and (@format is :hex or padded.size < 1 << 31) {
+    Layout { ..self, end: @end + zeros }.spells(wide, padded)
+  }
+
+  unfold @spells(file, number)
+  unfold @is_of(file)
+  if not @widens(file, zeros, wide) or (@format is :gmp and padded.size >= 1 << 31) { return }
+  spec after = Layout { ..self, end: @end + zeros }
+  prove after.size() == padded.size
+  prove after.is_of(wide)
+  prove after.is_sound(wide, 0, padded.size)
+  prove every i in 0..padded.size { padded[i] == after.number_byte(wide, i) }
+}
+
+// The widened file needs no more zeros, and has the word at the patch's offsets.
+pub proof fn Layout.patch_is_of_widened_file(self, position: Position) {
+  require @format is not :raw, position < 1 << 48, @end <= 1 << 48
+
+  spec patch = @patch(position)
+  claim Layout { ..self, end: @end + patch.zeros }.patch(position) == Patch { ..patch, zeros: 0 }
+}
+
+// Writing a word at a patch's offsets changes just that word, and the file still fits its format.
+pub proof fn Layout.writing_is_exact(
+  self,
+  file: [u8],
+  number: [u8],
+  position: Position,
+  word: [u8],
+  written: [u8],
+) {
+  require @format is not :raw, @spells(file, number), position < 1 << 48, @end <= 1 << 52
+  require @patch(position).zeros == 0, written.size == @format.word_width
+  require Layout { format: @format, start: 0, end: @format.word_width }.has_number(written, word)
+
+  spec patch = @patch(position)
+  spec changed = file[..patch.start] + written + file[patch.end..]
+  spec repaired = number[..8 * position] + word + number[8 * position + 8..]
+  claim @spells(changed, repaired)
+
+  unfold @spells(file, number)
+  unfold @is_of(file)
+  prove @is_sound(changed, 0, number.size)
+  prove @is_of(changed)
+  prove every i in 0..repaired.size { repaired[i] == @number_byte(changed, i) }
 }

@@ -79,7 +79,7 @@ spec fn Command.kind(self) -> Kind {
   }
 }
 
-// Whether the command's files had these sizes when they were opened, and these bytes when read.
+// Whether the command's files held these numbers, each in its format, when opened and when read.
 spec fn Command.has_read(self, inputs: [Input], files: Contents) -> Bool {
   inputs.size >= 3
     and inputs[0].holds(files.a)
@@ -88,9 +88,19 @@ spec fn Command.has_read(self, inputs: [Input], files: Contents) -> Bool {
     and (@kind() is not :division or (inputs.size >= 4 and inputs[3].holds(files.remainder)))
 }
 
+// Whether each of the command's files fits its format, if it still has the bytes that were read.
+spec fn Command.are_well_formed(self, inputs: [Input]) -> Bool {
+  every i in 0..min(inputs.size, if @kind() is :division { 4 } else { 3 }) {
+    every contents: List<u8> {
+      if inputs[i].has(contents) { inputs[i].layout.fits(contents) }
+    }
+  }
+}
+
 // Streams the inputs, which are the command's files in order.
 fn read_calculation(command: Command, inputs: [Input], reducer: Reducer) -> Calculation {
   claim if succeeds { result.kind() == command.kind() }
+  claim if succeeds { command.are_well_formed(inputs) }
   claim every files: Contents {
     if succeeds and command.has_read(inputs, files) { result.stands_for(files, reducer.primes) }
   }
@@ -105,6 +115,9 @@ fn read_calculation(command: Command, inputs: [Input], reducer: Reducer) -> Calc
 
 fn decide(command: Command, inputs: [Input], primes: Primes) -> (Calculation, Verdict) {
   spec kind = command.kind()
+
+  // There's no verdict if a file doesn't fit its format.
+  claim if succeeds { command.are_well_formed(inputs) }
 
   // A correct calculation passes, whatever the primes.
   claim every files: Contents {
@@ -174,6 +187,7 @@ fn give_verdict(command: Command, inputs: [Input]) -> u8 {
   claim before Input.check_unchanged(_) { decide returned _ }
   claim decide.calls.size <= 1
   claim never uses Input.read except [decide]
+  claim never uses Input.read_file except [decide]
 
   // The exit code says what was decided.
   claim if succeeds {
