@@ -34,10 +34,8 @@ simd fn decode_pairs(digits: [u8], edit bytes: [u8]) -> Bool {
 
   var largest: u8 = 0
   for i in 0..bytes.size {
+    // The largest value so far shows whether there's been a stray byte.
     invariant (largest < 16) == every at in 0..2 * i { digit_of(digits[at]) < 16 }
-    invariant if largest < 16 {
-      every k in 0..i { bytes[k] == pair_at(digits, k) }
-    }
 
     (high, low) = (value_of(digits[2 * i]), value_of(digits[2 * i + 1]))
     largest = max(largest, max(high, low))

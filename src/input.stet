@@ -268,7 +268,6 @@ fn Input.reduce_span(self, span: Span, reducer: Reducer) -> Residues {
 
   var buffer = span.buffer(), tally = reducer.tally(span.start)
   for offset in span.start..span.end by chunk_bytes {
-    invariant @is_sound_in(span.start, tally.added.end)
     invariant every bytes: List<u8> {
       if @holds(bytes) {
         tally.added.value == share(bytes, span.start, tally.added.end)

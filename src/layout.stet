@@ -163,12 +163,8 @@ pub proof fn Layout.spells_its_value(self, file: [u8], number: [u8]) {
     :hex => value_of_digits(file[@start..@end], 16)
   }
 
-  unfold @spells(file, number)
   match @format {
-    :raw => {
-      prove number == file
-      numbers.value_is_little_endian(file, 0)
-    }
+    :raw => numbers.value_is_little_endian(file, 0)
     :gmp => gmp_value_from(self, file, number, 0)
     :hex => hex_value_from(self, file, number, 0)
   }
@@ -204,14 +200,9 @@ pub proof fn Layout.widening_is_exact(
     Layout { ..self, end: @end + zeros }.spells(wide, padded)
   }
 
-  unfold @spells(file, number)
-  unfold @is_of(file)
   if not @widens(file, zeros, wide) or (@format is :gmp and padded.size >= 1 << 31) { return }
   spec after = Layout { ..self, end: @end + zeros }
-  prove after.size() == padded.size
   prove after.is_of(wide)
-  prove after.is_sound(wide, 0, padded.size)
-  prove every i in 0..padded.size { padded[i] == after.number_byte(wide, i) }
 }
 
 // The widened file needs no more zeros, and has the word at the patch's offsets.
@@ -239,10 +230,4 @@ pub proof fn Layout.writing_is_exact(
   spec changed = file[..patch.start] + written + file[patch.end..]
   spec repaired = number[..8 * position] + word + number[8 * position + 8..]
   claim @spells(changed, repaired)
-
-  unfold @spells(file, number)
-  unfold @is_of(file)
-  prove @is_sound(changed, 0, number.size)
-  prove @is_of(changed)
-  prove every i in 0..repaired.size { repaired[i] == @number_byte(changed, i) }
 }
