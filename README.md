@@ -6,19 +6,19 @@ primes, and never changes them.
 
 Build it with `stet build -o tmp/limbcheck`, and put that file on your PATH.
 
-    limbcheck sum A B SUM
-    limbcheck product A B PRODUCT
-    limbcheck division DIVIDEND DIVISOR QUOTIENT REMAINDER
+    limbcheck sum [--format FORMAT] A B SUM
+    limbcheck product [--format FORMAT] A B PRODUCT
+    limbcheck division [--format FORMAT] DIVIDEND DIVISOR QUOTIENT REMAINDER
 
-Each operand is a regular file that holds one unsigned number in raw binary, lowest byte first, as
-GMP's limbs lie in memory on a PC. An empty file is zero. A word is 64 bits, and word 0 is the lowest.
+Each operand is a regular file that holds one unsigned number, in raw binary unless you give
+another [format](#formats). A word is 64 bits, and word 0 is the lowest.
 A file may have up to 2^48 bytes (256 TiB). A larger one is refused before anything is streamed.
 
 | Exit code | Meaning |
 |-|-|
 | 0 | The calculation passed. That's a probabilistic check, and the output gives its odds. |
 | 1 | It's wrong, and no repair is offered. |
-| 2 | There's no verdict: the command was mistyped, or a file was too large, couldn't be read or changed meanwhile. |
+| 2 | There's no verdict: the command was mistyped, or a file was too large, didn't fit its format, couldn't be read or changed meanwhile. |
 | 3 | It's wrong, and a repair is offered. |
 
 ## An example
@@ -61,6 +61,57 @@ The caution names the number that the repair changes: the sum, product, quotient
 gave its file twice, the repaired copy takes that number's place alone. So when `division a b e e`
 offers a repair of the remainder, check it with `division a b e repaired`.
 
+## Formats
+`--format` takes one format for all the files, or one for each in order, as in `--format gmp,gmp,hex`.
+A format is never guessed. Leading zeros are allowed in all of them.
+
+| Format | What the file holds |
+|-|-|
+| `raw` | The default. Binary, lowest byte first, as GMP's limbs lie in memory on a PC. An empty file is zero. |
+| `gmp` | GMP's portable format: a count of four bytes, and then exactly that many bytes of the number, both highest first. A count of 0 means zero. |
+| `hex` | An optional `0x` or `0X`, one or more hex digits of either case, highest first, and at most one LF or CRLF. The number of digits may be odd. |
+
+- gmp stops just short of 2 GiB, since a count with its top bit set means a negative number.
+- Decimal isn't read. Its digits are all hex digits, so it would be mistaken for hex, and a correct
+  calculation could be called wrong.
+- A file that doesn't fit its format gets no verdict. The message names the file and the reason, such
+  as "byte 4 isn't a hex digit", where offsets count from 0.
+- If damage has left a stray byte among a hex result's digits, put `0` in its place, in a copy, and
+  check the copy to get its repair. If the stray byte isn't in a digit's place, as with a space or an
+  extra line ending, delete it instead.
+
+A repair is given in the damaged file's own terms, and its offsets count any count or prefix. This is
+the example above, in hex.
+
+    python3 -c '
+    a, b = 3**100000, 7**100000
+    for name, n in ("a", a), ("b", b), ("c", (a * b) ^ (1 << 200000)):
+        open(name, "w").write(hex(n) + "\n")'
+    limbcheck product --format hex a b c
+
+Its report has these lines:
+
+      file      c
+      word      3125 (bytes 59794 to 59809)
+      found     0x6f3f3f986d52abae
+      proposed  0x6f3f3f986d52abaf (1 bit differs)
+      as digits 6f3f3f986d52abaf
+
+Write those digits into a copy, as text, and check the copy.
+
+    cp c repaired
+    printf 6f3f3f986d52abaf | dd of=repaired bs=1 seek=59794 conv=notrunc
+    limbcheck product --format hex a b repaired
+
+If a gmp or hex file holds only part of the word, or none of it, a line such as one of these comes
+before the `word` line. Do that first, since the word's offsets are those of the widened file.
+
+      first     insert 5 zero bytes at byte 4, and set the count to 16
+      first     insert 1 zero digit at byte 2
+
+The repair is offered even if the widened file would outgrow gmp or the size limit, and limbcheck
+then can't check that copy.
+
 ## How it works
 The terms that the equation only adds or subtracts are combined as they stream past, and reduced
 once. That's all three numbers of a sum, and a division's dividend and remainder.
@@ -75,8 +126,14 @@ On four shared cores with AVX-512, and 12 GiB of files in the page cache, it che
 and a product or a division in 1.3 s. Over half of that is the system copying the files out of its
 cache. A search adds up to 0.1 s. Each run used under 5 MB.
 
+From the page cache, the same numbers take about a quarter longer in gmp, and a little over twice as
+long in hex. Those files are streamed from their end, where the lowest word is, so the system doesn't
+read ahead. From a fast disk they took 2 to 6 times as long as raw files, and a spinning one may be
+far slower.
+
 ## What's proved, and what's tested
-Proved from the files' bytes to the verdict, by the claims on `decide` in src/main.stet:
+Proved from the files' bytes to the verdict, in every format, by the claims on `decide` in src/main.stet:
+- There's no verdict if a file doesn't fit its format, wherever the stray byte is.
 - A correct calculation passes, whatever the primes.
 - A wrong one passes only if all six primes divide its error, and never with a remainder that isn't
   below its divisor.
@@ -87,13 +144,18 @@ Proved from the files' bytes to the verdict, by the claims on `decide` in src/ma
   the end of the file. The exception is unlucky primes: all six divide the error, two search primes
   divide the divisor, or all three search primes agree with a change that doesn't balance the equation.
 
-Those proofs cover the tuned code as it runs: the subtraction and its borrows, the reducer and its
-wrapping totals, the joining of spans, the comparison, the sieve's error bound and the search's range.
+Those proofs cover the tuned code as it runs: the hex decoder, the subtraction and its borrows, the
+reducer and its wrapping totals, the joining of spans, the comparison, the sieve's error bound and the
+search's range.
 
 Also proved:
 - The search is given only the three search primes and the residues for them. A repair is just what
   it found, and at most one is tried on the fresh primes. All six are different, and drawn in that run.
 - Every report of a repair ends with the caution, which names the number that the repair changes.
+- In a gmp or hex file, the zeros that a repair asks for widen the number just to the top of the word,
+  and keep its value. Writing a word at the repair's offsets then changes just that word, and the file
+  still fits its format, unless a gmp count reaches 2^31. That's proved of the amounts that are worked
+  out. Printing them, and the word's bytes or digits, is only tested.
 - No verdict is printed until each file has been checked for changes, after the last read.
 - A file of over 2^48 bytes is refused, so these proofs cover every size that's accepted. The sizes of
   a command's files can always be added up without a panic.
@@ -116,17 +178,22 @@ Checked as it runs:
 
 Only tested:
 - That the primes are prime, that each draw gives new ones, and that the odds are worked out rightly.
-- That the right files are opened, and that one that's changed or replaced is noticed.
+- That the right files are opened, each in the format that was given for it, and that one that's
+  changed or replaced is noticed.
+- The reason that's given for a file that doesn't fit its format, and the offset of a stray byte.
+- That a report has the same words and odds in every format, apart from where and how to write the word.
 - That the report's other words say what was decided, and that only a repair has the caution.
 - That the program exits with the chosen code.
 - The reason that's given when no repair is offered.
 - That each file is streamed once.
 - That a file of 2^48 bytes is accepted, and that a larger one is named as too large, before any is
   streamed. test/limit.py tries both in every place of every command, and stops the runs that start.
+  It also runs each command on the largest gmp files.
 - That nothing else panics at that size. No test streams a whole such file, so its last bytes, the end
   of its search and its report are each tested alone.
-- That memory doesn't grow with the files. test/memory.py has each command find a repair in files of
-  128 to 256 MiB, and of 2 to 4 GiB. On four cores, its peak may rise by 2 MiB at most, to 8 MiB at most.
+- That memory doesn't grow with the files. test/memory.py has each command find a repair in raw files
+  of 128 to 256 MiB, and of 2 to 4 GiB, and in gmp and hex files of two sizes, up to 1 GiB and 256 MiB.
+  On four cores, its peak may rise by 2 MiB at most, to 8 MiB at most.
 
 Tests also compare the tuned code with plain versions, and the built program with Python's arithmetic.
 `slow/huge.sh tmp/limbcheck` checks and repairs a 10 GiB product.
