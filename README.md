@@ -128,12 +128,13 @@ cache. A search adds up to 0.1 s. Each run used under 5 MB.
 
 From the page cache, the same numbers take about a quarter longer in gmp, and a little over twice as
 long in hex. Those files are streamed from their end, where the lowest word is, so the system doesn't
-read ahead. From a fast disk they took 2 to 6 times as long as raw files, and a spinning one may be
+read ahead. From a fast disk they took 2 to 7 times as long as raw files, and a spinning one may be
 far slower.
 
 ## What's proved, and what's tested
 Proved from the files' bytes to the verdict, in every format, by the claims on `decide` in src/main.stet:
-- There's no verdict if a file doesn't fit its format, wherever the stray byte is.
+- There's no verdict if a file doesn't fit its format, wherever a stray byte is. A wrong count, or
+  a lack of digits, is covered by the claims on `Input.open`.
 - A correct calculation passes, whatever the primes.
 - A wrong one passes only if all six primes divide its error, and never with a remainder that isn't
   below its divisor.
