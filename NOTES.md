@@ -1,20 +1,27 @@
 # Notes
 
 ## Open questions about the spec
-None.
+- **May `--save` replace one of the files that are being checked?** The ticket says to replace a FILE
+  that exists, but rule 5 outranks that. So that save is refused, by any name or link, with exit code 2.
+- **Should a gmp repair be saved if it takes the count to 2^31 or more?** It isn't, and the exit code
+  is 2. Such a count means a negative number, or doesn't fit in four bytes, so FILE wouldn't hold the
+  repaired number.
 
 ## Rules that must always hold
 1. A correct calculation is never reported as wrong.
 2. A repair is offered only if it also passes fresh primes that weren't used to find it.
 3. If just one word of my result is damaged, I'm told which, and what it should be.
 4. A wrong calculation passes only by a tiny chance, and a pass is always called probabilistic.
-5. My files are never altered.
-6. The numbers are streamed once, in memory that doesn't grow with their size.
+5. The files that are checked are never altered.
+6. The numbers are streamed once, in memory that doesn't grow with their size. Saving a repair may read
+   the damaged file a second time.
 7. Every repair that I'm offered comes with the caution, which names the number that it changes.
 8. No size of file, and no total of sizes, makes the program panic.
 9. The same numbers get the same verdict and repaired word in every format.
 10. A file that doesn't fit its format never gets a verdict.
 11. Making a report's changes in a copy gives exactly the repaired number.
+12. A saved file is, byte for byte, what I'd get by following the report by hand.
+13. `--save`'s FILE is never left half written. It has the whole repaired number, or it's as it was.
 
 ## Other rules
 - A number is in the format that `--format` gives for its file, or else raw. A format is never guessed.
@@ -32,7 +39,7 @@ None.
   file, as when a top word that became zero wasn't written, and the report then says so. A gmp or hex
   number is first widened just to the top of that word, by zeros that go after any count or prefix.
 - If a repair takes a file past 2^48 bytes, or a gmp count to 2^31 or more, it's still offered, though
-  the repaired copy can't be checked in that format.
+  the repaired copy can't be checked in that format. With `--save`, such a gmp repair is refused.
 - A repair's offsets, its count and its number of zeros are written without commas.
 - An error that would carry from one word into the next is damage to two words, and gets no repair.
 - A division is wrong if its divisor is zero, or its remainder isn't below its divisor. One word of
@@ -45,4 +52,7 @@ None.
 - A file that another program has open for writing isn't refused. README.md has to warn of writes
   through a memory mapping.
 - A file that holds more bytes than its size says, as those in /proc do, gets no verdict.
-- If the verdict can't be written, the exit code is 101, or 141 for a closed pipe.
+- `--save`'s FILE isn't looked at unless there's a repair to save, so a bad one is only reported then.
+- If any of the checked files changes while a repair is being copied, nothing is saved.
+- If the verdict can't be written, the exit code is 101, or 141 for a closed pipe. A repair is saved
+  before its report is printed, so it stays saved.
