@@ -16,7 +16,7 @@ import ./search { Position }
 import ./subtraction { Borrow, subtract }
 
 // A chunk is read at once, and stays in a core's cache while it's reduced.
-const chunk_bytes = 64 * tile_bytes
+pub const chunk_bytes = 64 * tile_bytes
 
 // A span is one core's job. Spans are handed out in order, so the disk is read nearly in order.
 const span_bytes = 64 * chunk_bytes
@@ -25,7 +25,7 @@ const span_bytes = 64 * chunk_bytes
 const max_file_bytes = 1 << 48
 
 pub type Input {
-  path: Path,
+  pub readonly path: Path,
   file: io.File,
   when_opened: Version,
   pub readonly layout: Layout,
@@ -138,6 +138,8 @@ pub spec fn Input.is_sound(self) -> Bool { @is_sound_in(0, @size) }
 
 pub fn Input.name(self) -> Str { @file.name }
 
+pub fn Input.file_size(self) -> Size { @when_opened.size }
+
 // A file that was still being written would make a correct calculation look wrong, so this has to
 // be called after the last read and before any verdict is given.
 pub fn Input.check_unchanged(self) {
@@ -206,7 +208,8 @@ fn Input.read_hex(self, offset: Size, edit buffer: [u8]) {
   if hex_digits.decode(digits, edit buffer) is some(stray) { @refuse(:stray_byte(from + stray)) }
 }
 
-fn Input.read_file(self, at: Int, edit buffer: [u8]) {
+// Fills the buffer with the file's own bytes, whatever its format.
+pub fn Input.read_file(self, at: Int, edit buffer: [u8]) {
   if @file.read_at(at, edit buffer) < buffer.size { fail @file.error(:changed) }
 }
 

@@ -1,0 +1,102 @@
+// Saves a copy of a damaged file with its repair made. Nothing else in the program writes a file.
+import file_changes { Writer }
+import io
+import ./input { Input, chunk_bytes }
+import ./layout { Format, Layout, Patch }
+import ./verdict { Repair }
+
+pub type Unsaved { name: Text, obstacle: Obstacle }
+type Obstacle = is_an_input | outgrows_gmp | failed(io.Error)
+
+Unsaved is Shown {
+  fn text(self) -> LogLine {
+    match @obstacle {
+      :is_an_input => "{@name} can't be saved: it's one of the files that are being checked"
+      :outgrows_gmp => "{@name} can't be saved: the repaired number is too large for gmp"
+      :failed(error) => "{@name} can't be saved: {error}"
+    }
+  }
+}
+
+// Saves all of the repaired number, or none of it. `damaged` is one of the inputs.
+pub fn save(path: Path, inputs: [Input], damaged: Input, repair: Repair) {
+  {
+    refuse_inputs(path, inputs)
+    changes = Changes.of(damaged.layout, repair)
+    file_changes.save_by_writer(
+      path,
+      f: (edit out) => write_and_check(edit out, inputs, damaged, changes),
+    )
+  } catch e {
+    obstacle: Obstacle = match e {
+      Obstacle(found) => found
+      io.Error(error) => :failed(error)
+    }
+
+    fail Unsaved { name: path.display(), obstacle }
+  }
+}
+
+fn refuse_inputs(path: Path, inputs: [Input]) {
+  for input in inputs {
+    if io.is_same_file(path, input.path) { fail Obstacle.is_an_input }
+  }
+}
+
+// What a report says to do to a file. `count` is empty unless the file has one.
+data Changes { patch: Patch, count: List<u8>, word: List<u8> }
+
+fn Changes.of(layout: Layout, repair: Repair) -> Changes {
+  patch = layout.patch(repair.position)
+  match layout.format {
+    :raw => Changes { patch, count: [], word: repair.proposed.le_bytes() }
+    :gmp => {
+      count = layout.size() + patch.zeros
+      if count >= 1 << 31 { fail Obstacle.outgrows_gmp }  // It would mean a negative number.
+      Changes { patch, count: u32(count).be_bytes(), word: repair.proposed.be_bytes() }
+    }
+    :hex => Changes { patch, count: [], word: repair.proposed.hex(16).bytes }
+  }
+}
+
+// The copy is a second read, so the inputs have to be checked again before it takes its name.
+fn write_and_check(edit out: Writer, inputs: [Input], damaged: Input, changes: Changes) {
+  write(edit out, damaged, changes)
+  for input in inputs { input.check_unchanged() }
+}
+
+fn write(edit out: Writer, damaged: Input, changes: Changes) {
+  size = max(damaged.file_size() + changes.patch.zeros, changes.patch.end)
+  var buffer = List.filled(min(size, chunk_bytes), u8(0))
+  for offset in 0..size by chunk_bytes {
+    edit chunk = buffer[..min(size - offset, chunk_bytes)]
+    read_repaired(damaged, changes, offset, edit chunk)
+    out.add(chunk)
+  }
+}
+
+// Fills the chunk with the repaired file's bytes from this offset on.
+fn read_repaired(damaged: Input, changes: Changes, offset: Size, edit chunk: [u8]) {
+  read_widened(damaged, changes.patch.zeros, offset, edit chunk)
+  overwrite(edit chunk, -offset, changes.count)
+  overwrite(edit chunk, changes.patch.start - offset, changes.word)
+}
+
+// Reads the file as if it had these zeros at the start of its number, and more past its end.
+fn read_widened(damaged: Input, zeros: Size, offset: Size, edit chunk: [u8]) {
+  gap_start = (damaged.layout.start - offset).clamp(0, chunk.size)
+  gap_end = (damaged.layout.start + zeros - offset).clamp(0, chunk.size)
+  end = (damaged.file_size() + zeros - offset).clamp(0, chunk.size)
+  chunk.fill(if damaged.layout.format is :hex { '0' } else { 0 })
+  if gap_start > 0 { damaged.read_file(offset, edit chunk[..gap_start]) }
+  if end > gap_end {
+    damaged.read_file(offset + gap_end - zeros, edit chunk[gap_end..end])
+  }
+}
+
+// Writes the bytes from index `at` on, apart from any that fall outside the chunk.
+fn overwrite(edit chunk: [u8], at: Int, bytes: [u8]) {
+  for i, byte in bytes {
+    if 0 <= at + i < chunk.size { chunk[at + i] = byte }
+  }
+}
