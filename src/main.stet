@@ -7,15 +7,17 @@ import ./layout { Format }
 import ./primes { Primes }
 import ./reducer { Reducer }
 import ./report
+import ./saving
 import ./verdict { Repair, Verdict }
 
-// Checks a giant calculation modulo random primes. The files are never changed.
+// Checks a giant calculation modulo random primes. The files that it checks are never changed.
 // Each holds one unsigned number, in one of these formats:
 //   raw  binary, lowest byte first (the default)
 //   gmp  a count of four bytes, and then that many bytes of the number, both highest first
 //   hex  an optional 0x or 0X, hex digits highest first, and at most one LF or CRLF
 data Options {
   format: Formats?,  // raw, gmp or hex for all the files, or one for each, as in gmp,gmp,hex
+  save: cli.File?,   // if a repair is offered, write the repaired number to FILE, replacing it
   command: Command,
 } where (format?.suit(command) else true), "--format needs one format, or one for each file"
 
@@ -25,7 +27,9 @@ type Command =
   // check that DIVIDEND / DIVISOR is QUOTIENT, and leaves REMAINDER
   | division(dividend: cli.File, divisor: cli.File, quotient: cli.File, remainder: cli.File)
 
-Options is cli.Cli { format as "--format FORMAT", command as "COMMAND" }
+Options is cli.Cli {
+  format as "--format FORMAT", save as "--save FILE", command as "COMMAND"
+}
 
 data Formats { listed: List<Format> }
 
@@ -165,21 +169,22 @@ fn decide(command: Command, inputs: [Input], primes: Primes) -> (Calculation, Ve
 
 fn run(options: Options) -> u8 {
   // The files' sizes can be added up without a panic.
-  claim before give_verdict(_, opened) { opened.sum(input => input.size) <= Size.largest() }
+  claim before give_verdict(_, opened, _) { opened.sum(input => input.size) <= Size.largest() }
 
   // All the files are opened first, so that a mistyped name is reported at once.
   files = options.command.files()
   inputs = List.filled_by(files.size, i => Input.open(files[i].path(), options.format_of(i)))
-  give_verdict(options.command, inputs)
+  give_verdict(options.command, inputs, options.save?.path())
 }
 
-fn give_verdict(command: Command, inputs: [Input]) -> u8 {
+fn give_verdict(command: Command, inputs: [Input], save_to: Path?) -> u8 {
   // The primes were drawn in this run.
   claim before decide(_, _, primes) {
     any Primes.draw() returned drawn { drawn == primes }
   }
 
-  // Nothing is printed until each file has been found unchanged, and nothing is read after that.
+  // Nothing is printed until each file has been found unchanged, and nothing is read after that,
+  // except by a save, which checks the files again.
   claim before Console.print(_) {
     every input in inputs { is_checked(input) }
   }
@@ -187,7 +192,7 @@ fn give_verdict(command: Command, inputs: [Input]) -> u8 {
   claim before Input.check_unchanged(_) { decide returned _ }
   claim decide.calls.size <= 1
   claim never uses Input.read except [decide]
-  claim never uses Input.read_file except [decide]
+  claim never uses Input.read_file except [decide, saving.save]
 
   // The exit code says what was decided.
   claim if succeeds {
@@ -216,7 +221,12 @@ fn give_verdict(command: Command, inputs: [Input]) -> u8 {
     :passes => (exit_passed, report.passed(calculation))
     :repairable(repair) => {
       damaged = inputs[file_index(repair.part)]
-      (exit_repairable, report.repairable(calculation, repair, damaged.name(), damaged.layout))
+      if save_to is some(path) { saving.save(path, inputs, damaged, repair) }
+      saved_as = save_to?.display()
+      (
+        exit_repairable,
+        report.repairable(calculation, repair, damaged.name(), damaged.layout, saved_as),
+      )
     }
     :wrong(reason) => (exit_wrong, report.wrong(calculation, reason))
   }
@@ -230,7 +240,7 @@ spec fn is_checked(input: Input) -> Bool {
 }
 
 fn main() -> u8 {
-  claim never uses files except [files.read]
+  claim never uses files except [files.read, saving.save]
 
   options = cli.read<Options>("limbcheck") catch e { return cli.report(e) }
   run(options) catch e { io.report(exit_trouble, "limbcheck: {e}") }

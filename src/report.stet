@@ -34,22 +34,24 @@ pub fn repairable(
   repair: Repair,
   file_name: Str,
   layout: Layout,
+  saved_as: Str? = none,
 ) -> Text {
   claim ends_with_caution(result, calculation.kind(), repair.part)
 
   Patch { zeros, start, end } = layout.patch(repair.position)
   past_end = if end > layout.end + zeros { ", which run past the end of the file" } else { "" }
   flipped = (repair.found ^ repair.proposed).count_ones()
+  unchanged = if saved_as is none { " No file was changed." } else { "" }
   """
     WRONG: the {calculation.kind().name} doesn't hold, but changing one word would repair it.
       file      {printf.replace_control_chars(file_name)}{widening(layout, zeros)}
       word      {repair.position} (bytes {start} to {end - 1}{past_end})
       found     0x{repair.found.hex(16)}
       proposed  0x{repair.proposed.hex(16)} ({flipped.with_noun("bit differs", "bits differ")})
-      {spelling(layout.format, repair.proposed)}
+      {spelling(layout.format, repair.proposed)}{saved_line(saved_as)}
     The repair was found with {search_count} random primes, and then passed {fresh_count} fresh ones.
     This is a probabilistic check, not a proof. The chance that a wrong repair
-    of this size would pass is less than {odds(calculation.total_size(), fresh_count)}. No file was changed.
+    of this size would pass is less than {odds(calculation.total_size(), fresh_count)}.{unchanged}
     Caution: this assumes that the operands are sound. If one of them is damaged,
     the repair may spoil a correct {part_name(calculation.kind(), repair.part)}, so make it only in a copy.
     """
@@ -74,6 +76,12 @@ fn spelling(format: Format, word: u64) -> Text {
 }
 
 fn as_bytes(bytes: [u8]) -> Text { "as bytes  {bytes.map(byte => u64(byte).hex(2)).join(" ")}" }
+
+// The line that names the repaired copy, after a line break, if one was saved.
+fn saved_line(saved_as: Str?) -> Text {
+  name = saved_as else return ""
+  "\n  saved as  {printf.replace_control_chars(name)}"
+}
 
 table part_name(kind: Kind, part: Part) -> Str {
   :sum      | _          => "sum"

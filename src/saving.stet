@@ -13,6 +13,7 @@ Unsaved is Shown {
     match @obstacle {
       :is_an_input => "{@name} can't be saved: it's one of the files that are being checked"
       :outgrows_gmp => "{@name} can't be saved: the repaired number is too large for gmp"
+      :failed(error) if error.path == @name => "{@name} can't be saved: {error.reason}"
       :failed(error) => "{@name} can't be saved: {error}"
     }
   }

@@ -44,6 +44,7 @@ fi
 
 expect_exit 0 "$PROGRAM" --help
 expect_text out usage
+expect_text out '--save FILE'
 for format in raw gmp hex; do
   expect_text out "$format  "
 done
