@@ -5,7 +5,9 @@ import io
 import sim
 import system { FakeDisk, FakeEnv, FakeLog }
 import unix { Metadata }
-import server/scenarios { CommandResult, read_file_bytes, run_command, write_file }
+import server/scenarios {
+  CommandResult, check_all_or_nothing, check_concurrent, read_file_bytes, run_command, write_file,
+}
 import ./samples { bytes_of, plain_read, prime_values, saved_as, value_of, with_word, words }
 
 fn with_tool(scene: fn()) { scenarios.run(main, autostart: false, scene) }
@@ -720,6 +722,87 @@ test "a repair is never saved over a file that's being checked, by any name" wit
       expect run_command("division --save {alias} a b c d")
         == trouble("\"{alias}\" can't be saved: it's one of the files that are being checked")
       expect read_file_bytes(name) == [byte]
+    }
+  })
+}
+
+test "a kill, a power cut or a failing disk leaves the whole repair, or what was there"
+    with scenarios {
+  set_time_limit(120s)
+  exists = each(false, true)
+
+  // It takes more than one write to save this.
+  number = samples.noise(input.chunk_bytes + 8, 1)
+  with_tool(() => {
+    expect check("sum", [number, [], with_word(number, 5, 0)]).exit_code == exit_repairable
+    if exists { write_file("fixed", "older") }
+    check_all_or_nothing("sum --save fixed a b c")
+  })
+}
+
+test "two runs that save to one file don't mix their numbers" with scenarios {
+  with_tool(() => {
+    expect check("sum", [[200], [100], [44]]).exit_code == exit_repairable
+    check_concurrent("sum --save fixed a b c", "product --save fixed a b c")
+  })
+}
+
+test "a file that changes at any point in a run never spoils what's saved" with scenarios {
+  set_time_limit(120s)
+  (name, how) = (each("a", "c"), each(Change.all))
+  changed: List<u8> = each([], words([9, 9]))
+  with_tool(() => {
+    var errors = Set<Text>(), operation = 1
+    loop {
+      io.remove("./{name}")
+      write_file("fixed", "older")
+      expect check("sum", [words([1, 2]), words([1, 1]), words([7, 3])]).exit_code
+        == exit_repairable
+      scenarios.wait(1s)
+      (outcome, change) = sim.pause_at_file_operation(
+        operation,
+        1m,
+        () => run_command("sum --save fixed a b c"),
+        _ => how.apply(name, changed),
+      )
+
+      expected: List<u8> = if outcome.exit_code == exit_repairable {
+        words([2, 3])
+      } else {
+        "older".bytes
+      }
+
+      expect read_file_bytes("fixed") == expected
+      if change is none { break }
+      errors.add(outcome.stderr)
+      operation += 1
+    }
+
+    expect errors.has(
+      trouble("\"fixed\" can't be saved: \"{name}\": it has changed since it was read").stderr
+    )
+  })
+}
+
+test "a checked file isn't altered, whenever the name to save becomes a link to it" with scenarios {
+  with_tool(() => {
+    expect check("sum", [[200], [100], [44]]).exit_code == exit_repairable
+    var operation = 1
+    loop {
+      io.remove("fixed")
+      (_, change) = sim.pause_at_file_operation(
+        operation,
+        1m,
+        () => run_command("sum --save fixed a b c"),
+        _ => {
+          io.remove("fixed")
+          file_details.make_symlink("c", "fixed")
+        },
+      )
+
+      expect read_file_bytes("c") == [44]
+      if change is none { break }
+      operation += 1
     }
   })
 }

@@ -26,7 +26,7 @@ pub fn save(path: Path, inputs: [Input], damaged: Input, repair: Repair) {
     changes = Changes.of(damaged.layout, repair)
     file_changes.save_by_writer(
       path,
-      f: (edit out) => write_and_check(edit out, inputs, damaged, changes),
+      f: (edit out) => write_and_check(edit out, path, inputs, damaged, changes),
     )
   } catch e {
     obstacle: Obstacle = match e {
@@ -61,9 +61,16 @@ fn Changes.of(layout: Layout, repair: Repair) -> Changes {
 }
 
 // The copy is a second read, so the inputs have to be checked again before it takes its name.
-fn write_and_check(edit out: Writer, inputs: [Input], damaged: Input, changes: Changes) {
+fn write_and_check(
+  edit out: Writer,
+  path: Path,
+  inputs: [Input],
+  damaged: Input,
+  changes: Changes,
+) {
   write(edit out, damaged, changes)
   for input in inputs { input.check_unchanged() }
+  refuse_inputs(path, inputs)  // It may have become a link to one as the save began.
 }
 
 fn write(edit out: Writer, damaged: Input, changes: Changes) {
