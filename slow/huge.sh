@@ -1,5 +1,6 @@
 #!/bin/sh
 # Checks and repairs a 10 GiB product, in sparse files. Give it the built program's path.
+# The repaired copy needs 10 GiB of disk.
 set -eu
 program=$(realpath "$1")
 folder=$(mktemp -d)
@@ -18,8 +19,11 @@ put c 0 025; put c $high 104; put c $((2 * high)) 067
 
 put c $((2 * high - 1)) 200
 code=0
-"$program" product a b c > out || code=$?
+"$program" product --save fixed a b c > out || code=$?
 cat out
 [ $code = 3 ]
 grep -q "word      $((high / 4 - 1)) (" out
 grep -q 'proposed  0x0000000000000000' out
+"$program" product a b fixed
+put c $((2 * high - 1)) 000
+cmp c fixed

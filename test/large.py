@@ -42,6 +42,7 @@ def expect_repair(command, names, name, position, mask):
     assert code == 3, out
     assert f"file      {name}\n" in out and f"word      {position} (" in out, out
     assert f"proposed  0x{right:016x}" in out, out
+    expect_save(command, names, out, Path(name).read_bytes())
     assert flip_bits(name, position, mask) == right ^ mask
 
 
@@ -95,6 +96,13 @@ def decode(format, data):
     return int.from_bytes(data[4:], "big")
 
 
+def expect_save(command, arguments, report, damaged):
+    code, out = run(command, ["--save", "fixed", *arguments])
+    saved = report.replace("\nThe repair", "\n  saved as  fixed\nThe repair")
+    assert (code, out) == (3, saved.replace(" No file was changed.", "")), out
+    assert Path("fixed").read_bytes() == follow(report, damaged), out
+
+
 def try_formats(command, formats, values):
     """Damages the last number, which is in gmp or hex, and repairs it in its own terms."""
     names = "abcd"[: len(values)]
@@ -111,6 +119,7 @@ def try_formats(command, formats, values):
         code, out = run(command, arguments)
         assert code == 3 and f"file      {name}\n" in out, out
         assert decode(format, follow(out, damaged)) == value, out
+        expect_save(command, arguments, out, damaged)
 
 
 def try_stray_bytes(command, values):

@@ -22,7 +22,7 @@ def save(name, format, bytes_at):
             file.write(b"%02x" % byte if format == "hex" else bytes([byte]))
 
 
-def peak_kib(command, format, numbers):
+def peak_kib(command, format, options, numbers):
     names = "abcd"[: len(numbers)]
     for name, number in zip(names, numbers):
         save(name, format, number)
@@ -30,8 +30,8 @@ def peak_kib(command, format, numbers):
     # A child's peak starts at its parent's size, and Python is larger than the program. So a shell
     # starts the program and exits, which leaves it for this script to wait for.
     launch = 'exec 3<&0; { read go <&3; exec "$@" > /dev/null; } &'
-    arguments = ["sh", "-c", launch, "sh", os.environ["PROGRAM"], command, "--format", format, *names]
-    shell = subprocess.Popen(arguments, stdin=subprocess.PIPE)
+    arguments = [os.environ["PROGRAM"], command, "--format", format, *options, *names]
+    shell = subprocess.Popen(["sh", "-c", launch, "sh", *arguments], stdin=subprocess.PIPE)
     shell.wait()
     shell.stdin.close()
     _, status, usage = os.wait3(0)
@@ -39,14 +39,14 @@ def peak_kib(command, format, numbers):
     return usage.ru_maxrss
 
 
-def peaks(format, high):
+def peaks(format, high, options=()):
     """With x = 256^high, runs each command on a result whose top word is damaged."""
     a, b = {0: 3, high: 5}, {0: 7, high: 11}  # 5x + 3 and 11x + 7
     dividend = {0: 21, high: 69, 2 * high: 55}  # their product, and x more
     return {
-        "sum": peak_kib("sum", format, [a, b, {0: 10, high: 17}]),
-        "product": peak_kib("product", format, [a, b, {0: 21, high: 68, 2 * high: 54}]),
-        "division": peak_kib("division", format, [dividend, b, {0: 3, high: 4}, {high: 1}]),
+        "sum": peak_kib("sum", format, options, [a, b, {0: 10, high: 17}]),
+        "product": peak_kib("product", format, options, [a, b, {0: 21, high: 68, 2 * high: 54}]),
+        "division": peak_kib("division", format, options, [dividend, b, {0: 3, high: 4}, {high: 1}]),
     }
 
 
@@ -57,10 +57,12 @@ def main():
     os.sched_setaffinity(0, sorted(os.sched_getaffinity(0))[:4])
     for format, low, high in ("raw", 128, 2048), ("gmp", 128, 512), ("hex", 16, 64):
         small, large = peaks(format, low * MIB), peaks(format, high * MIB)
-        print(format, "peak KiB:", small, large)
+        saving = peaks(format, 32 * MIB, ["--save", "fixed"])  # A saved file isn't sparse.
+        print(format, "peak KiB:", small, large, saving)
         for command in small:
             assert large[command] <= small[command] + 2 * 1024, (format, command)
             assert large[command] <= 8 * 1024, (format, command)
+            assert saving[command] <= 8 * 1024, (format, command)
 
 
 main()

@@ -42,6 +42,26 @@ if [ -f /proc/version ]; then
   expect_text err "it holds more bytes than its size says"
 fi
 
+# A repair isn't saved over a checked file, by any name, or into a pipe.
+ln c hard
+ln -s . here
+for name in hard here/a; do
+  expect_exit 2 "$PROGRAM" sum --save $name a b c
+  expect_text err "it's one of the files that are being checked"
+done
+expect_exit 2 "$PROGRAM" sum --save pipe a b c
+expect_text err "it's a pipe"
+
+# This repair is offered, but a gmp file with its count would be negative.
+printf '\1' | dd of=large bs=1 seek=2147483647 status=none
+printf '\0\0\0\0' > empty
+expect_exit 3 "$PROGRAM" sum --format raw,gmp,gmp large empty empty
+expect_text out "set the count to 2147483648"
+expect_exit 2 "$PROGRAM" sum --format raw,gmp,gmp --save fixed large empty empty
+expect_text err "\"fixed\" can't be saved: the repaired number is too large for gmp"
+[ ! -s out ]
+[ ! -e fixed ]
+
 expect_exit 0 "$PROGRAM" --help
 expect_text out usage
 expect_text out '--save FILE'
