@@ -146,6 +146,10 @@ pub fn Input.check_unchanged(self) {
   if @has_changed() { fail @file.error(:changed) }
 }
 
+pub spec fn is_checked(input: Input) -> Bool {
+  any Input.check_unchanged(checked) returned _ { identical(checked, input) }
+}
+
 fn Input.has_changed(self) -> Bool {
   // The user takes a verdict to be about what has this name, which may now be another file.
   now = file_details.metadata(@path, follow: true) else return true

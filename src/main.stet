@@ -2,7 +2,7 @@
 import cli
 import io
 import ./calculation { Calculation, Contents, Kind, Part }
-import ./input { Input, reduce_division, reduce_sum }
+import ./input { Input, is_checked, reduce_division, reduce_sum }
 import ./layout { Format }
 import ./primes { Primes }
 import ./reducer { Reducer }
@@ -194,6 +194,21 @@ fn give_verdict(command: Command, inputs: [Input], save_to: Path?) -> u8 {
   claim never uses Input.read except [decide]
   claim never uses Input.read_file except [decide, saving.save]
 
+  // Only the repair that's offered is saved, from its number's file, and only where the user said.
+  claim before saving.save(path, checked, damaged, repair) {
+    save_to == path
+      and identical(checked, inputs)
+      and identical(damaged, inputs[file_index(repair.part)])
+      and any decide(_, _, _) returned decided { decided.1 == :repairable(repair) }
+  }
+
+  // A repair that was to be saved isn't reported until it has been.
+  claim before Console.print(_) {
+    every decide(_, _, _) returned decided {
+      if decided.1 is :repairable(_) and save_to is not none { saving.save returned _ }
+    }
+  }
+
   // The exit code says what was decided.
   claim if succeeds {
     any decide(_, _, _) returned decided {
@@ -235,12 +250,9 @@ fn give_verdict(command: Command, inputs: [Input], save_to: Path?) -> u8 {
   exit_code
 }
 
-spec fn is_checked(input: Input) -> Bool {
-  any Input.check_unchanged(checked) returned _ { identical(checked, input) }
-}
-
 fn main() -> u8 {
   claim never uses files except [files.read, saving.save]
+  claim never uses saving.save except [give_verdict]
 
   options = cli.read<Options>("limbcheck") catch e { return cli.report(e) }
   run(options) catch e { io.report(exit_trouble, "limbcheck: {e}") }

@@ -1,7 +1,7 @@
 // Saves a copy of a damaged file with its repair made. Nothing else in the program writes a file.
 import file_changes { Writer }
 import io
-import ./input { Input, chunk_bytes }
+import ./input { Input, chunk_bytes, is_checked }
 import ./layout { Format, Layout, Patch }
 import ./verdict { Repair }
 
@@ -21,6 +21,16 @@ Unsaved is Shown {
 
 // Saves all of the repaired number, or none of it. `damaged` is one of the inputs.
 pub fn save(path: Path, inputs: [Input], damaged: Input, repair: Repair) {
+  // It writes only by one atomic save, to a name that was found to lead to none of the inputs.
+  claim never uses files except [files.read, file_changes.save_by_writer, Writer.add]
+  claim file_changes.save_by_writer.calls.size <= 1
+  claim before file_changes.save_by_writer(saved, _, _) {
+    saved == path and every input in inputs { is_apart(path, input) }
+  }
+
+  claim if succeeds { file_changes.save_by_writer returned _ }
+  claim never uses Input.read_file except [write_and_check]
+
   {
     refuse_inputs(path, inputs)
     changes = Changes.of(damaged.layout, repair)
@@ -35,6 +45,12 @@ pub fn save(path: Path, inputs: [Input], damaged: Input, repair: Repair) {
     }
 
     fail Unsaved { name: path.display(), obstacle }
+  }
+}
+
+spec fn is_apart(path: Path, input: Input) -> Bool {
+  any io.is_same_file(first, second) returned same {
+    first == path and second == input.path and not same
   }
 }
 
@@ -68,6 +84,12 @@ fn write_and_check(
   damaged: Input,
   changes: Changes,
 ) {
+  claim if succeeds {
+    every input in inputs { is_checked(input) }
+  }
+
+  claim before Input.read_file(_, _, _) { Input.check_unchanged never called }
+
   write(edit out, damaged, changes)
   for input in inputs { input.check_unchanged() }
   refuse_inputs(path, inputs)  // It may have become a link to one as the save began.
