@@ -1,8 +1,11 @@
 // Saves a copy of a damaged file with its repair made. Nothing else in the program writes a file.
+part proofs/saving
+
 import file_changes { Writer }
 import io
 import ./input { Input, chunk_bytes, is_checked }
 import ./layout { Format, Layout, Patch }
+import ./numbers { is_run_of }
 import ./verdict { Repair }
 
 pub type Unsaved { name: Text, obstacle: Obstacle }
@@ -28,7 +31,18 @@ pub fn save(path: Path, inputs: [Input], damaged: Input, repair: Repair) {
     saved == path and every input in inputs { is_apart(path, input) }
   }
 
-  claim if succeeds { file_changes.save_by_writer returned _ }
+  // What it writes is the damaged file with the report's changes.
+  claim before write(_, copied, changes) {
+    identical(copied, damaged)
+      and changes.patch == damaged.layout.patch(repair.position)
+      and changes.make(repair, damaged.layout)
+  }
+
+  claim never uses Writer.add except [write]
+  claim if succeeds {
+    file_changes.save_by_writer returned _ and write_and_check returned _
+  }
+
   claim never uses Input.read_file except [write_and_check]
 
   {
@@ -64,6 +78,10 @@ fn refuse_inputs(path: Path, inputs: [Input]) {
 data Changes { patch: Patch, count: List<u8>, word: List<u8> }
 
 fn Changes.of(layout: Layout, repair: Repair) -> Changes {
+  claim if succeeds {
+    result.patch == layout.patch(repair.position) and result.make(repair, layout)
+  }
+
   patch = layout.patch(repair.position)
   match layout.format {
     :raw => Changes { patch, count: [], word: repair.proposed.le_bytes() }
@@ -88,6 +106,7 @@ fn write_and_check(
     every input in inputs { is_checked(input) }
   }
 
+  claim if succeeds { write.calls.size == 1 and write returned _ }
   claim before Input.read_file(_, _, _) { Input.check_unchanged never called }
 
   write(edit out, damaged, changes)
@@ -96,9 +115,26 @@ fn write_and_check(
 }
 
 fn write(edit out: Writer, damaged: Input, changes: Changes) {
+  // The chunks that it adds are the whole of the file that's made by hand, in order.
+  claim before Writer.add(_, chunk) {
+    every file: List<u8> {
+      if has_bytes(damaged, file) and changes.fit(damaged.layout) {
+        is_chunk_of(chunk, by_hand(damaged.layout, file, changes), Writer.add.calls.size)
+      }
+    }
+  }
+
+  claim every file: List<u8> {
+    if succeeds and has_bytes(damaged, file) and changes.fit(damaged.layout) {
+      Writer.add.calls.size == by_hand(damaged.layout, file, changes).size.ceil_div(chunk_bytes)
+    }
+  }
+
   size = max(damaged.file_size() + changes.patch.zeros, changes.patch.end)
   var buffer = List.filled(min(size, chunk_bytes), u8(0))
   for offset in 0..size by chunk_bytes {
+    invariant offset == Writer.add.calls.size * chunk_bytes
+
     edit chunk = buffer[..min(size - offset, chunk_bytes)]
     read_repaired(damaged, changes, offset, edit chunk)
     out.add(chunk)
@@ -107,6 +143,15 @@ fn write(edit out: Writer, damaged: Input, changes: Changes) {
 
 // Fills the chunk with the repaired file's bytes from this offset on.
 fn read_repaired(damaged: Input, changes: Changes, offset: Size, edit chunk: [u8]) {
+  claim every file: List<u8> {
+    if succeeds
+        and has_bytes(damaged, file)
+        and changes.fit(damaged.layout)
+        and offset + chunk.size <= by_hand(damaged.layout, file, changes).size {
+      is_run_of(chunk, by_hand(damaged.layout, file, changes), offset)
+    }
+  }
+
   read_widened(damaged, changes.patch.zeros, offset, edit chunk)
   overwrite(edit chunk, -offset, changes.count)
   overwrite(edit chunk, changes.patch.start - offset, changes.word)
@@ -114,6 +159,16 @@ fn read_repaired(damaged: Input, changes: Changes, offset: Size, edit chunk: [u8
 
 // Reads the file as if it had these zeros at the start of its number, and more past its end.
 fn read_widened(damaged: Input, zeros: Size, offset: Size, edit chunk: [u8]) {
+  claim every file: List<u8> {
+    if succeeds and has_bytes(damaged, file) {
+      every i in 0..chunk.size {
+        chunk[i]
+          == (widened(damaged.layout, file, zeros).get(offset + i)
+            else zero_of(damaged.layout.format))
+      }
+    }
+  }
+
   gap_start = (damaged.layout.start - offset).clamp(0, chunk.size)
   gap_end = (damaged.layout.start + zeros - offset).clamp(0, chunk.size)
   end = (damaged.file_size() + zeros - offset).clamp(0, chunk.size)
@@ -126,7 +181,15 @@ fn read_widened(damaged: Input, zeros: Size, offset: Size, edit chunk: [u8]) {
 
 // Writes the bytes from index `at` on, apart from any that fall outside the chunk.
 fn overwrite(edit chunk: [u8], at: Int, bytes: [u8]) {
+  claim every k in 0..chunk.size {
+    chunk[k] == if at <= k < at + bytes.size { bytes[k - at] } else { (old chunk)[k] }
+  }
+
   for i, byte in bytes {
+    invariant every k in 0..chunk.size {
+      chunk[k] == if at <= k < at + i { bytes[k - at] } else { (old chunk)[k] }
+    }
+
     if 0 <= at + i < chunk.size { chunk[at + i] = byte }
   }
 }
