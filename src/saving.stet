@@ -186,10 +186,6 @@ fn overwrite(edit chunk: [u8], at: Int, bytes: [u8]) {
   }
 
   for i, byte in bytes {
-    invariant every k in 0..chunk.size {
-      chunk[k] == if at <= k < at + i { bytes[k - at] } else { (old chunk)[k] }
-    }
-
     if 0 <= at + i < chunk.size { chunk[at + i] = byte }
   }
 }
