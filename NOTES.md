@@ -53,6 +53,8 @@
   through a memory mapping.
 - A file that holds more bytes than its size says, as those in /proc do, gets no verdict.
 - `--save`'s FILE isn't looked at unless there's a repair to save, so a bad one is only reported then.
+  The exception is a FILE that's a folder: the program's limits then refuse to read a checked file
+  through a link that leads out of that folder.
 - If any of the checked files changes while a repair is being copied, nothing is saved.
 - If the verdict can't be written, the exit code is 101, or 141 for a closed pipe. A repair is saved
   before its report is printed, so it stays saved.

@@ -6,9 +6,9 @@ primes, and never changes them.
 
 Build it with `stet build -o tmp/limbcheck`, and put that file on your PATH.
 
-    limbcheck sum [--format FORMAT] A B SUM
-    limbcheck product [--format FORMAT] A B PRODUCT
-    limbcheck division [--format FORMAT] DIVIDEND DIVISOR QUOTIENT REMAINDER
+    limbcheck sum [--format FORMAT] [--save FILE] A B SUM
+    limbcheck product [--format FORMAT] [--save FILE] A B PRODUCT
+    limbcheck division [--format FORMAT] [--save FILE] DIVIDEND DIVISOR QUOTIENT REMAINDER
 
 Each operand is a regular file that holds one unsigned number, in raw binary unless you give
 another [format](#formats). A word is 64 bits, and word 0 is the lowest.
@@ -18,8 +18,8 @@ A file may have up to 2^48 bytes (256 TiB). A larger one is refused before anyth
 |-|-|
 | 0 | The calculation passed. That's a probabilistic check, and the output gives its odds. |
 | 1 | It's wrong, and no repair is offered. |
-| 2 | There's no verdict: the command was mistyped, or a file was too large, didn't fit its format, couldn't be read or changed meanwhile. |
-| 3 | It's wrong, and a repair is offered. |
+| 2 | There's no verdict: the command was mistyped, a file was too large, didn't fit its format, couldn't be read or changed meanwhile, or a repair couldn't be saved. |
+| 3 | It's wrong, and a repair is offered. With `--save`, it has been saved. |
 
 ## An example
 This makes a product, and flips one bit of it.
@@ -28,7 +28,7 @@ This makes a product, and flips one bit of it.
     a, b = 3**100000, 7**100000
     for name, n in ("a", a), ("b", b), ("c", (a * b) ^ (1 << 200000)):
         open(name, "wb").write(n.to_bytes((n.bit_length() + 7) // 8, "little"))'
-    limbcheck product a b c
+    limbcheck product --save fixed a b c
 
 It prints:
 
@@ -38,9 +38,10 @@ It prints:
       found     0x6f3f3f986d52abae
       proposed  0x6f3f3f986d52abaf (1 bit differs)
       as bytes  af ab 52 6d 98 3f 3f 6f
+      saved as  fixed
     The repair was found with 3 random primes, and then passed 3 fresh ones.
     This is a probabilistic check, not a proof. The chance that a wrong repair
-    of this size would pass is less than 1 in 10^36. No file was changed.
+    of this size would pass is less than 1 in 10^36.
     Caution: this assumes that the operands are sound. If one of them is damaged,
     the repair may spoil a correct product, so make it only in a copy.
 
@@ -48,18 +49,27 @@ Every repair ends with that caution, since the files can't settle which of them 
 of A was damaged after a sum was calculated, the repair changes the correct SUM to match it, so compare
 the operands with a backup if you have one.
 
-To apply the repair, write those bytes into a copy, and check the copy.
+`fixed` is now a copy of `c` with those bytes written into it, and you can check it in turn.
 
-    cp c repaired
-    python3 -c '
-    with open("repaired", "r+b") as file:
-        file.seek(25000)
-        file.write(bytes.fromhex("af ab 52 6d 98 3f 3f 6f"))'
-    limbcheck product a b repaired
+    limbcheck product a b fixed
 
 The caution names the number that the repair changes: the sum, product, quotient or remainder. If you
 gave its file twice, the repaired copy takes that number's place alone. So when `division a b e e`
-offers a repair of the remainder, check it with `division a b e repaired`.
+offers a repair of the remainder, check it with `division a b e fixed`.
+
+## Saving a repair
+Nothing is written unless you give `--save FILE` and a repair is offered. FILE then gets the damaged
+file's bytes, in the same format, with just the changes that the report gives, including any widening.
+A raw file that ends before the top of the word is lengthened to there, with zeros in any gap.
+
+- If FILE exists, it's replaced. If it's a symbolic link, the file that it leads to is.
+- FILE has the whole repaired number, or it's as it was. The copy is made in a hidden file beside it,
+  and then renamed, so the disk needs room for it as well as any old FILE. A run that's interrupted or
+  killed may leave the hidden file behind, and the next save of FILE removes it.
+- If the repair can't be saved, there's no report. The exit code is 2, and the message names FILE and
+  the reason. Leave out `--save` to see the report.
+- A repair is never saved over one of the files that are being checked, by any name or link. Nor is one
+  saved in gmp if the repaired number takes 2 GiB or more, which that format can't hold.
 
 ## Formats
 `--format` takes one format for all the files, or one for each in order, as in `--format gmp,gmp,hex`.
@@ -97,7 +107,7 @@ Its report has these lines:
       proposed  0x6f3f3f986d52abaf (1 bit differs)
       as digits 6f3f3f986d52abaf
 
-Write those digits into a copy, as text, and check the copy.
+`--save` makes that repair too. To make it by hand, write those digits into a copy, as text.
 
     cp c repaired
     printf 6f3f3f986d52abaf | dd of=repaired bs=1 seek=59794 conv=notrunc
@@ -110,7 +120,7 @@ before the `word` line. Do that first, since the word's offsets are those of the
       first     insert 1 zero digit at byte 2
 
 The repair is offered even if the widened file would outgrow gmp or the size limit, and limbcheck
-then can't check that copy.
+then can't check that copy. `--save` refuses one that outgrows gmp.
 
 ## How it works
 The terms that the equation only adds or subtracts are combined as they stream past, and reduced
@@ -162,7 +172,13 @@ Also proved:
   a command's files can always be added up without a panic.
 - A file is refused if, when it's opened, it has bytes past the size that the system reports.
 - The exit code that's chosen for a verdict is the one in the table above.
-- The program uses files only to read them. Its limits also refuse any write as it runs.
+- The program writes only by one atomic save, and only of a repair that's offered. Its limits also
+  refuse a write to anything but `--save`'s FILE as it runs.
+- A save begins only once FILE has been found to be none of the checked files. It's completed only once
+  they've all been checked for changes again, after the copy, and the report is printed only after that.
+- The bytes that are saved are all of the damaged file's, in order, with the repair's zeros inserted, any
+  count set and the proposed word written at its offsets. That file fits its format, and its other words
+  are as they were. That the printed report gives those same changes is only tested.
 
 Where the proofs stop:
 - They're about runs that reach a verdict. That a run ends, and doesn't panic or refuse a good file,
@@ -170,7 +186,8 @@ Where the proofs stop:
 - They take each file to keep the size that it had when it was opened, and its contents. A change
   that leaves the file's size and timestamps alone isn't noticed, as when another program writes
   through a memory mapping. That can give a wrong verdict, or a wrong repair.
-- They trust Stet's standard library, including that work on several cores gives a plain loop's result.
+- They trust Stet's standard library, including that work on several cores gives a plain loop's result,
+  and that a save writes all of its bytes or none.
 - They say nothing about chance, so they don't show that unlucky primes are rare.
 
 Checked as it runs:
@@ -186,7 +203,11 @@ Only tested:
 - That the report's other words say what was decided, and that only a repair has the caution.
 - That the program exits with the chosen code.
 - The reason that's given when no repair is offered.
-- That each file is streamed once.
+- That each file is streamed once, apart from the copy that `--save` makes.
+- That FILE is whole or as it was after a kill, a power cut or a failing disk at any point in a run, and
+  when two runs save to it at once.
+- That a checked file is left alone if FILE becomes a link to it during the run.
+- That a repair is saved whenever it can be, and the reason that's given when it can't.
 - That a file of 2^48 bytes is accepted, and that a larger one is named as too large, before any is
   streamed. test/limit.py tries both in every place of every command, and stops the runs that start.
   It also runs each command on the largest gmp files.
@@ -194,10 +215,11 @@ Only tested:
   of its search and its report are each tested alone.
 - That memory doesn't grow with the files. test/memory.py has each command find a repair in raw files
   of 128 to 256 MiB, and of 2 to 4 GiB, and in gmp and hex files of two sizes, up to 1 GiB and 256 MiB.
-  On four cores, its peak may rise by 2 MiB at most, to 8 MiB at most.
+  On four cores, its peak may rise by 2 MiB at most, to 8 MiB at most. Saving a repair of up to
+  128 MiB has to stay within 8 MiB too.
 
 Tests also compare the tuned code with plain versions, and the built program with Python's arithmetic.
-`slow/huge.sh tmp/limbcheck` checks and repairs a 10 GiB product.
+`slow/huge.sh tmp/limbcheck` checks a 10 GiB product and saves its repair, which needs that much disk.
 
 All of this assumes that the operands are sound, and so is the machine that runs the check. If you
 suspect its memory, run the check twice, or somewhere else.
