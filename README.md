@@ -142,9 +142,11 @@ read ahead. From a fast disk they took 2 to 7 times as long as raw files, and a 
 far slower.
 
 ## What's proved, and what's tested
-Proved from the files' bytes to the verdict, in every format, by the claims on `decide` in src/main.stet:
-- There's no verdict if a file doesn't fit its format, wherever a stray byte is. A wrong count, or
-  a lack of digits, is covered by the claims on `Input.open`.
+Of a run's six primes, three *search primes* find a repair, and three *fresh primes* test it.
+A calculation's *error* is the difference between the two sides of its equation.
+
+Proved of the verdict, starting from the files' bytes, in every format (see `decide` in src/main.stet):
+- There's no verdict if a file doesn't fit its format.
 - A correct calculation passes, whatever the primes.
 - A wrong one passes only if all six primes divide its error, and never with a remainder that isn't
   below its divisor.
@@ -155,39 +157,39 @@ Proved from the files' bytes to the verdict, in every format, by the claims on `
   the end of the file. The exception is unlucky primes: all six divide the error, two search primes
   divide the divisor, or all three search primes agree with a change that doesn't balance the equation.
 
-Those proofs cover the tuned code as it runs: the hex decoder, the subtraction and its borrows, the
-reducer and its wrapping totals, the joining of spans, the comparison, the sieve's error bound and the
-search's range.
+Those proofs are of the fast code that really runs, from decoding hex to searching for the word.
 
 Also proved:
-- The search is given only the three search primes and the residues for them. A repair is just what
-  it found, and at most one is tried on the fresh primes. All six are different, and drawn in that run.
+- The search never sees the fresh primes. A repair is just what it found, and at most one is tried on
+  them. All six primes are different, and drawn in that run.
 - Every report of a repair ends with the caution, which names the number that the repair changes.
 - In a gmp or hex file, the zeros that a repair asks for widen the number just to the top of the word,
   and keep its value. Writing a word at the repair's offsets then changes just that word, and the file
-  still fits its format, unless a gmp count reaches 2^31. That's proved of the amounts that are worked
-  out. Printing them, and the word's bytes or digits, is only tested.
-- No verdict is printed until each file has been checked for changes, after the last read.
+  still fits its format, unless a gmp count reaches 2^31.
+- No verdict is printed until each file has been checked for changes, after the verdict was worked out.
 - A file of over 2^48 bytes is refused, so these proofs cover every size that's accepted. The sizes of
   a command's files can always be added up without a panic.
 - A file is refused if, when it's opened, it has bytes past the size that the system reports.
 - The exit code that's chosen for a verdict is the one in the table above.
-- The program writes only by one atomic save, and only of a repair that's offered. Its limits also
-  refuse a write to anything but `--save`'s FILE as it runs.
-- A save begins only once FILE has been found to be none of the checked files. It's completed only once
-  they've all been checked for changes again, after the copy, and the report is printed only after that.
-- The bytes that are saved are all of the damaged file's, in order, with the repair's zeros inserted, any
-  count set and the proposed word written at its offsets. That file fits its format, and its other words
-  are as they were. That the printed report gives those same changes is only tested.
+
+Proved of `--save`:
+- The program writes at most one file, FILE, and only for a repair that's offered. It saves that before
+  it prints the report.
+- A save begins only once FILE has been found to be none of the checked files. That doesn't protect the
+  hidden file that an interrupted save left: it's removed even if it's being checked.
+- The copy has all of the damaged file's bytes, in order, with the repair's zeros inserted, any count set
+  and the proposed word written at its offsets. It fits its format, and its other words are as they were.
+  That FILE holds that copy and nothing more is only tested.
 
 Where the proofs stop:
 - They're about runs that reach a verdict. That a run ends, and doesn't panic or refuse a good file,
   is only tested.
 - They take each file to keep the size that it had when it was opened, and its contents. A change
   that leaves the file's size and timestamps alone isn't noticed, as when another program writes
-  through a memory mapping. That can give a wrong verdict, or a wrong repair.
+  through a memory mapping. That can give a wrong verdict, a wrong repair or a wrong saved file.
 - They trust Stet's standard library, including that work on several cores gives a plain loop's result,
-  and that a save writes all of its bytes or none.
+  and that a save writes all of its bytes or none. On a disk with no journal, such as FAT or exFAT,
+  a power cut during a save can lose both the old FILE and the new one.
 - They say nothing about chance, so they don't show that unlucky primes are rare.
 
 Checked as it runs:
@@ -200,12 +202,15 @@ Only tested:
   changed or replaced is noticed.
 - The reason that's given for a file that doesn't fit its format, and the offset of a stray byte.
 - That a report has the same words and odds in every format, apart from where and how to write the word.
-- That the report's other words say what was decided, and that only a repair has the caution.
+- That a report prints what was worked out: the verdict, the words, the offsets and the zeros. So it's
+  only tested that following it by hand gives the saved file.
+- That only a repair has the caution.
 - That the program exits with the chosen code.
 - The reason that's given when no repair is offered.
 - That each file is streamed once, apart from the copy that `--save` makes.
 - That FILE is whole or as it was after a kill, a power cut or a failing disk at any point in a run, and
   when two runs save to it at once.
+- That nothing is saved if a checked file changes while the copy is made.
 - That a checked file is left alone if FILE becomes a link to it during the run.
 - That a repair is saved whenever it can be, and the reason that's given when it can't.
 - That a file of 2^48 bytes is accepted, and that a larger one is named as too large, before any is
