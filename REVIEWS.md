@@ -57,3 +57,52 @@ unusual command to meet this: one that checks that file, saves to `fixed` again,
   no repair, the output is as without the option. NOTES.md gives this as an exception.
 - **On FAT or exFAT, a power cut during the rename can lose both the old FILE and the new one,** as `stet
   doc io.save` says. That's an exception to rule 13. It wasn't tried.
+
+## 2027-01-09, second review, at 1025087
+One more small bug was found. The code hasn't changed since the first review, and both of its bugs were
+seen again. No verdict, repair or saved number was wrong, outside the first gap below.
+
+### What was tried
+- About 41,000 generated runs with `--save`, against Python's arithmetic, on patterned numbers: all ones,
+  powers of two, long borrows, remainders just below the divisor, and quotients that are one too small.
+  They ran on one, three and four cores, often with the files out of the page cache. About 400 ran under
+  valgrind, which hides AVX-512.
+- About 6,900 flipped bits: each bit of small gmp and hex results, including any count, prefix and line
+  ending. With README.md's advice on stray bytes, every hex file ended as the true number.
+- About 3,000 runs of the built program with a system call made to fail, by strace. FILE was always whole
+  or as it was. Also reads and a sync that stalled for 35 to 70 s.
+- Eight signals during a 1 GiB save, stopping and resuming one, and interrupting one of two at once.
+- Files and folders with few permissions, low limits on memory and open files, closed standard streams,
+  a deleted working folder, names of 255 bytes, and repeated or misplaced options.
+
+### Bug
+**An interrupted save's hidden file isn't removed by the next save, if another save was under way.**
+A user meets this by starting the command twice, and pressing Ctrl-C on the second. Here the first is
+paused only to make the timing sure.
+
+    head -c 1G /dev/zero > a; : > b; cp a c; printf X | dd of=c conv=notrunc
+    limbcheck sum --save fixed a b c & first=$!
+    until ls .fixed.*~ 2> /dev/null; do :; done; kill -STOP $first
+    limbcheck sum --save fixed a b c & second=$!
+    until ls .fixed.*-2.*~ 2> /dev/null; do :; done; sleep 0.1; kill $second; kill -CONT $first; wait
+    limbcheck sum --save fixed a b c; ls -lA
+
+- Right: no hidden file is left. README.md says that an interrupted run "may leave the hidden file
+  behind, and the next save of FILE removes it".
+- Seen: the last save exits with 3, and `fixed` is right. But `.fixed.bcd5c37fb60a29b9-2.saving~` is still
+  there, with hundreds of megabytes in it, and it outlasts further saves too. It can be as large as the
+  number, and nothing tells the user of it. After a lone save is interrupted, the next does clean up.
+
+### Known gaps, for the owner to decide
+- **An ordinary write can go unnoticed too, if it began just before the run.** README.md's one example
+  of an unseen change is a memory mapping, but one long `write` call sets a file's times only as it
+  starts. A 1 GiB result was overwritten in place by one such call, which began 5 ms before the run and
+  changed a byte near the end. The run exited with 3, and FILE was wrong at that byte, in seven
+  tries of seven. Likewise, a correct sum that was being written over a blank file of its size was
+  called WRONG, and passed a moment later.
+- **"Run the check twice" may not read the disk twice.** That's README.md's advice for suspect memory.
+  With 4 GiB of files, the first run read 4 GiB from the disk, and the second read nothing. So a bit that
+  had flipped in the page cache would give the same wrong answer both times. The flip itself wasn't tried.
+- **"Can't be saved" doesn't always mean that the old FILE is still there.** When the folder's sync was
+  made to fail, after the rename, the run exited with 2 and said so, but FILE had the whole repaired
+  number. Rule 13 allows that.
