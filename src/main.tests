@@ -806,3 +806,50 @@ test "a checked file isn't altered, whenever the name to save becomes a link to 
     }
   })
 }
+
+const hidden_name = ".fixed.bcd5c37fb60a29b9.saving~"
+
+fn unfinished_save(name: Str) -> CommandResult {
+  trouble(
+    "\"fixed\" can't be saved: a checked file, \"{name}\", is an unfinished save, so rename it first"
+  )
+}
+
+test "a result with an unfinished save's name is checked and kept, but not saved" with scenarios {
+  with_tool(() => {
+    write_file("a", "        !!!!!!!!")
+    write_file("b", [2])
+    write_file(hidden_name, "@@@@@@@@BBBBBBCB")
+    outcome = run_command("product --save fixed a b {hidden_name}")
+    expect read_file_bytes(hidden_name) == "@@@@@@@@BBBBBBCB".bytes
+    expect outcome == unfinished_save(hidden_name) and read_file_bytes("fixed") is none
+    expect run_command("product a b {hidden_name}") == repairable("product", "product", 46, [
+      "file      {hidden_name}",
+      "word      1 (bytes 8 to 15)",
+      "found     0x4243424242424242",
+      "proposed  0x4242424242424242 (1 bit differs)",
+      "as bytes  42 42 42 42 42 42 42 42",
+    ])
+  })
+}
+
+test "an operand with an unfinished save's name is checked and kept too" with scenarios {
+  with_tool(() => {
+    write_file(hidden_name, "1111111122222222")
+    write_file("b", " ".repeat(16))
+    write_file("c", "SQQQQQQQRRRRRRRR")
+    outcome = run_command("sum --save fixed {hidden_name} b c")
+    expect read_file_bytes(hidden_name) == "1111111122222222".bytes
+    expect outcome == unfinished_save(hidden_name) and read_file_bytes("fixed") is none
+    expect run_command("sum {hidden_name} b c") == repairable("sum", "sum", 45, [
+      "file      c",
+      "word      0 (bytes 0 to 7)",
+      "found     0x5151515151515153",
+      "proposed  0x5151515151515151 (1 bit differs)",
+      "as bytes  51 51 51 51 51 51 51 51",
+    ])
+
+    write_file("c", "QQQQQQQQRRRRRRRR")
+    expect run_command("sum --save fixed {hidden_name} b c") == passed("sum", 91)
+  })
+}
