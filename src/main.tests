@@ -853,3 +853,58 @@ test "an operand with an unfinished save's name is checked and kept too" with sc
     expect run_command("sum --save fixed {hidden_name} b c") == passed("sum", 91)
   })
 }
+
+// Every name that a save of `fixed` uses, as found by killing saves at each of their steps.
+fn names_that_saves_use() -> List<Text> {
+  expect check("sum", [[200], [100], [44]]).exit_code == exit_repairable
+  var names = Set<Text>(), operation = 1
+  loop {
+    (_, killed) = sim.pause_at_file_operation(
+      operation,
+      1m,
+      () => run_command("sum --save fixed a b c"),
+      caller => sim.kill(caller),
+    )
+
+    for name in io.list_names(".") {
+      if name is not "a" | "b" | "c" {
+        names.add(name)
+        io.remove("./{name}")
+      }
+    }
+
+    if killed is none { return names.keys() }
+    operation += 1
+  }
+}
+
+test "a save leaves every checked file as it was, whatever its name and however it's reached"
+    with scenarios {
+  set_time_limit(120s)
+  numbers: List<List<u8>> = [[100], [7], [15], [2]]
+  with_tool(() => {
+    names = names_that_saves_use()
+    expect names.size > 1
+    io.make_folders("folder")
+    file_details.make_symlink("link", "link_to_link")
+    for name in names {
+      file_details.make_symlink(system.any_path(name), "link")
+      for place, number in numbers {
+        for route in [name, "folder/../{name}", "link", "link_to_link", "hard_link"] {
+          expect check("division", numbers).exit_code == exit_repairable
+          write_file(name, number)
+          file_details.make_hard_link("./{name}", "hard_link")
+          var checked: List<Text> = ["a", "b", "c", "d"]
+          checked[place] = route
+          _ = run_command("division --save fixed {checked.join(" ")}")
+          for i, path in checked { expect io.read(system.any_path(path)) == numbers[i] }
+
+          io.remove("hard_link")
+          io.remove("./{name}")
+        }
+      }
+
+      io.remove("link")
+    }
+  })
+}
