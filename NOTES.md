@@ -1,18 +1,14 @@
 # Notes
 
 ## Open questions about the spec
-- **May `--save` replace one of the files that are being checked?** The ticket says to replace a FILE
-  that exists, but rule 5 outranks that. So that save is refused, by any name or link, with exit code 2.
-- **Should a gmp repair be saved if it takes the count to 2^31 or more?** It isn't, and the exit code
-  is 2. Such a count means a negative number, or doesn't fit in four bytes, so FILE wouldn't hold the
-  repaired number.
+None.
 
 ## Rules that must always hold
 1. A correct calculation is never reported as wrong.
 2. A repair is offered only if it also passes fresh primes that weren't used to find it.
 3. If just one word of my result is damaged, I'm told which, and what it should be.
 4. A wrong calculation passes only by a tiny chance, and a pass is always called probabilistic.
-5. The files that are checked are never altered.
+5. No file that's being checked is ever altered or removed, whatever its name.
 6. The numbers are streamed once, in memory that doesn't grow with their size. Saving a repair may read
    the damaged file a second time.
 7. Every repair that I'm offered comes with the caution, which names the number that it changes.
@@ -55,6 +51,10 @@
 - `--save`'s FILE isn't looked at unless there's a repair to save, so a bad one is only reported then.
   The exception is a FILE that's a folder: the program's limits then refuse to read a checked file
   through a link that leads out of that folder.
+- A checked file counts as an unfinished save by its own name, once symbolic links are followed,
+  whichever FILE or folder that name is for. That's only asked when there's a repair to save.
+- A checked file's other hard links can't be seen. If one is FILE's leftover hidden file, a save removes
+  that name alone, and then fails, since the checked file counts as changed. The next save works.
 - If any of the checked files changes while a repair is being copied, nothing is saved.
 - If the verdict can't be written, the exit code is 101, or 141 for a closed pipe. A repair is saved
   before its report is printed, so it stays saved.

@@ -70,6 +70,8 @@ A raw file that ends before the top of the word is lengthened to there, with zer
   the reason. Leave out `--save` to see the report.
 - A repair is never saved over one of the files that are being checked, by any name or link. Nor is one
   saved in gmp if the repaired number takes 2 GiB or more, which that format can't hold.
+- An unfinished save's hidden file can be checked like any other. But while one is being checked, no
+  repair is saved, since saving could remove it. Rename it first.
 
 ## Formats
 `--format` takes one format for all the files, or one for each in order, as in `--format gmp,gmp,hex`.
@@ -175,8 +177,7 @@ Also proved:
 Proved of `--save`:
 - The program writes at most one file, FILE, and only for a repair that's offered. It saves that before
   it prints the report.
-- A save begins only once FILE has been found to be none of the checked files. That doesn't protect the
-  hidden file that an interrupted save left: it's removed even if it's being checked.
+- A save begins only once FILE has been found to be none of the checked files.
 - The copy has all of the damaged file's bytes, in order, with the repair's zeros inserted, any count set
   and the proposed word written at its offsets. It fits its format, and its other words are as they were.
   That FILE holds that copy and nothing more is only tested.
@@ -211,7 +212,8 @@ Only tested:
 - That FILE is whole or as it was after a kill, a power cut or a failing disk at any point in a run, and
   when two runs save to it at once.
 - That nothing is saved if a checked file changes while the copy is made.
-- That a checked file is left alone if FILE becomes a link to it during the run.
+- That a checked file is left alone if it has an unfinished save's name, or if FILE becomes a link to it
+  during the run.
 - That a repair is saved whenever it can be, and the reason that's given when it can't.
 - That a file of 2^48 bytes is accepted, and that a larger one is named as too large, before any is
   streamed. test/limit.py tries both in every place of every command, and stops the runs that start.

@@ -2,6 +2,8 @@
 part proofs/saving
 
 import file_changes { Writer }
+import file_details
+import file_trees
 import io
 import ./input { Input, chunk_bytes, is_checked }
 import ./layout { Format, Layout, Patch }
@@ -9,12 +11,13 @@ import ./numbers { is_run_of }
 import ./verdict { Repair }
 
 pub type Unsaved { name: Text, obstacle: Obstacle }
-type Obstacle = is_an_input | outgrows_gmp | failed(io.Error)
+type Obstacle = is_an_input | unfinished_save(input_name: Text) | outgrows_gmp | failed(io.Error)
 
 Unsaved is Shown {
   fn text(self) -> LogLine {
     match @obstacle {
       :is_an_input => "{@name} can't be saved: it's one of the files that are being checked"
+      :unfinished_save(input_name) => "{@name} can't be saved: a checked file, {input_name}, is an unfinished save, so rename it first"
       :outgrows_gmp => "{@name} can't be saved: the repaired number is too large for gmp"
       :failed(error) if error.path == @name => "{@name} can't be saved: {error.reason}"
       :failed(error) => "{@name} can't be saved: {error}"
@@ -47,6 +50,7 @@ pub fn save(path: Path, inputs: [Input], damaged: Input, repair: Repair) {
 
   {
     refuse_inputs(path, inputs)
+    for input in inputs { refuse_unfinished_save(input) }
     changes = Changes.of(damaged.layout, repair)
     file_changes.save_by_writer(
       path,
@@ -72,6 +76,15 @@ fn refuse_inputs(path: Path, inputs: [Input]) {
   for input in inputs {
     if io.is_same_file(path, input.path) { fail Obstacle.is_an_input }
   }
+}
+
+// A save begins by removing the hidden file that an interrupted one left, which it knows by name.
+fn refuse_unfinished_save(input: Input) {
+  // A file with no name, such as one that's only in memory, has no real path.
+  if file_details.metadata(input.path, follow: true)?.links == 0 { return }
+  real_path = io.real_path(input.path)
+  name = real_path.cut_last('/').1 else real_path
+  if file_trees.is_unfinished(name) { fail Obstacle.unfinished_save(name) }
 }
 
 // What a report says to do to a file. `count` is empty unless the file has one.

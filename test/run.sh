@@ -52,6 +52,18 @@ done
 expect_exit 2 "$PROGRAM" sum --save pipe a b c
 expect_text err "it's a pipe"
 
+# An unfinished save is kept, by whatever way it's reached. A file with no name can't be one.
+hidden=.fixed.bcd5c37fb60a29b9.saving~
+cp c $hidden
+ln -s $hidden link
+for name in $hidden link /dev/stdin; do
+  expect_exit 2 "$PROGRAM" sum --save fixed a b $name < $hidden
+  expect_text err "\"fixed\" can't be saved: a checked file, \"$hidden\", is an unfinished save"
+  cmp c $hidden
+done
+{ rm $hidden; expect_exit 3 "$PROGRAM" sum --save fixed a b /dev/stdin; } < $hidden
+rm fixed
+
 # This repair is offered, but a gmp file with its count would be negative.
 printf '\1' | dd of=large bs=1 seek=2147483647 status=none
 printf '\0\0\0\0' > empty
