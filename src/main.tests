@@ -908,3 +908,42 @@ test "a save leaves every checked file as it was, whatever its name and however 
     }
   })
 }
+
+// Changes a file's bytes and not its times, as a write through a memory mapping may.
+fn write_unseen(name: Str, bytes: [u8]) {
+  scenarios.main_host().edit_disk(disk => { disk.files[name] = bytes })
+}
+
+test "a byte that changes unseen during the copy is never saved" with scenarios {
+  set_time_limit(120s)
+  with_tool(() => {
+    write_file("a", words([0, 0, 0]))
+    write_file("b", [])
+    var errors = Set<Text>(), operation = 1
+    loop {
+      write_file("fixed", "older")
+      write_unseen("c", words([1, 0, 0]))
+      (outcome, change) = sim.pause_at_file_operation(
+        operation,
+        1m,
+        () => run_command("sum --save fixed a b c"),
+        _ => write_unseen("c", words([1, 0, 9])),
+      )
+
+      expected: List<u8> = if outcome.exit_code == exit_repairable {
+        words([0, 0, 0])
+      } else {
+        "older".bytes
+      }
+
+      expect read_file_bytes("fixed") == expected
+      if change is none { break }
+      errors.add(outcome.stderr)
+      operation += 1
+    }
+
+    expect errors.has(
+      trouble(`"fixed" can't be saved: "c": it has changed since it was read`).stderr
+    )
+  })
+}
