@@ -566,13 +566,8 @@ fn saved(name: Str, offered: CommandResult) -> CommandResult {
   CommandResult { ..offered, stdout }
 }
 
-test "every format gets the raw files' verdict, and a repair is right, by hand or by --save" (
-  kind: Kind,
-  operands: [List<u8>; 2],
-  styles: [Style; 4],
-  part: Part,
-  damage: List<(Choice, u64)>,
-) with scenarios {
+// A command's numbers, in order. They're correct, unless the divisor is zero.
+fn calculate(kind: Kind, operands: [List<u8>; 2]) -> List<List<u8>> {
   (x, y) = (value_of(operands[0]), value_of(operands[1]))
   results: List<Nat> = match kind {
     :sum => [x.add(y)]
@@ -584,7 +579,17 @@ test "every format gets the raw files' verdict, and a repair is right, by hand o
     }
   }
 
-  var numbers = operands.map(operand => copy operand) + results.map(bytes_of)
+  operands.map(operand => copy operand) + results.map(bytes_of)
+}
+
+test "every format gets the raw files' verdict, and a repair is right, by hand or by --save" (
+  kind: Kind,
+  operands: [List<u8>; 2],
+  styles: [Style; 4],
+  part: Part,
+  damage: List<(Choice, u64)>,
+) with scenarios {
+  var numbers = calculate(kind, operands)
   place = min(file_index(part), numbers.size - 1)
   for (position, word) in damage.first_items(2) {
     numbers[place] = bytes_of(value_of(with_word(numbers[place], position, word)))
@@ -945,5 +950,74 @@ test "a byte that changes unseen during the copy is never saved" with scenarios 
     expect errors.has(
       trouble(`"fixed" can't be saved: "c": it has changed since it was read`).stderr
     )
+  })
+}
+
+test "whichever byte changes unseen, and whenever, what's saved is the true number in its format" (
+  kind: Kind,
+  operands: [List<u8>; 2],
+  part: Part,
+  style: Style,
+  damage: (Choice, u64),
+  change: (u8, u8),
+) with scenarios {
+  set_time_limit(120s)
+  numbers = calculate(kind, operands)
+  place = min(file_index(part), numbers.size - 1)
+  name = ["a", "b", "c", "d"][place]
+  damaged = style.save(with_word(numbers[place], damage.0, damage.1))
+  var changed = copy damaged
+  changed[Int(change.0) % changed.size] = change.1
+  formats = List.filled_by(numbers.size, i => if i == place { style.format.name } else { "raw" })
+  arguments = "{kind.name} --format {formats.join(",")} --save fixed"
+  with_tool(() => {
+    var operation = 1
+    loop {
+      write_file("fixed", "older")
+      for i, number in numbers { write_unseen(["a", "b", "c", "d"][i], number) }
+      write_unseen(name, damaged)
+      (outcome, was_changed) = sim.pause_at_file_operation(
+        operation,
+        1m,
+        () => run_command("{arguments} a b c{if numbers.size == 4 { " d" } else { "" }}"),
+        _ => write_unseen(name, changed),
+      )
+
+      fixed = read_file_bytes("fixed") else panic("it's never removed")
+      if outcome.exit_code == exit_repairable {
+        expect plain_read(style.format, fixed) is some(number)
+          and bytes_of(value_of(number)) == numbers[place]
+      } else {
+        expect fixed == "older".bytes
+      }
+
+      if was_changed is none { break }
+      operation += 1
+    }
+  })
+}
+
+test "a change is never saved unseen, even if the damaged file is also an operand" with scenarios {
+  with_tool(() => {
+    write_file("b", [5])
+    var operation = 1, numbers_saved = List<List<u8>>()
+    loop {
+      io.remove("fixed")
+      write_unseen("a", words([1, 2]))
+      (_, change) = sim.pause_at_file_operation(
+        operation,
+        1m,
+        () => run_command("sum --save fixed a b a"),
+        _ => write_unseen("a", words([1, 9])),
+      )
+
+      numbers_saved.push(read_file_bytes("fixed") else [])
+      if change is none { break }
+      operation += 1
+    }
+
+    // Nothing is saved if the change comes after the file is streamed, and before it's copied.
+    numbers_saved.dedup()
+    expect numbers_saved == [words([6, 9]), [], words([6, 2])]
   })
 }
