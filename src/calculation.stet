@@ -47,7 +47,13 @@ pub type Calculation =
   | division(Division)
 
 // A sum's three numbers are reduced together, which gives the residues of sum - a - b.
-pub data Sum { a_size: Size, b_size: Size, sum_size: Size, excess: Residues }
+pub data Sum {
+  a_size: Size,
+  b_size: Size,
+  sum_size: Size,
+  excess: Residues,
+  sum: Residues? = none,  // if they were asked for
+}
 
 // It's correct if dividend - remainder = quotient * divisor, and the remainder is below the
 // divisor. The dividend and the remainder are reduced together.
@@ -59,6 +65,7 @@ pub data Division {
   quotient: Number,
   remainder_to_divisor: Comparison,
   divisor_words: Position,  // not counting zeros at the top
+  remainder: Residues? = none,  // if they were asked for
 }
 
 // These say that what was kept is right for files with these contents.
@@ -178,7 +185,24 @@ pub fn Calculation.multiplier(self, part: Part, i: PrimeIndex) -> Residue {
   if self is :division(d) and part is :answer { d.divisor.residues[i] } else { 1 }
 }
 
-// The equation as it would be with one part corrected. A division's comparison isn't updated.
+// The residues of one part once it's corrected, if that part was reduced by itself.
+pub fn Calculation.residues_with(
+  self,
+  part: Part,
+  correction: Correction,
+  primes: Primes,
+) -> Residues? {
+  residues: Residues? = match self {
+    :sum(s) => s.sum
+    :product(_, _, product) => product.residues
+    :division(d) => if part is :answer { d.quotient.residues } else { d.remainder }
+  }
+
+  raised(try residues, correction, primes)
+}
+
+// The equation as it would be with one part corrected. What isn't in the equation isn't updated:
+// a division's comparison, and a sum's or a remainder's own residues.
 pub fn Calculation.corrected(
   self,
   part: Part,

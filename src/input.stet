@@ -289,15 +289,39 @@ fn Input.reduce_span(self, span: Span, reducer: Reducer) -> Residues {
   reducer.total(tally)
 }
 
-// The three files are read in step, so that they can share one reduction.
-pub fn reduce_sum(a: Input, b: Input, sum: Input, reducer: Reducer) -> Sum {
+// The three files are read in step, so that they can share one reduction. With `keeps_sum`, the
+// same bytes of the sum are also reduced by themselves, which takes longer.
+pub fn reduce_sum(
+  a: Input,
+  b: Input,
+  sum: Input,
+  reducer: Reducer,
+  keeps_sum: Bool = false,
+) -> Sum {
   claim if succeeds { a.is_sound() and b.is_sound() and sum.is_sound() }
   claim every files: Contents {
     if succeeds and hold_sum(a, b, sum, files) { result.stands_for(files, reducer.primes) }
   }
 
-  excess = reduce_sum_spans(a, b, sum, reducer).residues
-  Sum { a_size: a.size, b_size: b.size, sum_size: sum.size, excess }
+  whole = reduce_sum_spans(a, b, sum, reducer, keeps_sum)
+  Sum {
+    a_size: a.size,
+    b_size: b.size,
+    sum_size: sum.size,
+    excess: whole.excess,
+    sum: if keeps_sum { whole.sum } else { none },
+  }
+}
+
+// The residues of what a span contributes to sum - a - b, and to the sum if that's kept.
+data SumPart { span: Span = no_span, excess: Residues = zero, sum: Residues = zero }
+
+fn SumPart.join(self, higher: SumPart, primes: Primes) -> SumPart {
+  SumPart {
+    span: @span.join(higher.span),
+    excess: primes.add(@excess, higher.excess),
+    sum: primes.add(@sum, higher.sum),
+  }
 }
 
 spec fn hold_sum(a: Input, b: Input, sum: Input, files: Contents) -> Bool {
@@ -312,35 +336,44 @@ spec fn excess_in(files: Contents, from: Int, to: Int) -> Int {
   share(files.answer, from, to) - share(files.a, from, to) - share(files.b, from, to)
 }
 
-fn reduce_sum_spans(a: Input, b: Input, sum: Input, reducer: Reducer) -> Reduced {
+fn reduce_sum_spans(a: Input, b: Input, sum: Input, reducer: Reducer, keeps_sum: Bool) -> SumPart {
   claim if succeeds { result.span.end >= max(max(a.size, b.size), sum.size) }
   claim if succeeds { are_sound_in(a, b, sum, 0, result.span.end) }
   claim every files: Contents {
     if succeeds and hold_sum(a, b, sum, files) {
-      reducer.primes.reduces(excess_in(files, 0, result.span.end), result.residues)
+      reducer.primes.reduces(excess_in(files, 0, result.span.end), result.excess)
     }
   }
 
   fold_spans(
     max(max(a.size, b.size), sum.size),
-    Reduced {},
-    span => Reduced { span, residues: reduce_sum_span(a, b, sum, span, reducer) },
+    SumPart {},
+    span => reduce_sum_span(a, b, sum, span, reducer, keeps_sum),
     (total, part) => total.join(part, reducer.primes),
   )
 }
 
-fn reduce_sum_span(a: Input, b: Input, sum: Input, span: Span, reducer: Reducer) -> Residues {
+fn reduce_sum_span(
+  a: Input,
+  b: Input,
+  sum: Input,
+  span: Span,
+  reducer: Reducer,
+  keeps_sum: Bool,
+) -> SumPart {
+  claim if succeeds { result.span == span }
   claim if succeeds { are_sound_in(a, b, sum, span.start, span.end) }
   claim every files: Contents {
     if succeeds and hold_sum(a, b, sum, files) {
-      reducer.primes.reduces(excess_in(files, span.start, span.end), result)
+      reducer.primes.reduces(excess_in(files, span.start, span.end), result.excess)
     }
   }
 
   var excess = span.buffer(), operand = span.buffer(), tally = reducer.tally(span.start)
-  var a_borrow: Borrow = 0, b_borrow: Borrow = 0
+  var a_borrow: Borrow = 0, b_borrow: Borrow = 0, sum_tally = reducer.tally(span.start)
   for offset in span.start..span.end by chunk_bytes {
     invariant reducer.accounts_for(tally), tally.added.end == min(offset, span.end)
+    invariant reducer.accounts_for(sum_tally)
     invariant are_sound_in(a, b, sum, span.start, tally.added.end)
     invariant every files: Contents {
       if hold_sum(a, b, sum, files) {
@@ -351,12 +384,17 @@ fn reduce_sum_span(a: Input, b: Input, sum: Input, span: Span, reducer: Reducer)
 
     edit chunk = excess[..span.chunk_size(offset)]
     sum.read(offset, edit chunk)
+    if keeps_sum { reducer.add(edit sum_tally, chunk) }
     a_borrow = a.subtract_from(edit chunk, offset, a_borrow, edit operand[..chunk.size])
     b_borrow = b.subtract_from(edit chunk, offset, b_borrow, edit operand[..chunk.size])
     reducer.add(edit tally, chunk)
   }
 
-  span.repay(tally, Int(a_borrow + b_borrow), reducer)
+  SumPart {
+    span,
+    excess: span.repay(tally, Int(a_borrow + b_borrow), reducer),
+    sum: reducer.total(sum_tally),
+  }
 }
 
 // Takes this number's bytes at the offset off the chunk, and returns what that borrows.
@@ -386,13 +424,14 @@ fn Input.subtract_from(
 }
 
 // The remainder is read in step with the divisor, to compare them, and with the dividend, to share
-// its reduction.
+// its reduction. With `keeps_remainder`, it's also reduced by itself.
 pub fn reduce_division(
   dividend: Input,
   divisor: Input,
   quotient: Input,
   remainder: Input,
   reducer: Reducer,
+  keeps_remainder: Bool = false,
 ) -> Division {
   claim if succeeds {
     dividend.is_sound() and divisor.is_sound() and quotient.is_sound() and remainder.is_sound()
@@ -406,7 +445,7 @@ pub fn reduce_division(
     }
   }
 
-  whole = reduce_division_spans(dividend, divisor, remainder, reducer)
+  whole = reduce_division_spans(dividend, divisor, remainder, reducer, keeps_remainder)
 
   Division {
     dividend_size: dividend.size,
@@ -416,6 +455,7 @@ pub fn reduce_division(
     quotient: quotient.reduce(reducer),
     remainder_to_divisor: whole.comparison,
     divisor_words: whole.divisor_words,
+    remainder: if keeps_remainder { whole.remainder } else { none },
   }
 }
 
@@ -428,6 +468,7 @@ fn reduce_division_spans(
   divisor: Input,
   remainder: Input,
   reducer: Reducer,
+  keeps_remainder: Bool,
 ) -> DivisionPart {
   claim if succeeds { result.span.start == 0 }
   claim if succeeds {
@@ -447,7 +488,7 @@ fn reduce_division_spans(
   fold_spans(
     max(max(dividend.size, divisor.size), remainder.size),
     DivisionPart.empty(),
-    span => reduce_division_span(dividend, divisor, remainder, span, reducer),
+    span => reduce_division_span(dividend, divisor, remainder, span, reducer, keeps_remainder),
     (total, part) => total.join(part, reducer.primes),
   )
 }
@@ -459,6 +500,7 @@ data DivisionPart {
   divisor: Residues = zero,
   comparison: Comparison = Comparison.equal(),
   divisor_words: Position = 0,  // up to its highest that isn't zero, if that's in the run
+  remainder: Residues = zero,   // if it's kept
 }
 
 spec fn DivisionPart.stands_for(self, files: Contents, primes: Primes) -> Bool {
@@ -540,6 +582,7 @@ fn DivisionPart.join(self, higher: DivisionPart, primes: Primes) -> DivisionPart
     divisor: primes.add(@divisor, higher.divisor),
     comparison: @comparison.join(higher.comparison),
     divisor_words: max(@divisor_words, higher.divisor_words),
+    remainder: primes.add(@remainder, higher.remainder),
   }
 }
 
@@ -549,6 +592,7 @@ fn reduce_division_span(
   remainder: Input,
   span: Span,
   reducer: Reducer,
+  keeps_remainder: Bool,
 ) -> DivisionPart {
   claim if succeeds { result.span == span }
   claim if succeeds {
@@ -578,11 +622,13 @@ fn reduce_division_span(
 
   var buffer = span.buffer(), remainder_buffer = span.buffer()
   var difference_tally = reducer.tally(span.start), divisor_tally = reducer.tally(span.start)
+  var remainder_tally = reducer.tally(span.start)
   var part = DivisionPart { span }, borrow: Borrow = 0
   for offset in span.start..span.end by chunk_bytes {
     spec done = difference_tally.added.end
 
     invariant reducer.accounts_for(difference_tally), reducer.accounts_for(divisor_tally)
+    invariant reducer.accounts_for(remainder_tally)
     invariant done == min(offset, span.end), divisor_tally.added.end == done, part.span == span
     invariant are_sound_in(dividend, divisor, remainder, span.start, done)
     invariant every files: Contents {
@@ -601,6 +647,7 @@ fn reduce_division_span(
 
     remainder.read(offset, edit remainder_chunk)
     part.compare(remainder_chunk, chunk, offset)
+    if keeps_remainder { reducer.add(edit remainder_tally, remainder_chunk) }
 
     dividend.read(offset, edit chunk)
     spec end = offset + chunk.size
@@ -624,6 +671,7 @@ fn reduce_division_span(
 
   prove difference_tally.added.end == span.end and divisor_tally.added.end == span.end
   part.divisor = reducer.total(divisor_tally)
+  part.remainder = reducer.total(remainder_tally)
   part.difference = span.repay(difference_tally, Int(borrow), reducer)
   prove every files: Contents {
     if hold_division(dividend, divisor, remainder, files) { part.stands_for(files, reducer.primes) }

@@ -40,6 +40,23 @@ test "a sum's borrows cross chunks and spans, wherever its numbers end" {
   }
 }
 
+test "a sum or a remainder is also reduced by itself, just when that's asked for" {
+  set_time_limit(120s)
+  reducer = Reducer(fixed_primes(), span_bytes)
+  bytes = noise(each(0, 9, span_bytes + 9), 1)
+  (kept, other) = (input_of("kept", bytes), input_of("other", noise(chunk_bytes + 1, 2)))
+  residues = number(reducer.primes, bytes).residues
+
+  sum = reduce_sum(other, other, kept, reducer)
+  expect sum.sum is none
+  expect reduce_sum(other, other, kept, reducer, keeps_sum: true) == Sum { ..sum, sum: residues }
+
+  division = reduce_division(other, other, other, kept, reducer)
+  expect division.remainder is none
+  expect reduce_division(other, other, other, kept, reducer, keeps_remainder: true)
+    == Division { ..division, remainder: residues }
+}
+
 test "a sum reads each of its files once" {
   inputs = ["a", "b", "c"].map(name => input_of(name, noise(chunk_bytes + 1, 1)))
   _ = reduce_sum(inputs[0], inputs[1], inputs[2], Reducer(fixed_primes(), span_bytes))
