@@ -18,6 +18,8 @@ None.
 11. Making a report's changes in a copy gives exactly the repaired number.
 12. A saved file is, byte for byte, what I'd get by following the report by hand.
 13. `--save`'s FILE is never left half written. It has the whole repaired number, or it's as it was.
+14. A file that's reported as saved holds the repaired number, but for a tiny chance, even if the damaged
+    file changed meanwhile.
 
 ## Other rules
 - A number is in the format that `--format` gives for its file, or else raw. A format is never guessed.
@@ -46,7 +48,7 @@ None.
   the run, or if its name no longer leads to it. So a `chmod`, a new hard link or a move during a run
   means no verdict too.
 - A file that another program has open for writing isn't refused. README.md has to warn of writes
-  through a memory mapping.
+  through a memory mapping, and of one long write that began before the run.
 - A file that holds more bytes than its size says, as those in /proc do, gets no verdict.
 - `--save`'s FILE isn't looked at unless there's a repair to save, so a bad one is only reported then.
   The exception is a FILE that's a folder: the program's limits then refuse to read a checked file
@@ -55,6 +57,7 @@ None.
   whichever FILE or folder that name is for. That's only asked when there's a repair to save.
 - A checked file's other hard links can't be seen. If one is FILE's leftover hidden file, a save removes
   that name alone, and then fails, since the checked file counts as changed. The next save works.
-- If any of the checked files changes while a repair is being copied, nothing is saved.
+- If any of the checked files changes while a repair is being copied, nothing is saved. If the copy
+  doesn't hold the repaired number, or has it at other offsets, the damaged file is said to have changed.
 - If the verdict can't be written, the exit code is 101, or 141 for a closed pipe. A repair is saved
   before its report is printed, so it stays saved.

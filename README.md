@@ -14,6 +14,10 @@ Each operand is a regular file that holds one unsigned number, in raw binary unl
 another [format](#formats). A word is 64 bits, and word 0 is the lowest.
 A file may have up to 2^48 bytes (256 TiB). A larger one is refused before anything is streamed.
 
+Don't check a file while it's being written, since the verdict or the repair can be wrong. A change is
+noticed only by the file's size and timestamps, and two kinds of write can leave those alone: one
+through a memory mapping, and one long ordinary write that began just before the run.
+
 | Exit code | Meaning |
 |-|-|
 | 0 | The calculation passed. That's a probabilistic check, and the output gives its odds. |
@@ -66,6 +70,9 @@ A raw file that ends before the top of the word is lengthened to there, with zer
 - FILE has the whole repaired number, or it's as it was. The copy is made in a hidden file beside it,
   and then renamed, so the disk needs room for it as well as any old FILE. A run that's interrupted or
   killed may leave the hidden file behind, and the next save of FILE removes it.
+- The copy is checked as it's written, modulo the same six primes. If it doesn't hold the repaired number
+  in its format, nothing is saved, and the message says that the damaged file has changed. That catches
+  any kind of write, but for a tiny chance. It makes a run with `--save` slower, even with no repair.
 - If the repair can't be saved, there's no report. The exit code is 2, and the message names FILE and
   the reason. Leave out `--save` to see the report.
 - A repair is never saved over one of the files that are being checked, by any name or link. Nor is one
@@ -185,9 +192,8 @@ Proved of `--save`:
 Where the proofs stop:
 - They're about runs that reach a verdict. That a run ends, and doesn't panic or refuse a good file,
   is only tested.
-- They take each file to keep the size that it had when it was opened, and its contents. A change
-  that leaves the file's size and timestamps alone isn't noticed, as when another program writes
-  through a memory mapping. That can give a wrong verdict, a wrong repair or a wrong saved file.
+- They take each file to keep the size that it had when it was opened, and its contents. So they
+  say nothing of a file that's being written.
 - They trust Stet's standard library, including that work on several cores gives a plain loop's result,
   and that a save writes all of its bytes or none. On a disk with no journal, such as FAT or exFAT,
   a power cut during a save can lose both the old FILE and the new one.
@@ -211,7 +217,9 @@ Only tested:
 - That each file is streamed once, apart from the copy that `--save` makes.
 - That FILE is whole or as it was after a kill, a power cut or a failing disk at any point in a run, and
   when two runs save to it at once.
-- That nothing is saved if a checked file changes while the copy is made.
+- That nothing is saved if a checked file's size or timestamps change while the copy is made.
+- That the check of the copy passes just the repaired number, whichever byte of the damaged file changes
+  unseen, and whenever. test/mapping.py tries that through a real memory mapping.
 - That a checked file is left alone if it has an unfinished save's name, or if FILE becomes a link to it
   during the run.
 - That a repair is saved whenever it can be, and the reason that's given when it can't.

@@ -64,7 +64,7 @@ pub data Division {
   divisor: Number,
   quotient: Number,
   remainder_to_divisor: Comparison,
-  divisor_words: Position,  // not counting zeros at the top
+  divisor_words: Position,      // not counting zeros at the top
   remainder: Residues? = none,  // if they were asked for
 }
 

@@ -1,6 +1,7 @@
 // limbcheck: checks a giant calculation from its residues, and looks for one damaged word.
 import cli
 import io
+import ./audit { Fingerprint }
 import ./calculation { Calculation, Contents, Kind, Part }
 import ./input { Input, is_checked, reduce_division, reduce_sum }
 import ./layout { Format }
@@ -101,8 +102,14 @@ spec fn Command.are_well_formed(self, inputs: [Input]) -> Bool {
   }
 }
 
-// Streams the inputs, which are the command's files in order.
-fn read_calculation(command: Command, inputs: [Input], reducer: Reducer) -> Calculation {
+// Streams the inputs, which are the command's files in order. A save needs each part of the
+// result to have been reduced by itself.
+fn read_calculation(
+  command: Command,
+  inputs: [Input],
+  reducer: Reducer,
+  may_save: Bool,
+) -> Calculation {
   claim if succeeds { result.kind() == command.kind() }
   claim if succeeds { command.are_well_formed(inputs) }
   claim every files: Contents {
@@ -111,13 +118,18 @@ fn read_calculation(command: Command, inputs: [Input], reducer: Reducer) -> Calc
 
   (a, b, answer) = (inputs[0], inputs[1], inputs[2])
   match command {
-    :sum(_, _, _) => :sum(reduce_sum(a, b, answer, reducer))
+    :sum(_, _, _) => :sum(reduce_sum(a, b, answer, reducer, may_save))
     :product(_, _, _) => :product(a.reduce(reducer), b.reduce(reducer), answer.reduce(reducer))
-    :division(_, _, _, _) => :division(reduce_division(a, b, answer, inputs[3], reducer))
+    :division(_, _, _, _) => :division(reduce_division(a, b, answer, inputs[3], reducer, may_save))
   }
 }
 
-fn decide(command: Command, inputs: [Input], primes: Primes) -> (Calculation, Verdict) {
+fn decide(
+  command: Command,
+  inputs: [Input],
+  primes: Primes,
+  may_save: Bool,
+) -> (Calculation, Verdict) {
   spec kind = command.kind()
 
   // There's no verdict if a file doesn't fit its format.
@@ -159,7 +171,7 @@ fn decide(command: Command, inputs: [Input], primes: Primes) -> (Calculation, Ve
   }
 
   reducer = Reducer(primes, inputs.sum(input => input.size))
-  calculation = read_calculation(command, inputs, reducer)
+  calculation = read_calculation(command, inputs, reducer, may_save)
   outcome = verdict.judge(calculation, primes, (part, position) => {
     inputs[file_index(part)].word(position)
   })
@@ -179,8 +191,8 @@ fn run(options: Options) -> u8 {
 
 fn give_verdict(command: Command, inputs: [Input], save_to: Path?) -> u8 {
   // The primes were drawn in this run.
-  claim before decide(_, _, primes) {
-    any Primes.draw() returned drawn { drawn == primes }
+  claim before decide(_, _, used, _) {
+    any Primes.draw() returned drawn { drawn == used }
   }
 
   // Nothing is printed until each file has been found unchanged, and nothing is read after that,
@@ -195,23 +207,23 @@ fn give_verdict(command: Command, inputs: [Input], save_to: Path?) -> u8 {
   claim never uses Input.read_file except [decide, saving.save]
 
   // Only the repair that's offered is saved, from its number's file, and only where the user said.
-  claim before saving.save(path, checked, damaged, repair) {
+  claim before saving.save(path, checked, damaged, repair, _) {
     save_to == path
       and identical(checked, inputs)
       and identical(damaged, inputs[file_index(repair.part)])
-      and any decide(_, _, _) returned decided { decided.1 == :repairable(repair) }
+      and any decide(_, _, _, _) returned decided { decided.1 == :repairable(repair) }
   }
 
   // A repair that was to be saved isn't reported until it has been.
   claim before Console.print(_) {
-    every decide(_, _, _) returned decided {
+    every decide(_, _, _, _) returned decided {
       if decided.1 is :repairable(_) and save_to is not none { saving.save returned _ }
     }
   }
 
   // The exit code says what was decided.
   claim if succeeds {
-    any decide(_, _, _) returned decided {
+    any decide(_, _, _, _) returned decided {
       result == match decided.1 {
         :passes => 0
         :wrong(_) => 1
@@ -222,21 +234,27 @@ fn give_verdict(command: Command, inputs: [Input], save_to: Path?) -> u8 {
 
   // Every repair that's offered ends with the caution, which names the number that it changes.
   claim before Console.print(printed) {
-    every decide(_, _, _) returned decided {
+    every decide(_, _, _, _) returned decided {
       if decided.1 is :repairable(repair) {
         report.ends_with_caution(printed, command.kind(), repair.part)
       }
     }
   }
 
-  (calculation, outcome) = decide(command, inputs, Primes.draw())
+  primes = Primes.draw()
+  (calculation, outcome) = decide(command, inputs, primes, may_save: save_to is not none)
   for input in inputs { input.check_unchanged() }
 
   (exit_code, message): (u8, Text) = match outcome {
     :passes => (exit_passed, report.passed(calculation))
     :repairable(repair) => {
       damaged = inputs[file_index(repair.part)]
-      if save_to is some(path) { saving.save(path, inputs, damaged, repair) }
+      if save_to is some(path) {
+        residues = calculation.residues_with(repair.part, repair.correction(), primes)
+          else panic("each part was reduced by itself")
+        saving.save(path, inputs, damaged, repair, Fingerprint { primes, residues })
+      }
+
       saved_as = save_to?.display()
       (
         exit_repairable,

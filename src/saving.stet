@@ -5,6 +5,7 @@ import file_changes { Writer }
 import file_details
 import file_trees
 import io
+import ./audit { Audit, Fingerprint }
 import ./input { Input, chunk_bytes, is_checked }
 import ./layout { Format, Layout, Patch }
 import ./numbers { is_run_of }
@@ -26,7 +27,7 @@ Unsaved is Shown {
 }
 
 // Saves all of the repaired number, or none of it. `damaged` is one of the inputs.
-pub fn save(path: Path, inputs: [Input], damaged: Input, repair: Repair) {
+pub fn save(path: Path, inputs: [Input], damaged: Input, repair: Repair, repaired: Fingerprint) {
   // It writes only by one atomic save, to a name that was found to lead to none of the inputs.
   claim never uses files except [files.read, file_changes.save_by_writer, Writer.add]
   claim file_changes.save_by_writer.calls.size <= 1
@@ -35,7 +36,7 @@ pub fn save(path: Path, inputs: [Input], damaged: Input, repair: Repair) {
   }
 
   // What it writes is the damaged file with the report's changes.
-  claim before write(_, copied, changes) {
+  claim before write(_, copied, changes, _) {
     identical(copied, damaged)
       and changes.patch == damaged.layout.patch(repair.position)
       and changes.make(repair, damaged.layout)
@@ -54,7 +55,7 @@ pub fn save(path: Path, inputs: [Input], damaged: Input, repair: Repair) {
     changes = Changes.of(damaged.layout, repair)
     file_changes.save_by_writer(
       path,
-      f: (edit out) => write_and_check(edit out, path, inputs, damaged, changes),
+      f: (edit out) => write_and_check(edit out, path, inputs, damaged, changes, repaired),
     )
   } catch e {
     obstacle: Obstacle = match e {
@@ -107,13 +108,15 @@ fn Changes.of(layout: Layout, repair: Repair) -> Changes {
   }
 }
 
-// The copy is a second read, so the inputs have to be checked again before it takes its name.
+// The copy is a second read, so the inputs have to be checked again before it takes its name. So
+// does the copy itself, since a file's bytes can change while its size and times don't.
 fn write_and_check(
   edit out: Writer,
   path: Path,
   inputs: [Input],
   damaged: Input,
   changes: Changes,
+  repaired: Fingerprint,
 ) {
   claim if succeeds {
     every input in inputs { is_checked(input) }
@@ -122,12 +125,15 @@ fn write_and_check(
   claim if succeeds { write.calls.size == 1 and write returned _ }
   claim before Input.read_file(_, _, _) { Input.check_unchanged never called }
 
-  write(edit out, damaged, changes)
+  end = max(damaged.layout.end + changes.patch.zeros, changes.patch.end)
+  var audit = Audit(Layout { ..damaged.layout, end }, repaired)
+  write(edit out, damaged, changes, edit audit)
   for input in inputs { input.check_unchanged() }
+  if not audit.passes() { fail io.error(damaged.path, :changed) }
   refuse_inputs(path, inputs)  // It may have become a link to one as the save began.
 }
 
-fn write(edit out: Writer, damaged: Input, changes: Changes) {
+fn write(edit out: Writer, damaged: Input, changes: Changes, edit audit: Audit) {
   // The chunks that it adds are the whole of the file that's made by hand, in order.
   claim before Writer.add(_, chunk) {
     every file: List<u8> {
@@ -150,6 +156,7 @@ fn write(edit out: Writer, damaged: Input, changes: Changes) {
 
     edit chunk = buffer[..min(size - offset, chunk_bytes)]
     read_repaired(damaged, changes, offset, edit chunk)
+    audit.add(chunk)
     out.add(chunk)
   }
 }

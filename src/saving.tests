@@ -1,5 +1,5 @@
 import system { FakeDisk }
-import ./samples { noise, saved_as, with_word }
+import ./samples { fixed_primes, noise, plain_read, plain_residues, saved_as, with_word, word_of }
 
 with Fs, Disk, FileInfo, FileControl = FakeDisk.new()
 
@@ -10,8 +10,18 @@ fn repair_at(position: Size) -> Repair { Repair { part: :answer, position, found
 fn saved(format: Format, file: [u8], position: Size) -> List<u8> {
   Fs.files["damaged"] = file
   inputs = [Input.open("damaged", format)]
-  save("fixed", inputs, inputs[0], repair_at(position))
+  save("fixed", inputs, inputs[0], repair_at(position), fingerprint(format, file, position))
   io.read("fixed")
+}
+
+// The repaired number's. It may be far too long to write out.
+fn fingerprint(format: Format, file: [u8], position: Size) -> Fingerprint {
+  primes = fixed_primes()
+  number = plain_read(format, file) else panic("it fits")
+  found = if position <= number.size { word_of(number, position) } else { 0 }
+  correction = Repair { ..repair_at(position), found }.correction()
+  change = primes.residues((_, modulus) => correction.residue(modulus))
+  Fingerprint { primes, residues: primes.add(plain_residues(primes, number), change) }
 }
 
 test "hex keeps its prefix, its line ending and the case of its other digits" {
