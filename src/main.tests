@@ -230,10 +230,13 @@ test "just the repairs have the caution, and a repaired copy passes in the place
   })
 }
 
-fn wrong(kind: Str, reason: Str) -> CommandResult {
+const format_hint = "The files were read as raw. If they're hex or gmp, give --format.\n"
+
+fn wrong(kind: Str, reason: Str, has_format: Bool = false) -> CommandResult {
   CommandResult {
     exit_code: 1,
-    stdout: "WRONG: the {kind} doesn't hold.\nNo repair is offered: {reason}.\n",
+    stdout: "WRONG: the {kind} doesn't hold.\nNo repair is offered: {reason}.\n"
+      + if has_format { "" } else { format_hint },
   }
 }
 
@@ -415,6 +418,20 @@ test "a product in hex passes, or is repaired in digits" with scenarios {
   })
 }
 
+test "a product in hex that's read as raw is wrong, with a hint unless that was asked for"
+    with scenarios {
+  reason = "no single word of the result explains the error"
+  with_tool(() => {
+    write_file("a", "0x88f924eeceeda7fe92e1f5b1\n")
+    write_file("b", "0x139e862f1509ba9c74345f78771c1\n")
+    write_file("c", "0xa7f4f4e1f13c6f095ca38bf32b4458d200dcaf160aadd1245b71\n")
+    expect run_command("product a b c") == wrong("product", reason)
+    expect run_command("product --format raw a b c") == wrong("product", reason, has_format: true)
+    expect run_command("product --format hex a b c") == passed("product", 91)
+    expect check("division", ["12345678", "", "1", ""]) == wrong("division", "the divisor is zero")
+  })
+}
+
 test "a sum in gmp is repaired highest byte first, and widened if need be" with scenarios {
   with_tool(() => {
     write_file("a", concat([[0, 0, 0, 19], "!!!1234567812345678"]))
@@ -462,8 +479,11 @@ test "each of a division's files can have its own format" with scenarios {
     write_file("b", [0, 0, 0, 4, 0, 0, 1, 'A'])
     write_file("q", "4")
     write_file("r", [3, 2])
-    expect run_command("division --format hex,gmp,hex,raw a b q r")
-      == wrong("division", "the remainder isn't below the divisor, and the quotient is wrong too")
+    expect run_command("division --format hex,gmp,hex,raw a b q r") == wrong(
+      "division",
+      "the remainder isn't below the divisor, and the quotient is wrong too",
+      has_format: true,
+    )
   })
 }
 
@@ -601,7 +621,8 @@ test "every format gets the raw files' verdict, and a repair is right, by hand o
     List.filled_by(files.size, i => plain_read(styles[i].format, files[i]) else panic("it fits"))
   formats = styles[..files.size].map(style => style.format.name).join(",")
   with_tool(() => {
-    (expected, outcome) = (check(kind.name, raws), check("{kind.name} --format {formats}", files))
+    expected = check("{kind.name} --format raw", raws)
+    outcome = check("{kind.name} --format {formats}", files)
     expect outcome.exit_code == expected.exit_code and outcome.stderr == ""
     expect without_offsets(outcome.stdout) == without_offsets(expected.stdout)
 
