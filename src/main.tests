@@ -432,6 +432,23 @@ test "a product in hex that's read as raw is wrong, with a hint unless that was 
   })
 }
 
+test "leaving out --format adds the hint to a report with no repair, and changes nothing else" (
+  kind: Kind,
+  operands: [List<u8>; 2],
+  replaced: List<(Choice, List<u8>)>,
+  is_saving: Bool,
+) with scenarios {
+  var numbers = calculate(kind, operands)
+  for (place, number) in replaced { numbers[numbers.size - 1 - place] = number }
+  command = "{kind.name}{if is_saving { " --save fixed" } else { "" }}"
+  with_tool(() => {
+    told = check("{command} --format raw", numbers)
+    expect not told.stdout.contains("--format")
+    hint = if told.exit_code == exit_wrong { format_hint } else { "" }
+    expect check(command, numbers) == CommandResult { ..told, stdout: told.stdout + hint }
+  })
+}
+
 test "a sum in gmp is repaired highest byte first, and widened if need be" with scenarios {
   with_tool(() => {
     write_file("a", concat([[0, 0, 0, 19], "!!!1234567812345678"]))
