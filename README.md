@@ -82,7 +82,8 @@ A raw file that ends before the top of the word is lengthened to there, with zer
 
 ## Formats
 `--format` takes one format for all the files, or one for each in order, as in `--format gmp,gmp,hex`.
-A format is never guessed. Leading zeros are allowed in all of them.
+Leading zeros are allowed in all of them. A format is never guessed, so if you leave out `--format`, a
+WRONG report that offers no repair ends with a reminder of it.
 
 | Format | What the file holds |
 |-|-|
@@ -213,7 +214,7 @@ Only tested:
   only tested that following it by hand gives the saved file.
 - That only a repair has the caution.
 - That the program exits with the chosen code.
-- The reason that's given when no repair is offered.
+- The reason that's given when no repair is offered, and the reminder of `--format`.
 - That each file is streamed once, apart from the copy that `--save` makes.
 - That FILE is whole or as it was after a kill, a power cut or a failing disk at any point in a run, and
   when two runs save to it at once.

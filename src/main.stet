@@ -181,15 +181,15 @@ fn decide(
 
 fn run(options: Options) -> u8 {
   // The files' sizes can be added up without a panic.
-  claim before give_verdict(_, opened, _) { opened.sum(input => input.size) <= Size.largest() }
+  claim before give_verdict(_, opened, _, _) { opened.sum(input => input.size) <= Size.largest() }
 
   // All the files are opened first, so that a mistyped name is reported at once.
   files = options.command.files()
   inputs = List.filled_by(files.size, i => Input.open(files[i].path(), options.format_of(i)))
-  give_verdict(options.command, inputs, options.save?.path())
+  give_verdict(options.command, inputs, options.save?.path(), options.format is not none)
 }
 
-fn give_verdict(command: Command, inputs: [Input], save_to: Path?) -> u8 {
+fn give_verdict(command: Command, inputs: [Input], save_to: Path?, was_format_given: Bool) -> u8 {
   // The primes were drawn in this run.
   claim before decide(_, _, used, _) {
     any Primes.draw() returned drawn { drawn == used }
@@ -261,7 +261,7 @@ fn give_verdict(command: Command, inputs: [Input], save_to: Path?) -> u8 {
         report.repairable(calculation, repair, damaged.name(), damaged.layout, saved_as),
       )
     }
-    :wrong(reason) => (exit_wrong, report.wrong(calculation, reason))
+    :wrong(reason) => (exit_wrong, report.wrong(calculation, reason, was_format_given))
   }
 
   Console.print(message)

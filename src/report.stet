@@ -90,8 +90,11 @@ table part_name(kind: Kind, part: Part) -> Str {
   :division | :remainder => "remainder"
 }
 
-pub fn wrong(calculation: Calculation, reason: NoRepair) -> Text {
+const format_hint = "\nThe files were read as raw. If they're hex or gmp, give --format."
+
+pub fn wrong(calculation: Calculation, reason: NoRepair, was_format_given: Bool) -> Text {
   "WRONG: the {calculation.kind().name} doesn't hold.\nNo repair is offered: {explanation(reason)}."
+    + if was_format_given { "" } else { format_hint }
 }
 
 table explanation(reason: NoRepair) -> Str {
