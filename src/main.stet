@@ -232,6 +232,9 @@ fn give_verdict(command: Command, inputs: [Input], save_to: Path?, was_format_gi
     }
   }
 
+  // A verdict's exit code means that its report was written, and not just put in a buffer.
+  claim if succeeds and result is 0 | 1 | 3 { io.write_stdout returned _ }
+
   // Every repair that's offered ends with the caution, which names the number that it changes.
   claim before Console.print(printed) {
     every decide(_, _, _, _) returned decided {
