@@ -20,6 +20,7 @@ None.
 13. `--save`'s FILE is never left half written. It has the whole repaired number, or it's as it was.
 14. A file that's reported as saved holds the repaired number, but for a tiny chance, even if the damaged
     file changed meanwhile.
+15. An exit code of 0, 1 or 3 means that the whole report was written.
 
 ## Other rules
 - A number is in the format that `--format` gives for its file, or else raw. A format is never guessed.
@@ -59,5 +60,3 @@ None.
   that name alone, and then fails, since the checked file counts as changed. The next save works.
 - If any of the checked files changes while a repair is being copied, nothing is saved. If the copy
   doesn't hold the repaired number, or has it at other offsets, the damaged file is said to have changed.
-- If the verdict can't be written, the exit code is 101, or 141 for a closed pipe. A repair is saved
-  before its report is printed, so it stays saved.

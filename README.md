@@ -24,6 +24,8 @@ through a memory mapping, and one long ordinary write that began just before the
 | 1 | It's wrong, and no repair is offered. |
 | 2 | There's no verdict: the command was mistyped, a file was too large, didn't fit its format, couldn't be read or changed meanwhile, or a repair couldn't be saved. |
 | 3 | It's wrong, and a repair is offered. With `--save`, it has been saved. |
+| 101 | The report couldn't be written in full, whatever the verdict. A repair that was saved stays saved. |
+| 141 | The same, because the report went to a closed pipe. |
 
 ## An example
 This makes a product, and flips one bit of it.
@@ -180,7 +182,8 @@ Also proved:
 - A file of over 2^48 bytes is refused, so these proofs cover every size that's accepted. The sizes of
   a command's files can always be added up without a panic.
 - A file is refused if, when it's opened, it has bytes past the size that the system reports.
-- The exit code that's chosen for a verdict is the one in the table above.
+- The exit code that's chosen for a verdict is the one in the table above. It's 0, 1 or 3 only if the
+  whole report was written, and otherwise it's 101 or 141.
 
 Proved of `--save`:
 - The program writes at most one file, FILE, and only for a repair that's offered. It saves that before
@@ -213,7 +216,7 @@ Only tested:
 - That a report prints what was worked out: the verdict, the words, the offsets and the zeros. So it's
   only tested that following it by hand gives the saved file.
 - That only a repair has the caution.
-- That the program exits with the chosen code.
+- That the program exits with the chosen code, and that 141 is just for a closed pipe.
 - The reason that's given when no repair is offered, and the reminder of `--format`.
 - That each file is streamed once, apart from the copy that `--save` makes.
 - That FILE is whole or as it was after a kill, a power cut or a failing disk at any point in a run, and

@@ -62,6 +62,8 @@ const exit_passed = 0
 const exit_wrong = 1
 const exit_trouble = 2
 const exit_repairable = 3
+const exit_lost_report = 101
+const exit_closed_pipe = 141
 
 fn Command.files(self) -> List<cli.File> {
   match self {
@@ -197,7 +199,7 @@ fn give_verdict(command: Command, inputs: [Input], save_to: Path?, was_format_gi
 
   // Nothing is printed until each file has been found unchanged, and nothing is read after that,
   // except by a save, which checks the files again.
-  claim before Console.print(_) {
+  claim before print_report(_) {
     every input in inputs { is_checked(input) }
   }
 
@@ -215,15 +217,15 @@ fn give_verdict(command: Command, inputs: [Input], save_to: Path?, was_format_gi
   }
 
   // A repair that was to be saved isn't reported until it has been.
-  claim before Console.print(_) {
+  claim before print_report(_) {
     every decide(_, _, _, _) returned decided {
       if decided.1 is :repairable(_) and save_to is not none { saving.save returned _ }
     }
   }
 
-  // The exit code says what was decided.
+  // The exit code says what was decided, or that the report was lost.
   claim if succeeds {
-    any decide(_, _, _, _) returned decided {
+    (print_report failed _ and result is 101 | 141) or any decide(_, _, _, _) returned decided {
       result == match decided.1 {
         :passes => 0
         :wrong(_) => 1
@@ -233,10 +235,16 @@ fn give_verdict(command: Command, inputs: [Input], save_to: Path?, was_format_gi
   }
 
   // A verdict's exit code means that its report was written, and not just put in a buffer.
-  claim if succeeds and result is 0 | 1 | 3 { io.write_stdout returned _ }
+  claim if succeeds and result is 0 | 1 | 3 {
+    io.write_stdout returned _ and print_report returned _
+  }
+
+  claim print_report.calls.size <= 1
+  claim never uses Console except [print_report]
+  claim never uses Stdout except [print_report]
 
   // Every repair that's offered ends with the caution, which names the number that it changes.
-  claim before Console.print(printed) {
+  claim before print_report(printed) {
     every decide(_, _, _, _) returned decided {
       if decided.1 is :repairable(repair) {
         report.ends_with_caution(printed, command.kind(), repair.part)
@@ -267,8 +275,19 @@ fn give_verdict(command: Command, inputs: [Input], save_to: Path?, was_format_gi
     :wrong(reason) => (exit_wrong, report.wrong(calculation, reason, was_format_given))
   }
 
-  Console.print(message)
+  print_report(message) catch e {
+    if e.reason is :closed { return exit_closed_pipe }
+    return io.report(exit_lost_report, "limbcheck: couldn't write the report: {e.reason}")
+  }
+
   exit_code
+}
+
+// Console.print can't fail, and what it loses only changes an exit code of 0.
+fn print_report(message: Str) {
+  claim if succeeds { io.printed() == message.bytes + ['\n'] }
+
+  io.write_stdout("{message}\n")
 }
 
 fn main() -> u8 {

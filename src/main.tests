@@ -3,7 +3,7 @@ import big { Nat }
 import file_details
 import io
 import sim
-import system { FakeDisk, FakeEnv, FakeLog }
+import system { FakeDisk, FakeEnv, FakeLog, FakeStdout }
 import unix { Metadata }
 import server/scenarios {
   CommandResult, check_all_or_nothing, check_concurrent, read_file_bytes, run_command, write_file,
@@ -306,7 +306,7 @@ test "whatever their sizes, files are streamed unless one has over 2^48 bytes" (
   }
 
   expect main() == exit_trouble
-  expect Console.print never called
+  expect Console.print never called and Stdout.write_unbuffered never called
   if sizes.find_where(size => size > 1 << 48) is some(place) {
     expect Log.lines == ["limbcheck: \"{names[place]}\": it's too large"]
     expect Disk.read_at_yielding never called
@@ -384,6 +384,7 @@ test "a file that changes during a run gets no verdict" with scenarios {
 
 test "each run draws new primes, so an error that hides from one run doesn't hide from the next"
     with Env = FakeEnv { arguments: ["sum", "zero", "zero", "c"], trusts_arguments: true },
+      Stdout = FakeStdout.new(),
       Fs, Disk, FileInfo, FileControl = FakeDisk.new() {
   var error = Nat.from_u64(1)
   for value in prime_values {
