@@ -71,7 +71,7 @@ A raw file that ends before the top of the word is lengthened to there, with zer
 - If FILE exists, it's replaced. If it's a symbolic link, the file that it leads to is.
 - FILE has the whole repaired number, or it's as it was. The copy is made in a hidden file beside it,
   and then renamed, so the disk needs room for it as well as any old FILE. A run that's interrupted or
-  killed may leave the hidden file behind, and the next save of FILE removes it.
+  killed may leave [that file](#unfinished-saves) behind.
 - The copy is checked as it's written, modulo the same six primes. If it doesn't hold the repaired number
   in its format, nothing is saved, and the message says that the damaged file has changed. That catches
   any kind of write, but for a tiny chance. It makes a run with `--save` slower, even with no repair.
@@ -79,8 +79,27 @@ A raw file that ends before the top of the word is lengthened to there, with zer
   the reason. Leave out `--save` to see the report.
 - A repair is never saved over one of the files that are being checked, by any name or link. Nor is one
   saved in gmp if the repaired number takes 2 GiB or more, which that format can't hold.
-- An unfinished save's hidden file can be checked like any other. But while one is being checked, no
-  repair is saved, since saving could remove it. Rename it first.
+
+### Unfinished saves
+A save's hidden file has a name such as `.fixed.bcd5c37fb60a29b9.saving~`, and can be as large as the
+number. If another save of FILE is using that name, it takes the first free one with `-2`, `-3` and so
+on before `.saving~`. A save removes a leftover only at the name that it takes. So one stays:
+
+- until FILE is next saved, if it has no number. A run that has no repair to save removes nothing.
+- for good, if it has a number, unless as many saves of FILE run at once again. That's what you get by
+  interrupting a save that began while another save of FILE was under way.
+- if you may not remove it, or its disk has no file locks.
+
+limbcheck doesn't look for them, since that would need access to the whole folder. To find them, run
+this in FILE's folder, or if FILE is a symbolic link, in the folder of the file that it leads to.
+
+    ls -l .*.saving~
+
+It's safe to delete one when no save to that folder is running, and you aren't checking it. FILE never
+depends on it, and you can make it again by repeating the save.
+
+You can check such a file like any other, but a run that does so refuses to save a repair, since saving
+could remove the file. A save by another run still can, so rename it first.
 
 ## Formats
 `--format` takes one format for all the files, or one for each in order, as in `--format gmp,gmp,hex`.
@@ -226,6 +245,7 @@ Only tested:
   unseen, and whenever. test/mapping.py tries that through a real memory mapping.
 - That a checked file is left alone if it has an unfinished save's name, or if FILE becomes a link to it
   during the run.
+- That a save removes a leftover hidden file that has no number, and leaves a numbered one.
 - That a repair is saved whenever it can be, and the reason that's given when it can't.
 - That a file of 2^48 bytes is accepted, and that a larger one is named as too large, before any is
   streamed. test/limit.py tries both in every place of every command, and stops the runs that start.

@@ -62,6 +62,12 @@ for name in $hidden link /dev/stdin; do
   cmp c $hidden
 done
 { rm $hidden; expect_exit 3 "$PROGRAM" sum --save fixed a b /dev/stdin; } < $hidden
+
+# As README.md says, a save removes just the leftover at the name that it takes.
+numbered=.fixed.bcd5c37fb60a29b9-2.saving~
+touch $hidden $numbered
+expect_exit 3 "$PROGRAM" sum --save fixed a b c
+[ "$(ls .*.saving~)" = $numbered ]
 rm fixed
 
 # This repair is offered, but a gmp file with its count would be negative.
