@@ -74,7 +74,8 @@ A raw file that ends before the top of the word is lengthened to there, with zer
   killed may leave [that file](#unfinished-saves) behind.
 - The copy is checked as it's written, modulo the same six primes. If it doesn't hold the repaired number
   in its format, nothing is saved, and the message says that the damaged file has changed. That catches
-  any kind of write, but for a tiny chance. It makes a run with `--save` slower, even with no repair.
+  any kind of write to it, but for a tiny chance. A run with `--save` takes longer for this, and a sum
+  or a division does even if there's no repair.
 - If the repair can't be saved, there's no report. The exit code is 2, and the message names FILE and
   the reason. Leave out `--save` to see the report.
 - A repair is never saved over one of the files that are being checked, by any name or link. Nor is one
@@ -86,8 +87,8 @@ number. If another save of FILE is using that name, it takes the first free one 
 on before `.saving~`. A save removes a leftover only at the name that it takes. So one stays:
 
 - until FILE is next saved, if it has no number. A run that has no repair to save removes nothing.
-- for good, if it has a number, unless as many saves of FILE run at once again. That's what you get by
-  interrupting a save that began while another save of FILE was under way.
+- for good, if it has a number, unless as many saves of FILE run at once again. A numbered one is left
+  if you interrupt a save that began while another save of FILE was under way.
 - if you may not remove it, or its disk has no file locks.
 
 limbcheck doesn't look for them, since that would need access to the whole folder. To find them, run
