@@ -247,6 +247,13 @@ test "wider damage is reported with no repair" with scenarios {
   })
 }
 
+test "a sum that lacks a carry into the next word gets no repair" with scenarios {
+  with_tool(() => {
+    expect check("sum --format hex", ["ffffffffffffffff\n", "1\n", "ffffffffffffffff\n"])
+      == wrong("sum", "no single word of the result explains the error", has_format: true)
+  })
+}
+
 test "a division's repair names the file that's damaged" with scenarios {
   with_tool(() => {
     expect check("division", [[100], [7], [14], [2]]) == passed("division", 95)
@@ -260,6 +267,13 @@ test "a division's repair names the file that's damaged" with scenarios {
 
     remainder = check("division", [[100], [7], [14], [130]]).stdout
     expect remainder.contains("file      d\n") and remainder.contains("as bytes  02 00")
+  })
+}
+
+test "an exact division passes with an empty remainder" with scenarios {
+  with_tool(() => {
+    expect check("division", ["BBBBBBBBbbbbbbbb", [2], "!!!!!!!!11111111", []])
+      == passed("division", 93)
   })
 }
 
@@ -510,9 +524,13 @@ test "a file that doesn't fit its format is named, with the reason" with scenari
     expect check("sum --format hex", ["0x1111\n", "0x2222\n", "0x33s3\n"])
       == trouble(`"c": byte 4 isn't a hex digit`)
     expect check("sum --format hex", ["1", "0x\r\n", "1"]) == trouble(`"b": it has no digits`)
+    expect check("product --format hex", ["0x12\n", "0x\n", "0x0\n"])
+      == trouble(`"b": it has no digits`)
     expect check("sum --format gmp", [[0, 0, 0, 2, '1', '2'], [0, 0, 0, 0], [0, 0, 0, 2, '1']])
       == trouble(`"c": its count doesn't match its size`)
     expect check("sum --format gmp", [[255, 255, 255, 255, 1], [0, 0, 0, 0], [0, 0, 0, 0]])
+      == trouble(`"a": it's negative`)
+    expect check("sum --format gmp", ["éééé", [0, 0, 0, 0], [0, 0, 0, 0]])
       == trouble(`"a": it's negative`)
   })
 }
@@ -542,6 +560,7 @@ test "an unknown format, or a list of another length, is a usage error" with sce
     expect check("sum --format raw,raw", [[], [], []]) == miscounted
     expect check("product --format raw,raw,raw,raw", [[], [], []]) == miscounted
     expect check("division --format raw,raw,raw", [[], [], [], []]) == miscounted
+    expect check("division --format hex,hex,hex", ["64\n", "7\n", "e\n", "2\n"]) == miscounted
     expect check("sum --format raw", [[], [], []]) == passed("sum", 95)
   })
 }
@@ -724,6 +743,28 @@ test "a saved hex remainder keeps its style, and passes" with scenarios {
   })
 }
 
+test "a saved raw quotient is lengthened to the word, with zeros in the gap, and passes"
+    with scenarios {
+  with_tool(() => {
+    write_file("a", concat(["CBB", List.filled(13, u8(0)), "b"]))
+    write_file("b", [2])
+    write_file("q", "!!!")
+    write_file("r", [1])
+    expect run_command("division --save fixed a b q r")
+      == saved("fixed", repairable("division", "quotient", 46, [
+        "file      q",
+        "word      2 (bytes 16 to 23, which run past the end of the file)",
+        "found     0x0000000000000000",
+        "proposed  0x0000000000000031 (3 bits differ)",
+        "as bytes  31 00 00 00 00 00 00 00",
+      ]))
+
+    expect read_file_bytes("fixed")
+      == concat(["!!!", List.filled(13, u8(0)), "1", List.filled(7, u8(0))])
+    expect run_command("division a b fixed r") == passed("division", 91)
+  })
+}
+
 test "with no repair, --save does nothing, even if its file couldn't be saved" with scenarios {
   (sum, outcome) = each(
     ("QQQQQQQQRRRRRRRR", passed("sum", 91)),
@@ -767,6 +808,14 @@ test "a repair is never saved over a file that's being checked, by any name" wit
         == trouble("\"{alias}\" can't be saved: it's one of the files that are being checked")
       expect read_file_bytes(name) == [byte]
     }
+  })
+}
+
+test "a repaired sum isn't saved over the damaged one" with scenarios {
+  with_tool(() => {
+    expect check("sum --save ./c", ["1111111122222222", " ".repeat(16).bytes, "SQQQQQQQRRRRRRRR"])
+      == trouble(`"./c" can't be saved: it's one of the files that are being checked`)
+    expect read_file_bytes("c") == "SQQQQQQQRRRRRRRR".bytes
   })
 }
 
