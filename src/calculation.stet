@@ -5,8 +5,8 @@ import ./comparison { Comparison }
 import ./modular { Modulus, Residue }
 import ./numbers { ends_at, place, value_at, value_in, word_at }
 import ./primes { Primes, Residues, PrimeIndex }
-import ./reducer { word_bytes }
-import ./search { Correction, Position }
+import ./search { Correction }
+import ./word { Position, word_bytes }
 
 // All that's kept of a number: its size in bytes, and its residues.
 pub data Number { size: Size, residues: Residues }

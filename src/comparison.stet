@@ -3,8 +3,7 @@
 part proofs/comparison
 
 import ./numbers { is_run_of, place, value_at, value_in, word_at }
-import ./reducer { word_bytes }
-import ./search { Position }
+import ./word { Position, word_bytes }
 
 data Difference { position: Position, left: u64, right: u64 }
 

@@ -11,9 +11,9 @@ import ./layout { Format, Layout, Misfit, count_bytes }
 import ./modular { Residue }
 import ./numbers { ends_at, is_run_of, place, run_has_share, share, value_in, word_at }
 import ./primes { Primes, Residues, prime_count, zero }
-import ./reducer { Reducer, Tally, tile_bytes, word_bytes }
-import ./search { Position }
+import ./reducer { Reducer, Tally, tile_bytes }
 import ./subtraction { Borrow, subtract }
+import ./word { Position, word_bytes }
 
 // A chunk is read at once, and stays in a core's cache while it's reduced.
 pub const chunk_bytes = 64 * tile_bytes

@@ -2,8 +2,7 @@
 part proofs/layout
 
 import ./numbers { byte_at, value_at, value_in }
-import ./reducer { word_bytes }
-import ./search { Position }
+import ./word { Position, word_bytes }
 
 // A word takes up `word_width` bytes of the file.
 pub table Format | word_width: Size {

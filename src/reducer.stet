@@ -13,8 +13,6 @@ import ./modular { Modulus, Residue }
 import ./numbers { place, value_at, value_in }
 import ./primes { PrimeIndex, Primes, Residues, prime_count, zero }
 
-pub const word_bytes = 8
-
 const piece_bytes = 2
 const piece_bias = 1 << 15
 

@@ -1,4 +1,5 @@
 import ./samples { fixed_primes, noise, plain_residues }
+import ./word { word_bytes }
 
 fn padded(bytes: [u8]) -> List<u8> {
   bytes + List.filled(bytes.size.round_up(tile_bytes) - bytes.size, u8(0))

@@ -12,13 +12,10 @@ import masks
 import parallel
 import ./modular { Modulus, Residue }
 import ./numbers { place }
-import ./reducer { word_bytes }
 import ./sieve { Group, Pair, group_words }
+import ./word { Position, word_bytes }
 
 const word_base: i128 = 1 << 64
-
-// A word's position in its number, counting from the lowest.
-pub type Position = Int where 0 <= it <= 1 << 56
 
 // The difference between two words.
 pub type Amount = i128 where -word_base < it < word_base

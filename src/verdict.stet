@@ -8,7 +8,8 @@ import ./calculation {
 }
 import ./numbers { place, value_in, word_at }
 import ./primes { Primes, search_count }
-import ./search { Clue, Correction, Position }
+import ./search { Clue, Correction }
+import ./word { Position }
 
 // A new value for one word of the result.
 pub data Repair { part: Part, position: Position, found: u64, proposed: u64 }
