@@ -1,9 +1,9 @@
 // Checks that a file holds a given number, in its format, from its bytes as they're written.
 import ./hex_digits
-import ./input { chunk_bytes }
 import ./layout { Format, Layout, count_bytes }
 import ./primes { Primes, Residues, zero }
 import ./reducer { Reducer, tile_bytes }
+import ./streaming/spans { chunk_bytes }
 
 // What a number is known by. Another number has the same one only by a tiny chance.
 pub data Fingerprint { primes: Primes, residues: Residues }

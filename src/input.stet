@@ -1,5 +1,4 @@
 // The files that hold the numbers. They're only ever opened for reading.
-import cores
 import file_details
 import io
 import system { FileTime }
@@ -8,18 +7,12 @@ import ./calculation { Contents, Division, Number, Sum }
 import ./comparison { Comparison }
 import ./hex_digits
 import ./layout { Format, Layout, Misfit, count_bytes }
-import ./modular { Residue }
 import ./numbers { ends_at, is_run_of, place, run_has_share, share, value_in, word_at }
-import ./primes { Primes, Residues, prime_count, zero }
-import ./reducer { Reducer, Tally, tile_bytes }
+import ./primes { Primes, Residues, zero }
+import ./reducer { Reducer }
+import ./streaming/spans { Span, after_repaying, chunk_bytes, fold_spans, no_span }
 import ./subtraction { Borrow, subtract }
 import ./word { Position, word_bytes }
-
-// A chunk is read at once, and stays in a core's cache while it's reduced.
-pub const chunk_bytes = 64 * tile_bytes
-
-// A span is one core's job. Spans are handed out in order, so the disk is read nearly in order.
-const span_bytes = 64 * chunk_bytes
 
 // A larger file is refused.
 const max_file_bytes = 1 << 48
@@ -699,63 +692,4 @@ fn highest_word(bytes: [u8]) -> Position? {
   none
 }
 
-// It's made of whole tiles, so it may run past the end of every file.
-data Span { start: Size, end: Size }
-  where start <= end, start % tile_bytes == 0, end % tile_bytes == 0
-
-const no_span = Span { start: 0, end: 0 }
-
-fn Span.join(self, higher: Span) -> Span {
-  require @end == higher.start
-
-  Span { start: @start, end: higher.end }
-}
-
 fn Input.reaches(self, span: Span) -> Bool { @size > span.start }
-
-fn Span.chunk_size(self, offset: Size) -> Size { min(@end - offset, chunk_bytes) }
-
-// Room for any chunk of the span.
-fn Span.buffer(self) -> List<u8> { List.filled(@chunk_size(@start), u8(0)) }
-
-// The span's total, less what its subtractions have borrowed from the byte after it.
-fn Span.repay(self, tally: Tally, borrows: Residue, reducer: Reducer) -> Residues {
-  proved require reducer.accounts_for(tally), tally.added.end == @end
-  claim reducer.primes.reduces(after_repaying(tally, borrows), result)
-
-  (primes, residues) = (reducer.primes, reducer.total(tally))
-  if borrows == 0 { return residues }
-  owed = primes.multiply(primes.place_value(@end), [borrows; prime_count])
-  primes.subtract(residues, owed)
-}
-
-spec fn after_repaying(tally: Tally, borrows: Int) -> Int {
-  tally.added.value - borrows * place(tally.added.end)
-}
-
-// Cuts the next span off the start of this one.
-fn Span.next(edit self) -> Span? {
-  if @start == @end { return none }
-  next = Span { start: @start, end: min(@start + span_bytes, @end) }
-  @start = next.end
-  next
-}
-
-// Summarizes the spans of a file on all cores, and joins the summaries from the lowest up.
-inline fn fold_spans<S: Copy + Owned>(
-  size: Size,
-  take empty: S,
-  summarize: concurrent fn(Span) -> S fails io.Error | Malformed,
-  join: concurrent fn(S, S) -> S,
-) -> S {
-  (total, _) = cores.fold_stream(
-    Span { start: 0, end: size.round_up(tile_bytes) },
-    Span.next,
-    :in_order,
-    empty,
-    span => summarize(span),
-    (edit total, take part) => { total = join(total, part) },
-  )
-
-  total
-}

@@ -2,9 +2,11 @@ import file_details
 import io
 import system { FakeDisk }
 import tasks
+import ./reducer { tile_bytes }
 import ./samples {
   fixed_primes, noise, number, plain_difference, plain_read, plain_sum, saved_as, word_of,
 }
+import ./streaming/spans { span_bytes }
 
 with Fs, Disk, FileInfo, FileControl = FakeDisk.new()
 

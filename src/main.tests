@@ -9,6 +9,7 @@ import server/scenarios {
   CommandResult, check_all_or_nothing, check_concurrent, read_file_bytes, run_command, write_file,
 }
 import ./samples { bytes_of, plain_read, prime_values, saved_as, value_of, with_word, words }
+import ./streaming/spans { chunk_bytes }
 
 fn with_tool(scene: fn()) { scenarios.run(main, autostart: false, scene) }
 
@@ -825,7 +826,7 @@ test "a kill, a power cut or a failing disk leaves the whole repair, or what was
   exists = each(false, true)
 
   // It takes more than one write to save this.
-  number = samples.noise(input.chunk_bytes + 8, 1)
+  number = samples.noise(chunk_bytes + 8, 1)
   with_tool(() => {
     expect check("sum", [number, [], with_word(number, 5, 0)]).exit_code == exit_repairable
     if exists { write_file("fixed", "older") }

@@ -6,9 +6,10 @@ import file_details
 import file_trees
 import io
 import ./audit { Audit, Fingerprint }
-import ./input { Input, chunk_bytes, is_checked }
+import ./input { Input, is_checked }
 import ./layout { Format, Layout, Patch }
 import ./numbers { is_run_of }
+import ./streaming/spans { chunk_bytes }
 import ./verdict { Repair }
 
 pub type Unsaved { name: Text, obstacle: Obstacle }
