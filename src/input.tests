@@ -2,7 +2,7 @@ import file_details
 import io
 import system { FakeDisk }
 import tasks
-import ./samples { fixed_primes, noise, number, plain_read, plain_sum, saved_as, word_of }
+import ./samples { fixed_primes, noise, number, plain_read, saved_as, word_of }
 import ./streaming/spans { span_bytes }
 
 with Fs, Disk, FileInfo, FileControl = FakeDisk.new()
@@ -17,45 +17,6 @@ test "a file of several chunks or spans is reduced as a whole" {
   reducer = Reducer(fixed_primes(), span_bytes)
   bytes = noise(each(chunk_bytes, chunk_bytes + 1, span_bytes + 9), 1)
   expect input_of("a", bytes).reduce(reducer) == number(reducer.primes, bytes)
-}
-
-fn expect_plain_sum(a: [u8], b: [u8], sum: [u8]) {
-  reducer = Reducer(fixed_primes(), a.size + b.size + sum.size)
-  expect reduce_sum(input_of("a", a), input_of("b", b), input_of("c", sum), reducer)
-    == plain_sum(reducer.primes, a, b, sum)
-}
-
-test "any three numbers reduce together as they do apart" (a: List<u8>, b: List<u8>, c: List<u8>) {
-  expect_plain_sum(a, b, c)
-}
-
-test "a sum's borrows cross chunks and spans, wherever its numbers end" {
-  set_time_limit(120s)
-  (short, long) = ([u8(255)], List.filled(each(chunk_bytes, span_bytes) + 1, u8(255)))
-  match each(0..3) {
-    0 => expect_plain_sum(long, short, [])
-    1 => expect_plain_sum(short, long, short)
-    else => expect_plain_sum(short, short, List.filled(long.size, u8(0)))
-  }
-}
-
-test "a sum is also reduced by itself, just when that's asked for" {
-  set_time_limit(120s)
-  reducer = Reducer(fixed_primes(), span_bytes)
-  bytes = noise(each(0, 9, span_bytes + 9), 1)
-  (kept, other) = (input_of("kept", bytes), input_of("other", noise(chunk_bytes + 1, 2)))
-  residues = number(reducer.primes, bytes).residues
-
-  sum = reduce_sum(other, other, kept, reducer)
-  expect sum.sum is none
-  expect reduce_sum(other, other, kept, reducer, keeps_sum: true) == Sum { ..sum, sum: residues }
-}
-
-test "a sum reads each of its files once" {
-  inputs = ["a", "b", "c"].map(name => input_of(name, noise(chunk_bytes + 1, 1)))
-  _ = reduce_sum(inputs[0], inputs[1], inputs[2], Reducer(fixed_primes(), span_bytes))
-  expect Disk.read_at_yielding.calls.map(call => call.args.at).sorted()
-    == List.filled(3, 0) + List.filled(3, chunk_bytes)
 }
 
 test "a file that shrinks isn't taken for a smaller number" {

@@ -3,13 +3,14 @@ import cli
 import io
 import ./audit { Fingerprint }
 import ./calculation { Calculation, Contents, Kind, Part }
-import ./input { Input, is_checked, reduce_sum }
+import ./input { Input, is_checked }
 import ./layout { Format }
 import ./primes { Primes }
 import ./reducer { Reducer }
 import ./report
 import ./saving
 import ./streaming/division { reduce_division }
+import ./streaming/sum { reduce_sum }
 import ./verdict { Repair, Verdict }
 
 // Checks a giant calculation modulo random primes. The files that it checks are never changed.
