@@ -3,13 +3,9 @@ import file_details
 import io
 import system { FileTime }
 import unix { Metadata }
-import ./calculation { Number }
 import ./hex_digits
 import ./layout { Format, Layout, Misfit, count_bytes }
 import ./numbers { is_run_of, place, run_has_share, share, value_in, word_at }
-import ./primes { Primes, Residues, zero }
-import ./reducer { Reducer }
-import ./streaming/spans { Span, chunk_bytes, fold_spans, no_span }
 import ./word { Position, word_bytes }
 
 // A larger file is refused.
@@ -225,61 +221,4 @@ pub fn Input.word(self, position: Position) -> u64 {
   }
 
   bytes.load_le64(0)
-}
-
-pub fn Input.reduce(self, reducer: Reducer) -> Number {
-  claim if succeeds { @is_sound() }
-  claim every bytes: List<u8> {
-    if succeeds and @holds(bytes) { result.stands_for(bytes, reducer.primes) }
-  }
-
-  Number { size: @size, residues: @reduce_spans(reducer).residues }
-}
-
-fn Input.reduce_spans(self, reducer: Reducer) -> Reduced {
-  claim if succeeds { result.span.start == 0 and result.span.end >= @size }
-  claim if succeeds { @is_sound_in(0, result.span.end) }
-  claim every bytes: List<u8> {
-    if succeeds and @holds(bytes) {
-      reducer.primes.reduces(share(bytes, 0, result.span.end), result.residues)
-    }
-  }
-
-  fold_spans(
-    @size,
-    Reduced {},
-    span => Reduced { span, residues: @reduce_span(span, reducer) },
-    (total, part) => total.join(part, reducer.primes),
-  )
-}
-
-// The residues of what a span contributes to a number.
-data Reduced { span: Span = no_span, residues: Residues = zero }
-
-fn Reduced.join(self, higher: Reduced, primes: Primes) -> Reduced {
-  Reduced { span: @span.join(higher.span), residues: primes.add(@residues, higher.residues) }
-}
-
-pub fn Input.reduce_span(self, span: Span, reducer: Reducer) -> Residues {
-  claim if succeeds { @is_sound_in(span.start, span.end) }
-  claim every bytes: List<u8> {
-    if succeeds and @holds(bytes) {
-      reducer.primes.reduces(share(bytes, span.start, span.end), result)
-    }
-  }
-
-  var buffer = span.buffer(), tally = reducer.tally(span.start)
-  for offset in span.start..span.end by chunk_bytes {
-    invariant every bytes: List<u8> {
-      if @holds(bytes) {
-        tally.added.value == share(bytes, span.start, tally.added.end)
-      }
-    }
-
-    edit chunk = buffer[..span.chunk_size(offset)]
-    @read(offset, edit chunk)
-    reducer.add(edit tally, chunk)
-  }
-
-  reducer.total(tally)
 }

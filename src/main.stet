@@ -10,6 +10,7 @@ import ./reducer { Reducer }
 import ./report
 import ./saving
 import ./streaming/division { reduce_division }
+import ./streaming/number { reduce_number }
 import ./streaming/sum { reduce_sum }
 import ./verdict { Repair, Verdict }
 
@@ -123,7 +124,8 @@ fn read_calculation(
   (a, b, answer) = (inputs[0], inputs[1], inputs[2])
   match command {
     :sum(_, _, _) => :sum(reduce_sum(a, b, answer, reducer, may_save))
-    :product(_, _, _) => :product(a.reduce(reducer), b.reduce(reducer), answer.reduce(reducer))
+    :product(_, _, _) =>
+      :product(reduce_number(a, reducer), reduce_number(b, reducer), reduce_number(answer, reducer))
     :division(_, _, _, _) => :division(reduce_division(a, b, answer, inputs[3], reducer, may_save))
   }
 }

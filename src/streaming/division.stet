@@ -7,6 +7,7 @@ import ../primes { Primes, Residues, zero }
 import ../reducer { Reducer }
 import ../subtraction { Borrow, subtract }
 import ../word { Position, word_bytes }
+import ./number { reduce_number, reduce_span }
 import ./spans { Span, after_repaying, chunk_bytes, fold_spans, no_span }
 
 // The remainder is read in step with the divisor, to compare them, and with the dividend, to share
@@ -38,7 +39,7 @@ pub fn reduce_division(
     remainder_size: remainder.size,
     difference: whole.difference,
     divisor: Number { size: divisor.size, residues: whole.divisor },
-    quotient: quotient.reduce(reducer),
+    quotient: reduce_number(quotient, reducer),
     remainder_to_divisor: whole.comparison,
     divisor_words: whole.divisor_words,
     remainder: if keeps_remainder { whole.remainder } else { none },
@@ -192,7 +193,7 @@ fn reduce_division_span(
   }
 
   if divisor.size <= span.start and remainder.size <= span.start {
-    alone = DivisionPart { span, difference: dividend.reduce_span(span, reducer) }
+    alone = DivisionPart { span, difference: reduce_span(dividend, span, reducer) }
     prove every files: Contents {
       if hold_division(dividend, divisor, remainder, files) {
         alone.stands_for(files, reducer.primes)

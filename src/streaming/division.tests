@@ -23,7 +23,7 @@ test "a divisor and a remainder of different sizes are compared across chunks an
   smaller = reduce_division(short, long, short, short, reducer)
   expect smaller.remainder_to_divisor.is_less()
     and smaller.divisor_words == long.size / word_bytes + 1
-  expect smaller.divisor == long.reduce(reducer) and smaller.difference == zero
+  expect smaller.divisor == reduce_number(long, reducer) and smaller.difference == zero
 
   larger = reduce_division(short, short, short, long, reducer)
   expect not larger.remainder_to_divisor.is_less() and larger.divisor_words == 1
