@@ -32,7 +32,7 @@ pub fn reduce_division(
     }
   }
 
-  whole = reduce_division_spans(dividend, divisor, remainder, reducer, keeps_remainder)
+  whole = summarize_whole(dividend, divisor, remainder, reducer, keeps_remainder)
 
   Division {
     dividend_size: dividend.size,
@@ -50,13 +50,13 @@ spec fn hold_division(dividend: Input, divisor: Input, remainder: Input, files: 
   dividend.holds(files.a) and divisor.holds(files.b) and remainder.holds(files.remainder)
 }
 
-fn reduce_division_spans(
+fn summarize_whole(
   dividend: Input,
   divisor: Input,
   remainder: Input,
   reducer: Reducer,
   keeps_remainder: Bool,
-) -> DivisionPart {
+) -> DivisionSummary {
   claim if succeeds { result.span.start == 0 }
   claim if succeeds {
     are_sound_in(dividend, divisor, remainder, 0, result.span.end)
@@ -74,23 +74,23 @@ fn reduce_division_spans(
 
   fold_spans(
     max(max(dividend.size, divisor.size), remainder.size),
-    DivisionPart.empty(),
-    span => reduce_division_span(dividend, divisor, remainder, span, reducer, keeps_remainder),
-    (total, part) => total.join(part, reducer.primes),
+    DivisionSummary.empty(),
+    span => summarize_span(dividend, divisor, remainder, span, reducer, keeps_remainder),
+    (total, higher) => total.join(higher, reducer.primes),
   )
 }
 
-// What's known of a run of words, from the dividend, the divisor and the remainder.
-data DivisionPart {
+// What's known of a span, from the dividend, the divisor and the remainder.
+data DivisionSummary {
   span: Span,
   difference: Residues = zero,
   divisor: Residues = zero,
   comparison: Comparison = Comparison.equal(),
-  divisor_words: Position = 0,  // up to its highest that isn't zero, if that's in the run
+  divisor_words: Position = 0,  // up to its highest that isn't zero, if that's in the span
   remainder: Residues = zero,   // if it's kept
 }
 
-spec fn DivisionPart.stands_for(self, files: Contents, primes: Primes) -> Bool {
+spec fn DivisionSummary.stands_for(self, files: Contents, primes: Primes) -> Bool {
   opaque
 
   Span { start, end } = @span
@@ -99,23 +99,23 @@ spec fn DivisionPart.stands_for(self, files: Contents, primes: Primes) -> Bool {
     and @has_compared(files, end)
 }
 
-spec fn DivisionPart.has_compared(self, files: Contents, end: Int) -> Bool {
+spec fn DivisionSummary.has_compared(self, files: Contents, end: Int) -> Bool {
   (from, to) = (@span.start / word_bytes, end / word_bytes)
   @comparison.covers(files.remainder, files.b, from, to)
     and ends_at(files.b, @divisor_words, from, to)
 }
 
-fn DivisionPart.empty() -> DivisionPart {
+fn DivisionSummary.empty() -> DivisionSummary {
   claim result.span == no_span
   claim every files: Contents {
     every primes: Primes { result.stands_for(files, primes) }
   }
 
-  DivisionPart { span: no_span }
+  DivisionSummary { span: no_span }
 }
 
 // Compares the next chunks, and notes the divisor's highest word.
-fn DivisionPart.compare(edit self, remainder: [u8], divisor: [u8], offset: Size) {
+fn DivisionSummary.compare(edit self, remainder: [u8], divisor: [u8], offset: Size) {
   require offset >= @span.start, offset % word_bytes == 0
   claim @span == old @span
   claim every files: Contents {
@@ -144,7 +144,7 @@ fn DivisionPart.compare(edit self, remainder: [u8], divisor: [u8], offset: Size)
   }
 }
 
-fn DivisionPart.join(self, higher: DivisionPart, primes: Primes) -> DivisionPart {
+fn DivisionSummary.join(self, higher: DivisionSummary, primes: Primes) -> DivisionSummary {
   claim result.span.start == @span.start, result.span.end == higher.span.end
   claim every files: Contents {
     if @stands_for(files, primes) and higher.stands_for(files, primes) {
@@ -163,7 +163,7 @@ fn DivisionPart.join(self, higher: DivisionPart, primes: Primes) -> DivisionPart
     )
   }
 
-  DivisionPart {
+  DivisionSummary {
     span: @span.join(higher.span),
     difference: primes.add(@difference, higher.difference),
     divisor: primes.add(@divisor, higher.divisor),
@@ -173,14 +173,14 @@ fn DivisionPart.join(self, higher: DivisionPart, primes: Primes) -> DivisionPart
   }
 }
 
-fn reduce_division_span(
+fn summarize_span(
   dividend: Input,
   divisor: Input,
   remainder: Input,
   span: Span,
   reducer: Reducer,
   keeps_remainder: Bool,
-) -> DivisionPart {
+) -> DivisionSummary {
   claim if succeeds { result.span == span }
   claim if succeeds {
     are_sound_in(dividend, divisor, remainder, span.start, span.end)
@@ -193,7 +193,7 @@ fn reduce_division_span(
   }
 
   if divisor.size <= span.start and remainder.size <= span.start {
-    alone = DivisionPart { span, difference: reduce_span(dividend, span, reducer) }
+    alone = DivisionSummary { span, difference: reduce_span(dividend, span, reducer) }
     prove every files: Contents {
       if hold_division(dividend, divisor, remainder, files) {
         alone.stands_for(files, reducer.primes)
@@ -210,20 +210,20 @@ fn reduce_division_span(
   var buffer = span.buffer(), remainder_buffer = span.buffer()
   var difference_tally = reducer.tally(span.start), divisor_tally = reducer.tally(span.start)
   var remainder_tally = reducer.tally(span.start)
-  var part = DivisionPart { span }, borrow: Borrow = 0
+  var summary = DivisionSummary { span }, borrow: Borrow = 0
   for offset in span.start..span.end by chunk_bytes {
     spec done = difference_tally.added.end
 
     invariant reducer.accounts_for(difference_tally), reducer.accounts_for(divisor_tally)
     invariant reducer.accounts_for(remainder_tally)
-    invariant done == min(offset, span.end), divisor_tally.added.end == done, part.span == span
+    invariant done == min(offset, span.end), divisor_tally.added.end == done, summary.span == span
     invariant are_sound_in(dividend, divisor, remainder, span.start, done)
     invariant every files: Contents {
       if hold_division(dividend, divisor, remainder, files) {
         after_repaying(difference_tally, Int(borrow))
             == share(files.a, span.start, done) - share(files.remainder, span.start, done)
           and divisor_tally.added.value == share(files.b, span.start, done)
-          and part.has_compared(files, done)
+          and summary.has_compared(files, done)
       }
     }
 
@@ -233,7 +233,7 @@ fn reduce_division_span(
     reducer.add(edit divisor_tally, chunk)
 
     remainder.read(offset, edit remainder_chunk)
-    part.compare(remainder_chunk, chunk, offset)
+    summary.compare(remainder_chunk, chunk, offset)
     if keeps_remainder { reducer.add(edit remainder_tally, remainder_chunk) }
 
     dividend.read(offset, edit chunk)
@@ -257,22 +257,24 @@ fn reduce_division_span(
   }
 
   prove difference_tally.added.end == span.end and divisor_tally.added.end == span.end
-  part.divisor = reducer.total(divisor_tally)
-  part.remainder = reducer.total(remainder_tally)
-  part.difference = span.repay(difference_tally, Int(borrow), reducer)
+  summary.divisor = reducer.total(divisor_tally)
+  summary.remainder = reducer.total(remainder_tally)
+  summary.difference = span.repay(difference_tally, Int(borrow), reducer)
   prove every files: Contents {
-    if hold_division(dividend, divisor, remainder, files) { part.stands_for(files, reducer.primes) }
+    if hold_division(dividend, divisor, remainder, files) {
+      summary.stands_for(files, reducer.primes)
+    }
   } by {
     spec difference =
       share(files.a, span.start, span.end) - share(files.remainder, span.start, span.end)
     prove after_repaying(difference_tally, Int(borrow)) == difference
-    prove reducer.primes.reduces(difference, part.difference)
-    prove reducer.primes.reduces(share(files.b, span.start, span.end), part.divisor)
-    prove part.has_compared(files, span.end)
-    unfold part.stands_for(files, reducer.primes)
+    prove reducer.primes.reduces(difference, summary.difference)
+    prove reducer.primes.reduces(share(files.b, span.start, span.end), summary.divisor)
+    prove summary.has_compared(files, span.end)
+    unfold summary.stands_for(files, reducer.primes)
   }
 
-  part
+  summary
 }
 
 // The position of the highest word that isn't zero.

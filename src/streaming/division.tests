@@ -65,9 +65,9 @@ test "the last tile of the largest file is reduced and compared" {
   expect span.repay(tally, 1, reducer)
     == reducer.primes.subtract(zero, reducer.primes.place_value(span.start))
 
-  var part = DivisionPart { span }
-  part.compare(span.buffer(), ones, span.start)
-  expect part.comparison.is_less() and part.divisor_words == end / word_bytes
+  var summary = DivisionSummary { span }
+  summary.compare(span.buffer(), ones, span.start)
+  expect summary.comparison.is_less() and summary.divisor_words == end / word_bytes
 }
 
 test "a remainder is also reduced by itself, just when that's asked for" {

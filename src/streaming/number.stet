@@ -12,17 +12,17 @@ pub fn reduce_number(input: Input, reducer: Reducer) -> Number {
     if succeeds and input.holds(bytes) { result.stands_for(bytes, reducer.primes) }
   }
 
-  Number { size: input.size, residues: reduce_spans(input, reducer).residues }
+  Number { size: input.size, residues: summarize_whole(input, reducer).residues }
 }
 
 // The residues of what a span contributes to a number.
-data Reduced { span: Span = no_span, residues: Residues = zero }
+data NumberSummary { span: Span = no_span, residues: Residues = zero }
 
-fn Reduced.join(self, higher: Reduced, primes: Primes) -> Reduced {
-  Reduced { span: @span.join(higher.span), residues: primes.add(@residues, higher.residues) }
+fn NumberSummary.join(self, higher: NumberSummary, primes: Primes) -> NumberSummary {
+  NumberSummary { span: @span.join(higher.span), residues: primes.add(@residues, higher.residues) }
 }
 
-fn reduce_spans(input: Input, reducer: Reducer) -> Reduced {
+fn summarize_whole(input: Input, reducer: Reducer) -> NumberSummary {
   claim if succeeds { result.span.start == 0 and result.span.end >= input.size }
   claim if succeeds { input.is_sound_in(0, result.span.end) }
   claim every bytes: List<u8> {
@@ -33,9 +33,9 @@ fn reduce_spans(input: Input, reducer: Reducer) -> Reduced {
 
   fold_spans(
     input.size,
-    Reduced {},
-    span => Reduced { span, residues: reduce_span(input, span, reducer) },
-    (total, part) => total.join(part, reducer.primes),
+    NumberSummary {},
+    span => NumberSummary { span, residues: reduce_span(input, span, reducer) },
+    (total, higher) => total.join(higher, reducer.primes),
   )
 }
 

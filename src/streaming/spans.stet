@@ -1,4 +1,6 @@
-// Cuts a number into spans, which the cores summarize side by side, a chunk at a time.
+// Cuts the numbers into spans, which the cores read side by side, a chunk at a time. All that's
+// kept of a span is its summary, and the summaries of neighboring spans join into one of the same
+// kind.
 import cores
 import io
 import ../input { Malformed }
@@ -53,7 +55,7 @@ fn Span.next(edit self) -> Span? {
   next
 }
 
-// Summarizes the spans of a file on all cores, and joins the summaries from the lowest up.
+// Summarizes the spans of `size` bytes on all cores, and joins the summaries from the lowest up.
 pub inline fn fold_spans<S: Copy + Owned>(
   size: Size,
   take empty: S,
@@ -66,7 +68,7 @@ pub inline fn fold_spans<S: Copy + Owned>(
     :in_order,
     empty,
     span => summarize(span),
-    (edit total, take part) => { total = join(total, part) },
+    (edit total, take higher) => { total = join(total, higher) },
   )
 
   total

@@ -21,7 +21,7 @@ pub fn reduce_sum(
     if succeeds and hold_sum(a, b, sum, files) { result.stands_for(files, reducer.primes) }
   }
 
-  whole = reduce_sum_spans(a, b, sum, reducer, keeps_sum)
+  whole = summarize_whole(a, b, sum, reducer, keeps_sum)
   Sum {
     a_size: a.size,
     b_size: b.size,
@@ -32,10 +32,10 @@ pub fn reduce_sum(
 }
 
 // The residues of what a span contributes to sum - a - b, and to the sum if that's kept.
-data SumPart { span: Span = no_span, excess: Residues = zero, sum: Residues = zero }
+data SumSummary { span: Span = no_span, excess: Residues = zero, sum: Residues = zero }
 
-fn SumPart.join(self, higher: SumPart, primes: Primes) -> SumPart {
-  SumPart {
+fn SumSummary.join(self, higher: SumSummary, primes: Primes) -> SumSummary {
+  SumSummary {
     span: @span.join(higher.span),
     excess: primes.add(@excess, higher.excess),
     sum: primes.add(@sum, higher.sum),
@@ -50,7 +50,13 @@ spec fn excess_in(files: Contents, from: Int, to: Int) -> Int {
   share(files.answer, from, to) - share(files.a, from, to) - share(files.b, from, to)
 }
 
-fn reduce_sum_spans(a: Input, b: Input, sum: Input, reducer: Reducer, keeps_sum: Bool) -> SumPart {
+fn summarize_whole(
+  a: Input,
+  b: Input,
+  sum: Input,
+  reducer: Reducer,
+  keeps_sum: Bool,
+) -> SumSummary {
   claim if succeeds { result.span.end >= max(max(a.size, b.size), sum.size) }
   claim if succeeds { are_sound_in(a, b, sum, 0, result.span.end) }
   claim every files: Contents {
@@ -61,20 +67,20 @@ fn reduce_sum_spans(a: Input, b: Input, sum: Input, reducer: Reducer, keeps_sum:
 
   fold_spans(
     max(max(a.size, b.size), sum.size),
-    SumPart {},
-    span => reduce_sum_span(a, b, sum, span, reducer, keeps_sum),
-    (total, part) => total.join(part, reducer.primes),
+    SumSummary {},
+    span => summarize_span(a, b, sum, span, reducer, keeps_sum),
+    (total, higher) => total.join(higher, reducer.primes),
   )
 }
 
-fn reduce_sum_span(
+fn summarize_span(
   a: Input,
   b: Input,
   sum: Input,
   span: Span,
   reducer: Reducer,
   keeps_sum: Bool,
-) -> SumPart {
+) -> SumSummary {
   claim if succeeds { result.span == span }
   claim if succeeds { are_sound_in(a, b, sum, span.start, span.end) }
   claim every files: Contents {
@@ -104,7 +110,7 @@ fn reduce_sum_span(
     reducer.add(edit tally, chunk)
   }
 
-  SumPart {
+  SumSummary {
     span,
     excess: span.repay(tally, Int(a_borrow + b_borrow), reducer),
     sum: reducer.total(sum_tally),
