@@ -52,7 +52,7 @@ pub data Sum {
   b_size: Size,
   sum_size: Size,
   excess: Residues,
-  sum: Residues? = none,  // if they were asked for
+  own_sum: Residues? = none,  // only in a run that may save
 }
 
 // It's correct if dividend - remainder = quotient * divisor, and the remainder is below the
@@ -64,8 +64,8 @@ pub data Division {
   divisor: Number,
   quotient: Number,
   remainder_to_divisor: Comparison,
-  divisor_words: Position,      // not counting zeros at the top
-  remainder: Residues? = none,  // if they were asked for
+  divisor_words: Position,          // not counting zeros at the top
+  own_remainder: Residues? = none,  // only in a run that may save
 }
 
 // These say that what was kept is right for files with these contents.
@@ -193,9 +193,9 @@ pub fn Calculation.residues_with(
   primes: Primes,
 ) -> Residues? {
   residues: Residues? = match self {
-    :sum(s) => s.sum
+    :sum(s) => s.own_sum
     :product(_, _, product) => product.residues
-    :division(d) => if part is :answer { d.quotient.residues } else { d.remainder }
+    :division(d) => if part is :answer { d.quotient.residues } else { d.own_remainder }
   }
 
   raised(try residues, correction, primes)

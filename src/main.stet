@@ -11,6 +11,7 @@ import ./report
 import ./saving
 import ./streaming/division { reduce_division }
 import ./streaming/number { reduce_number }
+import ./streaming/plan { Plan }
 import ./streaming/sum { reduce_sum }
 import ./verdict { Repair, Verdict }
 
@@ -107,26 +108,25 @@ spec fn Command.are_well_formed(self, inputs: [Input]) -> Bool {
   }
 }
 
-// Streams the inputs, which are the command's files in order. A save needs each part of the
-// result to have been reduced by itself.
-fn read_calculation(
-  command: Command,
-  inputs: [Input],
-  reducer: Reducer,
-  may_save: Bool,
-) -> Calculation {
+// Streams the inputs, which are the command's files in order.
+fn read_calculation(command: Command, inputs: [Input], plan: Plan) -> Calculation {
   claim if succeeds { result.kind() == command.kind() }
   claim if succeeds { command.are_well_formed(inputs) }
   claim every files: Contents {
-    if succeeds and command.has_read(inputs, files) { result.stands_for(files, reducer.primes) }
+    if succeeds and command.has_read(inputs, files) {
+      result.stands_for(files, plan.reducer.primes)
+    }
   }
 
   (a, b, answer) = (inputs[0], inputs[1], inputs[2])
   match command {
-    :sum(_, _, _) => :sum(reduce_sum(a, b, answer, reducer, may_save))
-    :product(_, _, _) =>
-      :product(reduce_number(a, reducer), reduce_number(b, reducer), reduce_number(answer, reducer))
-    :division(_, _, _, _) => :division(reduce_division(a, b, answer, inputs[3], reducer, may_save))
+    :sum(_, _, _) => :sum(reduce_sum(a, b, answer, plan))
+    :product(_, _, _) => :product(
+      reduce_number(a, plan.reducer),
+      reduce_number(b, plan.reducer),
+      reduce_number(answer, plan.reducer),
+    )
+    :division(_, _, _, _) => :division(reduce_division(a, b, answer, inputs[3], plan))
   }
 }
 
@@ -176,8 +176,8 @@ fn decide(
     repair.is_searched_for(result.0, files, primes)
   }
 
-  reducer = Reducer(primes, inputs.sum(input => input.size))
-  calculation = read_calculation(command, inputs, reducer, may_save)
+  plan = Plan { reducer: Reducer(primes, inputs.sum(input => input.size)), may_save }
+  calculation = read_calculation(command, inputs, plan)
   outcome = verdict.judge(calculation, primes, (part, position) => {
     inputs[file_index(part)].word(position)
   })

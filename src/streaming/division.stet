@@ -4,22 +4,22 @@ import ../comparison { Comparison }
 import ../input { Input, are_sound_in }
 import ../numbers { ends_at, is_run_of, place, share, value_in }
 import ../primes { Primes, Residues, zero }
-import ../reducer { Reducer }
 import ../subtraction { Borrow, subtract }
 import ../word { Position, word_bytes }
 import ./number { reduce_number, reduce_span }
+import ./plan { Plan }
 import ./spans { Span, after_repaying, chunk_bytes, fold_spans, no_span }
 
 // The remainder is read in step with the divisor, to compare them, and with the dividend, to share
-// its reduction. With `keeps_remainder`, it's also reduced by itself.
+// its reduction.
 pub fn reduce_division(
   dividend: Input,
   divisor: Input,
   quotient: Input,
   remainder: Input,
-  reducer: Reducer,
-  keeps_remainder: Bool = false,
+  plan: Plan,
 ) -> Division {
+  claim if succeeds { (result.own_remainder is not none) == plan.may_save }
   claim if succeeds {
     dividend.is_sound() and divisor.is_sound() and quotient.is_sound() and remainder.is_sound()
   }
@@ -28,21 +28,21 @@ pub fn reduce_division(
     if succeeds
         and hold_division(dividend, divisor, remainder, files)
         and quotient.holds(files.answer) {
-      result.stands_for(files, reducer.primes)
+      result.stands_for(files, plan.reducer.primes)
     }
   }
 
-  whole = summarize_whole(dividend, divisor, remainder, reducer, keeps_remainder)
+  whole = summarize_whole(dividend, divisor, remainder, plan)
 
   Division {
     dividend_size: dividend.size,
     remainder_size: remainder.size,
     difference: whole.difference,
     divisor: Number { size: divisor.size, residues: whole.divisor },
-    quotient: reduce_number(quotient, reducer),
+    quotient: reduce_number(quotient, plan.reducer),
     remainder_to_divisor: whole.comparison,
     divisor_words: whole.divisor_words,
-    remainder: if keeps_remainder { whole.remainder } else { none },
+    own_remainder: whole.own_remainder,
   }
 }
 
@@ -54,9 +54,9 @@ fn summarize_whole(
   dividend: Input,
   divisor: Input,
   remainder: Input,
-  reducer: Reducer,
-  keeps_remainder: Bool,
+  plan: Plan,
 ) -> DivisionSummary {
+  claim if succeeds { (result.own_remainder is not none) == plan.may_save }
   claim if succeeds { result.span.start == 0 }
   claim if succeeds {
     are_sound_in(dividend, divisor, remainder, 0, result.span.end)
@@ -68,15 +68,15 @@ fn summarize_whole(
 
   claim every files: Contents {
     if succeeds and hold_division(dividend, divisor, remainder, files) {
-      result.stands_for(files, reducer.primes)
+      result.stands_for(files, plan.reducer.primes)
     }
   }
 
   fold_spans(
     max(max(dividend.size, divisor.size), remainder.size),
-    DivisionSummary.empty(),
-    span => summarize_span(dividend, divisor, remainder, span, reducer, keeps_remainder),
-    (total, higher) => total.join(higher, reducer.primes),
+    DivisionSummary.empty(plan),
+    span => summarize_span(dividend, divisor, remainder, span, plan),
+    (total, higher) => total.join(higher, plan),
   )
 }
 
@@ -87,7 +87,7 @@ data DivisionSummary {
   divisor: Residues = zero,
   comparison: Comparison = Comparison.equal(),
   divisor_words: Position = 0,  // up to its highest that isn't zero, if that's in the span
-  remainder: Residues = zero,   // if it's kept
+  own_remainder: Residues?,
 }
 
 spec fn DivisionSummary.stands_for(self, files: Contents, primes: Primes) -> Bool {
@@ -105,13 +105,13 @@ spec fn DivisionSummary.has_compared(self, files: Contents, end: Int) -> Bool {
     and ends_at(files.b, @divisor_words, from, to)
 }
 
-fn DivisionSummary.empty() -> DivisionSummary {
+fn DivisionSummary.empty(plan: Plan) -> DivisionSummary {
   claim result.span == no_span
   claim every files: Contents {
     every primes: Primes { result.stands_for(files, primes) }
   }
 
-  DivisionSummary { span: no_span }
+  DivisionSummary { span: no_span, own_remainder: plan.own_zero() }
 }
 
 // Compares the next chunks, and notes the divisor's highest word.
@@ -144,7 +144,8 @@ fn DivisionSummary.compare(edit self, remainder: [u8], divisor: [u8], offset: Si
   }
 }
 
-fn DivisionSummary.join(self, higher: DivisionSummary, primes: Primes) -> DivisionSummary {
+fn DivisionSummary.join(self, higher: DivisionSummary, plan: Plan) -> DivisionSummary {
+  spec primes = plan.reducer.primes
   claim result.span.start == @span.start, result.span.end == higher.span.end
   claim every files: Contents {
     if @stands_for(files, primes) and higher.stands_for(files, primes) {
@@ -165,11 +166,11 @@ fn DivisionSummary.join(self, higher: DivisionSummary, primes: Primes) -> Divisi
 
   DivisionSummary {
     span: @span.join(higher.span),
-    difference: primes.add(@difference, higher.difference),
-    divisor: primes.add(@divisor, higher.divisor),
+    difference: plan.reducer.primes.add(@difference, higher.difference),
+    divisor: plan.reducer.primes.add(@divisor, higher.divisor),
     comparison: @comparison.join(higher.comparison),
     divisor_words: max(@divisor_words, higher.divisor_words),
-    remainder: primes.add(@remainder, higher.remainder),
+    own_remainder: plan.join_own(@own_remainder, higher.own_remainder),
   }
 }
 
@@ -178,9 +179,9 @@ fn summarize_span(
   divisor: Input,
   remainder: Input,
   span: Span,
-  reducer: Reducer,
-  keeps_remainder: Bool,
+  plan: Plan,
 ) -> DivisionSummary {
+  claim if succeeds { (result.own_remainder is not none) == plan.may_save }
   claim if succeeds { result.span == span }
   claim if succeeds {
     are_sound_in(dividend, divisor, remainder, span.start, span.end)
@@ -188,12 +189,18 @@ fn summarize_span(
 
   claim every files: Contents {
     if succeeds and hold_division(dividend, divisor, remainder, files) {
-      result.stands_for(files, reducer.primes)
+      result.stands_for(files, plan.reducer.primes)
     }
   }
 
+  reducer = plan.reducer
   if divisor.size <= span.start and remainder.size <= span.start {
-    alone = DivisionSummary { span, difference: reduce_span(dividend, span, reducer) }
+    alone = DivisionSummary {
+      span,
+      difference: reduce_span(dividend, span, reducer),
+      own_remainder: plan.own_zero(),
+    }
+
     prove every files: Contents {
       if hold_division(dividend, divisor, remainder, files) {
         alone.stands_for(files, reducer.primes)
@@ -209,13 +216,13 @@ fn summarize_span(
 
   var buffer = span.buffer(), remainder_buffer = span.buffer()
   var difference_tally = reducer.tally(span.start), divisor_tally = reducer.tally(span.start)
-  var remainder_tally = reducer.tally(span.start)
-  var summary = DivisionSummary { span }, borrow: Borrow = 0
+  var own_tally = plan.own_tally(span)
+  var summary = DivisionSummary { span, own_remainder: none }, borrow: Borrow = 0
   for offset in span.start..span.end by chunk_bytes {
     spec done = difference_tally.added.end
 
     invariant reducer.accounts_for(difference_tally), reducer.accounts_for(divisor_tally)
-    invariant reducer.accounts_for(remainder_tally)
+    invariant if own_tally is some(own) { reducer.accounts_for(own) }
     invariant done == min(offset, span.end), divisor_tally.added.end == done, summary.span == span
     invariant are_sound_in(dividend, divisor, remainder, span.start, done)
     invariant every files: Contents {
@@ -234,7 +241,7 @@ fn summarize_span(
 
     remainder.read(offset, edit remainder_chunk)
     summary.compare(remainder_chunk, chunk, offset)
-    if keeps_remainder { reducer.add(edit remainder_tally, remainder_chunk) }
+    if edit own_tally is some(own) { reducer.add(edit own, remainder_chunk) }
 
     dividend.read(offset, edit chunk)
     spec end = offset + chunk.size
@@ -258,7 +265,7 @@ fn summarize_span(
 
   prove difference_tally.added.end == span.end and divisor_tally.added.end == span.end
   summary.divisor = reducer.total(divisor_tally)
-  summary.remainder = reducer.total(remainder_tally)
+  summary.own_remainder = own_tally.map(own => reducer.total(own))
   summary.difference = span.repay(difference_tally, Int(borrow), reducer)
   prove every files: Contents {
     if hold_division(dividend, divisor, remainder, files) {
