@@ -185,24 +185,30 @@ pub fn Calculation.multiplier(self, part: Part, i: PrimeIndex) -> Residue {
   if self is :division(d) and part is :answer { d.divisor.residues[i] } else { 1 }
 }
 
-// The residues of one part once it's corrected, if that part was reduced by itself.
-pub fn Calculation.residues_with(
-  self,
-  part: Part,
-  correction: Correction,
-  primes: Primes,
-) -> Residues? {
+// Whether each part of the result was reduced by itself, as a product and a quotient always are.
+pub spec fn Calculation.has_own_residues(self) -> Bool {
+  match self {
+    :sum(s) => s.own_sum is not none
+    :product(_, _, _) => true
+    :division(d) => d.own_remainder is not none
+  }
+}
+
+pub fn Calculation.own_residues(self, part: Part) -> Residues {
+  proved require @has_own_residues()
+  claim never panics
+
   residues: Residues? = match self {
     :sum(s) => s.own_sum
     :product(_, _, product) => product.residues
     :division(d) => if part is :answer { d.quotient.residues } else { d.own_remainder }
   }
 
-  raised(try residues, correction, primes)
+  residues else panic("this is proved to be unreachable")
 }
 
-// The equation as it would be with one part corrected. What isn't in the equation isn't updated:
-// a division's comparison, and a sum's or a remainder's own residues.
+// The calculation with the residues that it would have if one part were corrected. Its sizes and a
+// division's comparison stay those of the files, since residues can't say how those would change.
 pub fn Calculation.corrected(
   self,
   part: Part,
@@ -215,11 +221,19 @@ pub fn Calculation.corrected(
   }
 
   match self {
-    :sum(s) => :sum(Sum { ..s, excess: raised(s.excess, correction, primes) })
+    :sum(s) => :sum(Sum {
+      ..s,
+      excess: raised(s.excess, correction, primes),
+      own_sum: s.own_sum.map(own => raised(own, correction, primes)),
+    })
     :product(a, b, product) => :product(a, b, product.corrected(correction, primes))
     :division(d) => :division(match part {
       :answer => Division { ..d, quotient: d.quotient.corrected(correction, primes) }
-      :remainder => Division { ..d, difference: lowered(d.difference, correction, primes) }
+      :remainder => Division {
+        ..d,
+        difference: lowered(d.difference, correction, primes),
+        own_remainder: d.own_remainder.map(own => raised(own, correction, primes)),
+      }
     })
   }
 }

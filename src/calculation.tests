@@ -1,5 +1,5 @@
 import big { Nat }
-import ./samples { bytes_of, fixed_primes, number, plain_sum, prime_values, value_of }
+import ./samples { bytes_of, fixed_primes, number, plain_sum, prime_values, value_of, words }
 
 test "a sum or a product passes just when it's right" (a: List<u8>, b: List<u8>, error: u64) {
   primes = fixed_primes()
@@ -19,4 +19,16 @@ test "any one prime is enough to show that a result is wrong" {
   }
 
   expect not Calculation.sum(plain_sum(primes, [], [], bytes_of(error))).passes(primes)
+}
+
+fn kept_sum(sum: [u8]) -> Calculation {
+  primes = fixed_primes()
+  :sum(Sum { ..plain_sum(primes, [2], [3], sum), own_sum: number(primes, sum).residues })
+}
+
+test "correcting a sum gives all that the right sum would" (found: u64, right: u64) {
+  primes = fixed_primes()
+  correction = Correction { position: 1, amount: i128(right) - found }
+  expect kept_sum(words([5, found])).corrected(:answer, correction, primes)
+    == kept_sum(words([5, right]))
 }

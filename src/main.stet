@@ -111,6 +111,7 @@ spec fn Command.are_well_formed(self, inputs: [Input]) -> Bool {
 // Streams the inputs, which are the command's files in order.
 fn read_calculation(command: Command, inputs: [Input], plan: Plan) -> Calculation {
   claim if succeeds { result.kind() == command.kind() }
+  claim if succeeds and plan.may_save { result.has_own_residues() }
   claim if succeeds { command.are_well_formed(inputs) }
   claim every files: Contents {
     if succeeds and command.has_read(inputs, files) {
@@ -137,6 +138,8 @@ fn decide(
   may_save: Bool,
 ) -> (Calculation, Verdict) {
   spec kind = command.kind()
+
+  claim if succeeds and may_save { result.0.has_own_residues() }
 
   // There's no verdict if a file doesn't fit its format.
   claim if succeeds { command.are_well_formed(inputs) }
@@ -265,8 +268,8 @@ fn give_verdict(command: Command, inputs: [Input], save_to: Path?, was_format_gi
     :repairable(repair) => {
       damaged = inputs[file_index(repair.part)]
       if save_to is some(path) {
-        residues = calculation.residues_with(repair.part, repair.correction(), primes)
-          else panic("each part was reduced by itself")
+        repaired = calculation.corrected(repair.part, repair.correction(), primes)
+        residues = repaired.own_residues(repair.part)
         saving.save(path, inputs, damaged, repair, Fingerprint { primes, residues })
       }
 
