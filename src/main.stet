@@ -188,6 +188,152 @@ fn decide(
   (calculation, outcome)
 }
 
+// What a run has found out about its files, and the primes that it used.
+data Finding { primes: Primes, calculation: Calculation, verdict: Verdict }
+
+fn examine(command: Command, inputs: [Input], may_save: Bool) -> Finding {
+  // The finding is what was decided, with primes that were drawn in this run.
+  claim before decide(_, _, used, _) {
+    any Primes.draw() returned drawn { drawn == used }
+  }
+
+  claim if succeeds {
+    any decide(_, _, _, _) returned decided { decided.1 == result.verdict }
+  }
+
+  // Each file was found unchanged after the verdict was worked out.
+  claim before Input.check_unchanged(_) { decide returned _ }
+  claim if succeeds {
+    every input in inputs { is_checked(input) }
+  }
+
+  claim if succeeds { result.calculation.kind() == command.kind() }
+  claim if succeeds and may_save { result.calculation.has_own_residues() }
+
+  primes = Primes.draw()
+  (calculation, outcome) = decide(command, inputs, primes, may_save)
+  for input in inputs { input.check_unchanged() }
+  Finding { primes, calculation, verdict: outcome }
+}
+
+fn save_any_repair(path: Path, inputs: [Input], finding: Finding) {
+  proved require finding.calculation.has_own_residues()
+
+  // Only the repair that's offered is saved, from its number's file, and only to this path.
+  claim before saving.save(saved, checked, damaged, repair, _) {
+    saved == path
+      and identical(checked, inputs)
+      and identical(damaged, inputs[file_index(repair.part)])
+      and finding.verdict == :repairable(repair)
+  }
+
+  claim if succeeds and finding.verdict is :repairable(_) { saving.save returned _ }
+
+  :repairable(offered) = finding.verdict else return
+  repaired = finding.calculation.corrected(offered.part, offered.correction(), finding.primes)
+  fingerprint = Fingerprint {
+    primes: finding.primes,
+    residues: repaired.own_residues(offered.part),
+  }
+
+  saving.save(path, inputs, inputs[file_index(offered.part)], offered, fingerprint)
+}
+
+fn describe(finding: Finding, inputs: [Input], saved_to: Path?, was_format_given: Bool) -> Text {
+  // Every repair that's offered ends with the caution, which names the number that it changes.
+  claim if finding.verdict is :repairable(repair) {
+    report.ends_with_caution(result, finding.calculation.kind(), repair.part)
+  }
+
+  match finding.verdict {
+    :passes => report.passed(finding.calculation)
+    :repairable(repair) => {
+      damaged = inputs[file_index(repair.part)]
+      saved_as = saved_to?.display()
+      report.repairable(finding.calculation, repair, damaged.name(), damaged.layout, saved_as)
+    }
+    :wrong(reason) => report.wrong(finding.calculation, reason, was_format_given)
+  }
+}
+
+// Prints a verdict's report, and returns the exit code.
+fn announce(outcome: Verdict, message: Str) -> u8 {
+  claim print_report.calls.size <= 1
+  claim before print_report(printed) { printed == message }
+
+  // The exit code says what was decided, or that the report was lost.
+  claim (print_report failed _ and result is 101 | 141)
+    or result == match outcome {
+      :passes => 0
+      :wrong(_) => 1
+      :repairable(_) => 3
+    }
+
+  // A verdict's exit code means that its report was written, and not just put in a buffer.
+  claim if result is 0 | 1 | 3 { io.write_stdout returned _ and print_report returned _ }
+
+  print_report(message) catch e {
+    if e.reason is :closed { return exit_closed_pipe }
+    return io.report(exit_lost_report, "limbcheck: couldn't write the report: {e.reason}")
+  }
+
+  match outcome {
+    :passes => exit_passed
+    :wrong(_) => exit_wrong
+    :repairable(_) => exit_repairable
+  }
+}
+
+// This has to fail if the report is lost, which is why it doesn't call Console.print. That can't
+// fail, and what it loses only changes an exit code of 0.
+fn print_report(message: Str) {
+  claim if succeeds { io.printed() == message.bytes + ['\n'] }
+
+  io.write_stdout("{message}\n")
+}
+
+// Each step has its own claims. These say that the steps come in order and are about one finding,
+// and that there's no way around them.
+fn give_verdict(command: Command, inputs: [Input], save_to: Path?, was_format_given: Bool) -> u8 {
+  // There's one decision. Nothing is read after it, except by a save, which checks the files again.
+  claim decide.calls.size <= 1
+  claim never uses decide except [examine]
+  claim never uses Input.read except [decide]
+  claim never uses Input.read_file except [decide, saving.save]
+
+  // Only what was found is saved, and only where the user said.
+  claim never uses saving.save except [save_any_repair]
+  claim before save_any_repair(path, checked, finding) {
+    save_to == path and identical(checked, inputs) and was_found(finding, command, inputs)
+  }
+
+  // What was found is announced in its own words, once any save is done, and gives the exit code.
+  claim before announce(outcome, message) {
+    (save_to is none or save_any_repair returned _)
+      and any describe(finding, _, _, _) returned worded {
+        was_found(finding, command, inputs) and finding.verdict == outcome and worded == message
+      }
+  }
+
+  claim if succeeds {
+    announce.calls.size == 1 and any announce(_, _) returned code { code == result }
+  }
+
+  claim never uses print_report except [announce]
+  claim never uses Console except [print_report]
+  claim never uses Stdout except [print_report]
+
+  found = examine(command, inputs, may_save: save_to is not none)
+  if save_to is some(path) { save_any_repair(path, inputs, found) }
+  announce(found.verdict, describe(found, inputs, save_to, was_format_given))
+}
+
+spec fn was_found(finding: Finding, command: Command, inputs: [Input]) -> Bool {
+  any examine(asked, examined, _) returned found {
+    identical(asked, command) and identical(examined, inputs) and identical(found, finding)
+  }
+}
+
 fn run(options: Options) -> u8 {
   // The files' sizes can be added up without a panic.
   claim before give_verdict(_, opened, _, _) { opened.sum(input => input.size) <= Size.largest() }
@@ -196,105 +342,6 @@ fn run(options: Options) -> u8 {
   files = options.command.files()
   inputs = List.filled_by(files.size, i => Input.open(files[i].path(), options.format_of(i)))
   give_verdict(options.command, inputs, options.save?.path(), options.format is not none)
-}
-
-fn give_verdict(command: Command, inputs: [Input], save_to: Path?, was_format_given: Bool) -> u8 {
-  // The primes were drawn in this run.
-  claim before decide(_, _, used, _) {
-    any Primes.draw() returned drawn { drawn == used }
-  }
-
-  // Nothing is printed until each file has been found unchanged, and nothing is read after that,
-  // except by a save, which checks the files again.
-  claim before print_report(_) {
-    every input in inputs { is_checked(input) }
-  }
-
-  claim before Input.check_unchanged(_) { decide returned _ }
-  claim decide.calls.size <= 1
-  claim never uses Input.read except [decide]
-  claim never uses Input.read_file except [decide, saving.save]
-
-  // Only the repair that's offered is saved, from its number's file, and only where the user said.
-  claim before saving.save(path, checked, damaged, repair, _) {
-    save_to == path
-      and identical(checked, inputs)
-      and identical(damaged, inputs[file_index(repair.part)])
-      and any decide(_, _, _, _) returned decided { decided.1 == :repairable(repair) }
-  }
-
-  // A repair that was to be saved isn't reported until it has been.
-  claim before print_report(_) {
-    every decide(_, _, _, _) returned decided {
-      if decided.1 is :repairable(_) and save_to is not none { saving.save returned _ }
-    }
-  }
-
-  // The exit code says what was decided, or that the report was lost.
-  claim if succeeds {
-    (print_report failed _ and result is 101 | 141) or any decide(_, _, _, _) returned decided {
-      result == match decided.1 {
-        :passes => 0
-        :wrong(_) => 1
-        :repairable(_) => 3
-      }
-    }
-  }
-
-  // A verdict's exit code means that its report was written, and not just put in a buffer.
-  claim if succeeds and result is 0 | 1 | 3 {
-    io.write_stdout returned _ and print_report returned _
-  }
-
-  claim print_report.calls.size <= 1
-  claim never uses Console except [print_report]
-  claim never uses Stdout except [print_report]
-
-  // Every repair that's offered ends with the caution, which names the number that it changes.
-  claim before print_report(printed) {
-    every decide(_, _, _, _) returned decided {
-      if decided.1 is :repairable(repair) {
-        report.ends_with_caution(printed, command.kind(), repair.part)
-      }
-    }
-  }
-
-  primes = Primes.draw()
-  (calculation, outcome) = decide(command, inputs, primes, may_save: save_to is not none)
-  for input in inputs { input.check_unchanged() }
-
-  (exit_code, message): (u8, Text) = match outcome {
-    :passes => (exit_passed, report.passed(calculation))
-    :repairable(repair) => {
-      damaged = inputs[file_index(repair.part)]
-      if save_to is some(path) {
-        repaired = calculation.corrected(repair.part, repair.correction(), primes)
-        residues = repaired.own_residues(repair.part)
-        saving.save(path, inputs, damaged, repair, Fingerprint { primes, residues })
-      }
-
-      saved_as = save_to?.display()
-      (
-        exit_repairable,
-        report.repairable(calculation, repair, damaged.name(), damaged.layout, saved_as),
-      )
-    }
-    :wrong(reason) => (exit_wrong, report.wrong(calculation, reason, was_format_given))
-  }
-
-  print_report(message) catch e {
-    if e.reason is :closed { return exit_closed_pipe }
-    return io.report(exit_lost_report, "limbcheck: couldn't write the report: {e.reason}")
-  }
-
-  exit_code
-}
-
-// Console.print can't fail, and what it loses only changes an exit code of 0.
-fn print_report(message: Str) {
-  claim if succeeds { io.printed() == message.bytes + ['\n'] }
-
-  io.write_stdout("{message}\n")
 }
 
 fn main() -> u8 {
