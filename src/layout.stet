@@ -11,8 +11,20 @@ pub table Format | word_width: Size {
   hex            | 2 * word_bytes
 }
 
+// The bytes or digits that a file of this format has for the word, in the file's order.
+pub fn Format.spell(self, word: u64) -> List<u8> {
+  match self {
+    :raw => word.le_bytes()
+    :gmp => word.be_bytes()
+    :hex => word.hex(16).bytes
+  }
+}
+
 // A gmp file starts with its count. No other format has as much before or after its number.
 pub const count_bytes = 4
+
+// A larger count has its top bit set, which means a negative number.
+pub const max_count = (1 << 31) - 1
 
 // The number's bytes or digits are those in `start..end` of its file.
 pub data Layout { format: Format, start: Size, end: Size } where start <= end
@@ -112,7 +124,7 @@ pub fn Layout.of(format: Format, file_size: Size, head: [u8], tail: [u8]) -> Lay
     :raw => Layout { format, start: 0, end: file_size }
     :gmp => {
       count = head.be32(0) else fail Misfit.wrong_count
-      if count >= 1 << 31 { fail Misfit.negative }
+      if count > max_count { fail Misfit.negative }
       if count != file_size - count_bytes { fail Misfit.wrong_count }
       Layout { format, start: count_bytes, end: file_size }
     }
@@ -136,15 +148,20 @@ pub fn Layout.size(self) -> Size {
 }
 
 // Where a word is to be written. The offsets are those of the file once `zeros` zero bytes or
-// digits have been inserted at the number's start.
-pub data Patch { zeros: Size, start: Size, end: Size }
+// digits have been inserted at the number's start. Only a gmp file has a count, and widening may
+// take that past `max_count`.
+pub data Patch { zeros: Size, count: Size?, start: Size, end: Size }
 
 // A raw file needs no zeros, since writing past its end lengthens it.
 pub fn Layout.patch(self, position: Position) -> Patch {
   (below, through) = (position * @format.word_width, (position + 1) * @format.word_width)
-  if @format is :raw { return Patch { zeros: 0, start: below, end: through } }
+  if @format is :raw {
+    return Patch { zeros: 0, count: none, start: below, end: through }
+  }
+
   zeros = max(through - (@end - @start), 0)
-  Patch { zeros, start: @end + zeros - through, end: @end + zeros - below }
+  count: Size? = if @format is :gmp { @size() + zeros } else { none }
+  Patch { zeros, count, start: @end + zeros - through, end: @end + zeros - below }
 }
 
 // So what's proved of the numbers in files is proved of every raw file's own bytes.

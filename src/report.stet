@@ -38,13 +38,13 @@ pub fn repairable(
 ) -> Text {
   claim ends_with_caution(result, calculation.kind(), repair.part)
 
-  Patch { zeros, start, end } = layout.patch(repair.position)
+  Patch { zeros, count, start, end } = layout.patch(repair.position)
   past_end = if end > layout.end + zeros { ", which run past the end of the file" } else { "" }
   flipped = (repair.found ^ repair.proposed).count_ones()
   unchanged = if saved_as is none { " No file was changed." } else { "" }
   """
     WRONG: the {calculation.kind().name} doesn't hold, but changing one word would repair it.
-      file      {printf.replace_control_chars(file_name)}{widening(layout, zeros)}
+      file      {printf.replace_control_chars(file_name)}{widening(layout, zeros, count)}
       word      {repair.position} (bytes {start} to {end - 1}{past_end})
       found     0x{repair.found.hex(16)}
       proposed  0x{repair.proposed.hex(16)} ({flipped.with_noun("bit differs", "bits differ")})
@@ -58,24 +58,20 @@ pub fn repairable(
 }
 
 // The line that says how to make room for the word, after a line break, if it needs room.
-fn widening(layout: Layout, zeros: Size) -> Text {
+fn widening(layout: Layout, zeros: Size, count: Size?) -> Text {
   if zeros == 0 { return "" }
   unit = if layout.format is :hex { "digit" } else { "byte" }
   plural = if zeros == 1 { "" } else { "s" }
-  count = if layout.format is :gmp { ", and set the count to {layout.size() + zeros}" } else { "" }
-  "\n  first     insert {zeros} zero {unit}{plural} at byte {layout.start}{count}"
+  recount = if count is some(widened) { ", and set the count to {widened}" } else { "" }
+  "\n  first     insert {zeros} zero {unit}{plural} at byte {layout.start}{recount}"
 }
 
 // The line that gives the word as its file has to hold it.
 fn spelling(format: Format, word: u64) -> Text {
-  match format {
-    :raw => as_bytes(word.le_bytes())
-    :gmp => as_bytes(word.be_bytes())
-    :hex => "as digits {word.hex(16)}"
-  }
+  spelled = format.spell(word)
+  if format is :hex { return "as digits {spelled.utf8_lossy()}" }
+  "as bytes  {spelled.map(byte => u64(byte).hex(2)).join(" ")}"
 }
-
-fn as_bytes(bytes: [u8]) -> Text { "as bytes  {bytes.map(byte => u64(byte).hex(2)).join(" ")}" }
 
 // The line that names the repaired copy, after a line break, if one was saved.
 fn saved_line(saved_as: Str?) -> Text {

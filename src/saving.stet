@@ -7,7 +7,7 @@ import file_trees
 import io
 import ./audit { Audit, Fingerprint }
 import ./input { Input, is_checked }
-import ./layout { Format, Layout, Patch }
+import ./layout { Format, Layout, Patch, max_count }
 import ./numbers { is_run_of }
 import ./streaming/spans { chunk_bytes }
 import ./verdict { Repair }
@@ -98,15 +98,10 @@ fn Changes.of(layout: Layout, repair: Repair) -> Changes {
   }
 
   patch = layout.patch(repair.position)
-  match layout.format {
-    :raw => Changes { patch, count: [], word: repair.proposed.le_bytes() }
-    :gmp => {
-      count = layout.size() + patch.zeros
-      if count >= 1 << 31 { fail Obstacle.outgrows_gmp }  // It would mean a negative number.
-      Changes { patch, count: u32(count).be_bytes(), word: repair.proposed.be_bytes() }
-    }
-    :hex => Changes { patch, count: [], word: repair.proposed.hex(16).bytes }
-  }
+  word = layout.format.spell(repair.proposed)
+  count = patch.count else return Changes { patch, count: [], word }
+  if count > max_count { fail Obstacle.outgrows_gmp }
+  Changes { patch, count: u32(count).be_bytes(), word }
 }
 
 // The copy is a second read, so the inputs have to be checked again before it takes its name. So
