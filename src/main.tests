@@ -20,6 +20,31 @@ fn check(command: Str, numbers: [List<u8>]) -> CommandResult {
   run_command("{command} {names.join(" ")}")
 }
 
+// Runs a command again and again, with `disturb` just before each of its file operations in turn,
+// and lastly not at all. Around each run it calls `prepare`, and then `inspect` with the outcome
+// and whether that run was disturbed. `disturb` is given the caller of the file operation.
+fn disturb_at_each_file_operation(
+  arguments: Str,
+  prepare: fn(),
+  disturb: concurrent fn(Int),
+  inspect: fn(CommandResult, Bool),
+) {
+  var operation = 1
+  loop {
+    prepare()
+    (outcome, disturbance) = sim.pause_at_file_operation(
+      operation,
+      1m,
+      () => run_command(arguments),
+      caller => disturb(caller),
+    )
+
+    inspect(outcome, disturbance is not none)
+    if disturbance is none { return }
+    operation += 1
+  }
+}
+
 fn passed(kind: Str, odds: Int) -> CommandResult {
   CommandResult {
     stdout: "PASSED: the {kind} holds modulo 6 random primes.\n"
@@ -368,23 +393,20 @@ test "a file that changes during a run gets no verdict" with scenarios {
   (name, how) = (each("a", "b", "c", "d"), each(Change.all))
   changed: List<u8> = each([], [1], [1, 1])
   with_tool(() => {
-    // The change comes before each of the run's file operations in turn, and lastly not at all.
     var outcomes = List<CommandResult>(), verdict_on_changed = CommandResult {}
-    loop {
-      io.remove("./{name}")
-      expect check("division", [[100], [7], [14], [2]]) == passed("division", 95)
-      scenarios.wait(1s)
-      (outcome, change) = sim.pause_at_file_operation(
-        outcomes.size + 1,
-        1m,
-        () => run_command("division a b c d"),
-        _ => how.apply(name, changed),
-      )
-
-      outcomes.push(outcome)
-      if change is none { break }
-      verdict_on_changed = run_command("division a b c d")
-    }
+    disturb_at_each_file_operation(
+      "division a b c d",
+      prepare: () => {
+        io.remove("./{name}")
+        expect check("division", [[100], [7], [14], [2]]) == passed("division", 95)
+        scenarios.wait(1s)
+      },
+      disturb: _ => how.apply(name, changed),
+      inspect: (outcome, was_disturbed) => {
+        outcomes.push(outcome)
+        if was_disturbed { verdict_on_changed = run_command("division a b c d") }
+      },
+    )
 
     // A change is only missed after the file's last look, and the run ends with those four looks.
     expect outcomes.count(outcome => outcome == passed("division", 95)) <= 4
@@ -841,36 +863,33 @@ test "two runs that save to one file don't mix their numbers" with scenarios {
   })
 }
 
+// `fixed` has to hold the repaired number if the run says so, and otherwise its old text.
+fn expect_saved_or_older(outcome: CommandResult, repaired: [u8]) {
+  expected: [u8] = if outcome.exit_code == exit_repairable { repaired } else { "older".bytes }
+  expect read_file_bytes("fixed") == expected
+}
+
 test "a file that changes at any point in a run never spoils what's saved" with scenarios {
   set_time_limit(120s)
   (name, how) = (each("a", "c"), each(Change.all))
   changed: List<u8> = each([], words([9, 9]))
   with_tool(() => {
-    var errors = Set<Text>(), operation = 1
-    loop {
-      io.remove("./{name}")
-      write_file("fixed", "older")
-      expect check("sum", [words([1, 2]), words([1, 1]), words([7, 3])]).exit_code
-        == exit_repairable
-      scenarios.wait(1s)
-      (outcome, change) = sim.pause_at_file_operation(
-        operation,
-        1m,
-        () => run_command("sum --save fixed a b c"),
-        _ => how.apply(name, changed),
-      )
-
-      expected: List<u8> = if outcome.exit_code == exit_repairable {
-        words([2, 3])
-      } else {
-        "older".bytes
-      }
-
-      expect read_file_bytes("fixed") == expected
-      if change is none { break }
-      errors.add(outcome.stderr)
-      operation += 1
-    }
+    var errors = Set<Text>()
+    disturb_at_each_file_operation(
+      "sum --save fixed a b c",
+      prepare: () => {
+        io.remove("./{name}")
+        write_file("fixed", "older")
+        expect check("sum", [words([1, 2]), words([1, 1]), words([7, 3])]).exit_code
+          == exit_repairable
+        scenarios.wait(1s)
+      },
+      disturb: _ => how.apply(name, changed),
+      inspect: (outcome, was_disturbed) => {
+        expect_saved_or_older(outcome, words([2, 3]))
+        if was_disturbed { errors.add(outcome.stderr) }
+      },
+    )
 
     expect errors.has(
       trouble("\"fixed\" can't be saved: \"{name}\": it has changed since it was read").stderr
@@ -881,23 +900,15 @@ test "a file that changes at any point in a run never spoils what's saved" with 
 test "a checked file isn't altered, whenever the name to save becomes a link to it" with scenarios {
   with_tool(() => {
     expect check("sum", [[200], [100], [44]]).exit_code == exit_repairable
-    var operation = 1
-    loop {
-      io.remove("fixed")
-      (_, change) = sim.pause_at_file_operation(
-        operation,
-        1m,
-        () => run_command("sum --save fixed a b c"),
-        _ => {
-          io.remove("fixed")
-          file_details.make_symlink("c", "fixed")
-        },
-      )
-
-      expect read_file_bytes("c") == [44]
-      if change is none { break }
-      operation += 1
-    }
+    disturb_at_each_file_operation(
+      "sum --save fixed a b c",
+      prepare: () => io.remove("fixed"),
+      disturb: _ => {
+        io.remove("fixed")
+        file_details.make_symlink("c", "fixed")
+      },
+      inspect: (_, _) => { expect read_file_bytes("c") == [44] },
+    )
   })
 }
 
@@ -951,25 +962,22 @@ test "an operand with an unfinished save's name is checked and kept too" with sc
 // Every name that a save of `fixed` uses, as found by killing saves at each of their steps.
 fn names_that_saves_use() -> List<Text> {
   expect check("sum", [[200], [100], [44]]).exit_code == exit_repairable
-  var names = Set<Text>(), operation = 1
-  loop {
-    (_, killed) = sim.pause_at_file_operation(
-      operation,
-      1m,
-      () => run_command("sum --save fixed a b c"),
-      caller => sim.kill(caller),
-    )
-
-    for name in io.list_names(".") {
-      if name is not "a" | "b" | "c" {
-        names.add(name)
-        io.remove("./{name}")
+  var names = Set<Text>()
+  disturb_at_each_file_operation(
+    "sum --save fixed a b c",
+    prepare: () => {},
+    disturb: caller => sim.kill(caller),
+    inspect: (_, _) => {
+      for name in io.list_names(".") {
+        if name is not "a" | "b" | "c" {
+          names.add(name)
+          io.remove("./{name}")
+        }
       }
-    }
+    },
+  )
 
-    if killed is none { return names.keys() }
-    operation += 1
-  }
+  names.keys()
 }
 
 test "a save leaves every checked file as it was, whatever its name and however it's reached"
@@ -1013,28 +1021,19 @@ test "a byte that changes unseen during the copy is never saved" with scenarios 
   with_tool(() => {
     write_file("a", words([0, 0, 0]))
     write_file("b", [])
-    var errors = Set<Text>(), operation = 1
-    loop {
-      write_file("fixed", "older")
-      write_unseen("c", words([1, 0, 0]))
-      (outcome, change) = sim.pause_at_file_operation(
-        operation,
-        1m,
-        () => run_command("sum --save fixed a b c"),
-        _ => write_unseen("c", words([1, 0, 9])),
-      )
-
-      expected: List<u8> = if outcome.exit_code == exit_repairable {
-        words([0, 0, 0])
-      } else {
-        "older".bytes
-      }
-
-      expect read_file_bytes("fixed") == expected
-      if change is none { break }
-      errors.add(outcome.stderr)
-      operation += 1
-    }
+    var errors = Set<Text>()
+    disturb_at_each_file_operation(
+      "sum --save fixed a b c",
+      prepare: () => {
+        write_file("fixed", "older")
+        write_unseen("c", words([1, 0, 0]))
+      },
+      disturb: _ => write_unseen("c", words([1, 0, 9])),
+      inspect: (outcome, was_disturbed) => {
+        expect_saved_or_older(outcome, words([0, 0, 0]))
+        if was_disturbed { errors.add(outcome.stderr) }
+      },
+    )
 
     expect errors.has(
       trouble(`"fixed" can't be saved: "c": it has changed since it was read`).stderr
@@ -1060,50 +1059,40 @@ test "whichever byte changes unseen, and whenever, what's saved is the true numb
   formats = List.filled_by(numbers.size, i => if i == place { style.format.name } else { "raw" })
   arguments = "{kind.name} --format {formats.join(",")} --save fixed"
   with_tool(() => {
-    var operation = 1
-    loop {
-      write_file("fixed", "older")
-      for i, number in numbers { write_unseen(["a", "b", "c", "d"][i], number) }
-      write_unseen(name, damaged)
-      (outcome, was_changed) = sim.pause_at_file_operation(
-        operation,
-        1m,
-        () => run_command("{arguments} a b c{if numbers.size == 4 { " d" } else { "" }}"),
-        _ => write_unseen(name, changed),
-      )
-
-      fixed = read_file_bytes("fixed") else panic("it's never removed")
-      if outcome.exit_code == exit_repairable {
-        expect plain_read(style.format, fixed) is some(number)
-          and bytes_of(value_of(number)) == numbers[place]
-      } else {
-        expect fixed == "older".bytes
-      }
-
-      if was_changed is none { break }
-      operation += 1
-    }
+    disturb_at_each_file_operation(
+      "{arguments} a b c{if numbers.size == 4 { " d" } else { "" }}",
+      prepare: () => {
+        write_file("fixed", "older")
+        for i, number in numbers { write_unseen(["a", "b", "c", "d"][i], number) }
+        write_unseen(name, damaged)
+      },
+      disturb: _ => write_unseen(name, changed),
+      inspect: (outcome, _) => {
+        fixed = read_file_bytes("fixed") else panic("it's never removed")
+        if outcome.exit_code == exit_repairable {
+          expect plain_read(style.format, fixed) is some(number)
+            and bytes_of(value_of(number)) == numbers[place]
+        } else {
+          expect fixed == "older".bytes
+        }
+      },
+    )
   })
 }
 
 test "a change is never saved unseen, even if the damaged file is also an operand" with scenarios {
   with_tool(() => {
     write_file("b", [5])
-    var operation = 1, numbers_saved = List<List<u8>>()
-    loop {
-      io.remove("fixed")
-      write_unseen("a", words([1, 2]))
-      (_, change) = sim.pause_at_file_operation(
-        operation,
-        1m,
-        () => run_command("sum --save fixed a b a"),
-        _ => write_unseen("a", words([1, 9])),
-      )
-
-      numbers_saved.push(read_file_bytes("fixed") else [])
-      if change is none { break }
-      operation += 1
-    }
+    var numbers_saved = List<List<u8>>()
+    disturb_at_each_file_operation(
+      "sum --save fixed a b a",
+      prepare: () => {
+        io.remove("fixed")
+        write_unseen("a", words([1, 2]))
+      },
+      disturb: _ => write_unseen("a", words([1, 9])),
+      inspect: (_, _) => numbers_saved.push(read_file_bytes("fixed") else []),
+    )
 
     // Nothing is saved if the change comes after the file is streamed, and before it's copied.
     numbers_saved.dedup()
