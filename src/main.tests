@@ -8,54 +8,14 @@ import unix { Metadata }
 import server/scenarios {
   CommandResult, check_all_or_nothing, check_concurrent, read_file_bytes, run_command, write_file,
 }
-import ./samples { bytes_of, plain_read, prime_values, saved_as, value_of, with_word, words }
+import ./samples { bytes_of, noise, plain_read, prime_values, value_of, with_word, words }
 import ./streaming/spans { chunk_bytes }
-
-fn with_tool(scene: fn()) { scenarios.run(main, autostart: false, scene) }
-
-// Runs a command on files named a, b, c and so on, which hold these numbers.
-fn check(command: Str, numbers: [List<u8>]) -> CommandResult {
-  names = ["a", "b", "c", "d"].first_items(numbers.size)
-  for i, name in names { write_file(name, numbers[i]) }
-  run_command("{command} {names.join(" ")}")
+import ./end_to_end/expected { caution, format_hint, passed, repairable, saved, trouble, wrong }
+import ./end_to_end/helpers {
+  Change, Choice, Style, calculate, check, disturb_at_each_file_operation, place_of, write_unseen,
 }
 
-// Runs a command again and again, with `disturb` just before each of its file operations in turn,
-// and lastly not at all. Around each run it calls `prepare`, and then `inspect` with the outcome
-// and whether that run was disturbed. `disturb` is given the caller of the file operation.
-fn disturb_at_each_file_operation(
-  arguments: Str,
-  prepare: fn(),
-  disturb: concurrent fn(Int),
-  inspect: fn(CommandResult, Bool),
-) {
-  var operation = 1
-  loop {
-    prepare()
-    (outcome, disturbance) = sim.pause_at_file_operation(
-      operation,
-      1m,
-      () => run_command(arguments),
-      caller => disturb(caller),
-    )
-
-    inspect(outcome, disturbance is not none)
-    if disturbance is none { return }
-    operation += 1
-  }
-}
-
-fn passed(kind: Str, odds: Int) -> CommandResult {
-  CommandResult {
-    stdout: "PASSED: the {kind} holds modulo 6 random primes.\n"
-      + "This is a probabilistic check, not a proof. The chance that a wrong result\n"
-      + "of this size would pass is less than 1 in 10^{odds}.\n",
-  }
-}
-
-fn trouble(message: Str) -> CommandResult {
-  CommandResult { exit_code: 2, stderr: "limbcheck: {message}\n" }
-}
+pub fn with_tool(scene: fn()) { scenarios.run(main, autostart: false, scene) }
 
 test "a pass is called probabilistic" with scenarios {
   with_tool(() => {
@@ -119,24 +79,6 @@ test "a repair says when it would lengthen the file" with scenarios {
     expect report.contains("0 (bytes 0 to 7, which run past the end of the file)")
     expect report.contains("as bytes  2c 01 00 00 00 00 00 00")
   })
-}
-
-fn caution(part: Str) -> Text {
-  "Caution: this assumes that the operands are sound. If one of them is damaged,\n"
-    + "the repair may spoil a correct {part}, so make it only in a copy.\n"
-}
-
-// The whole report of a repair, given its lines about the word.
-fn repairable(kind: Str, part: Str, odds: Int, details: [Str]) -> CommandResult {
-  CommandResult {
-    exit_code: 3,
-    stdout: "WRONG: the {kind} doesn't hold, but changing one word would repair it.\n"
-      + details.map(line => "  {line}\n").join("")
-      + "The repair was found with 3 random primes, and then passed 3 fresh ones.\n"
-      + "This is a probabilistic check, not a proof. The chance that a wrong repair\n"
-      + "of this size would pass is less than 1 in 10^{odds}. No file was changed.\n"
-      + caution(part),
-  }
 }
 
 test "a damaged operand gets a repair of the correct sum, with a caution" with scenarios {
@@ -223,9 +165,6 @@ test "a repair names its number, even if that number's file was given twice" wit
   })
 }
 
-// Which of three files stands for a number. With so few, a file is often given twice.
-type Choice = Int where 0 <= it < 3
-
 test "just the repairs have the caution, and a repaired copy passes in the place that it names" (
   kind: Kind,
   values: [u8; 3],
@@ -254,16 +193,6 @@ test "just the repairs have the caution, and a repaired copy passes in the place
       expect run_command("{kind.name} {names.join(" ")}").exit_code == 0
     }
   })
-}
-
-const format_hint = "The files were read as raw. If they're hex or gmp, give --format.\n"
-
-fn wrong(kind: Str, reason: Str, has_format: Bool = false) -> CommandResult {
-  CommandResult {
-    exit_code: 1,
-    stdout: "WRONG: the {kind} doesn't hold.\nNo repair is offered: {reason}.\n"
-      + if has_format { "" } else { format_hint },
-  }
 }
 
 test "wider damage is reported with no repair" with scenarios {
@@ -361,31 +290,6 @@ test "whatever the disk does, a correct calculation isn't called wrong" with sce
     outcome = simulate(() => run_command("product a b c"))
     expect outcome.stdout == "" or outcome.stdout == passed("product", 95).stdout
   })
-}
-
-// The ways in which a name can come to hold other bytes.
-type Change = overwritten | backdated | renamed_over | made_again | linked_elsewhere
-
-fn Change.apply(self, name: Str, bytes: [u8]) {
-  path: Path = "./{name}"
-  match self {
-    :overwritten => write_file(name, bytes)
-    :backdated => {
-      before = file_details.metadata_of(io.open(path))
-      write_file(name, bytes)
-      file_details.set_times(path, before.modified, before.accessed)
-    }
-    :renamed_over => io.save(path, bytes)
-    :made_again => {
-      io.remove(path)
-      io.save_new(path, bytes)
-    }
-    :linked_elsewhere => {
-      write_file("other", bytes)
-      io.remove(path)
-      file_details.make_symlink("other", path)
-    }
-  }
 }
 
 test "a file that changes during a run gets no verdict" with scenarios {
@@ -588,17 +492,6 @@ test "an unknown format, or a list of another length, is a usage error" with sce
   })
 }
 
-// One of the ways to save a number.
-data Style { format: Format, has_prefix: Bool, is_upper: Bool, is_trimmed: Bool, ending: Choice }
-
-fn Style.save(self, raw: [u8]) -> List<u8> {
-  file = saved_as(@format, raw)
-  if @format is not :hex { return file }
-  digits = if @is_trimmed and file.size > 2 and file[0] == '0' { file[1..] } else { file[..] }
-  text = concat([if @has_prefix { "0x" } else { "" }, digits.trim(), ["", "\n", "\r\n"][@ending]])
-  if @is_upper { text.upper_ascii() } else { text }
-}
-
 // The words that follow a label on its line of a report.
 fn after(label: Str, report: Str) -> List<Str>? {
   (_, rest) = report.cut_text("\n  {label} ")
@@ -638,30 +531,6 @@ fn without_offsets(report: Str) -> List<Str> {
     .map(line => line.cut_text(" (bytes").0)
 }
 
-// What a repair's report becomes with --save.
-fn saved(name: Str, offered: CommandResult) -> CommandResult {
-  stdout = offered.stdout
-    .replace("\nThe repair was found", "\n  saved as  {name}\nThe repair was found")
-    .replace(" No file was changed.", "")
-  CommandResult { ..offered, stdout }
-}
-
-// A command's numbers, in order. They're correct, unless the divisor is zero.
-fn calculate(kind: Kind, operands: [List<u8>; 2]) -> List<List<u8>> {
-  (x, y) = (value_of(operands[0]), value_of(operands[1]))
-  results: List<Nat> = match kind {
-    :sum => [x.add(y)]
-    :product => [x.mul(y)]
-    :division => if x.div_rem(y) is some(exact) {
-      [exact.quotient, exact.remainder]
-    } else {
-      [x, y]
-    }
-  }
-
-  operands.map(operand => copy operand) + results.map(bytes_of)
-}
-
 test "every format gets the raw files' verdict, and a repair is right, by hand or by --save" (
   kind: Kind,
   operands: [List<u8>; 2],
@@ -670,13 +539,13 @@ test "every format gets the raw files' verdict, and a repair is right, by hand o
   damage: List<(Choice, u64)>,
 ) with scenarios {
   var numbers = calculate(kind, operands)
-  place = min(file_index(part), numbers.size - 1)
+  place = place_of(part, kind)
   for (position, word) in damage.first_items(2) {
     numbers[place] = bytes_of(value_of(with_word(numbers[place], position, word)))
   }
 
   // Hex has no empty number, so the raw files are made from the others, to have the same sizes.
-  files = List.filled_by(numbers.size, i => styles[i].save(numbers[i]))
+  files = List.filled_by(numbers.size, i => styles[i].write(numbers[i]))
   raws =
     List.filled_by(files.size, i => plain_read(styles[i].format, files[i]) else panic("it fits"))
   formats = styles[..files.size].map(style => style.format.name).join(",")
@@ -848,7 +717,7 @@ test "a kill, a power cut or a failing disk leaves the whole repair, or what was
   exists = each(false, true)
 
   // It takes more than one write to save this.
-  number = samples.noise(chunk_bytes + 8, 1)
+  number = noise(chunk_bytes + 8, 1)
   with_tool(() => {
     expect check("sum", [number, [], with_word(number, 5, 0)]).exit_code == exit_repairable
     if exists { write_file("fixed", "older") }
@@ -1011,11 +880,6 @@ test "a save leaves every checked file as it was, whatever its name and however 
   })
 }
 
-// Changes a file's bytes and not its times, as a write through a memory mapping may.
-fn write_unseen(name: Str, bytes: [u8]) {
-  scenarios.main_host().edit_disk(disk => { disk.files[name] = bytes })
-}
-
 test "a byte that changes unseen during the copy is never saved" with scenarios {
   set_time_limit(120s)
   with_tool(() => {
@@ -1051,9 +915,9 @@ test "whichever byte changes unseen, and whenever, what's saved is the true numb
 ) with scenarios {
   set_time_limit(120s)
   numbers = calculate(kind, operands)
-  place = min(file_index(part), numbers.size - 1)
+  place = place_of(part, kind)
   name = ["a", "b", "c", "d"][place]
-  damaged = style.save(with_word(numbers[place], damage.0, damage.1))
+  damaged = style.write(with_word(numbers[place], damage.0, damage.1))
   var changed = copy damaged
   changed[Int(change.0) % changed.size] = change.1
   formats = List.filled_by(numbers.size, i => if i == place { style.format.name } else { "raw" })
