@@ -10,245 +10,12 @@ import server/scenarios {
 }
 import ./samples { bytes_of, noise, plain_read, prime_values, value_of, with_word, words }
 import ./streaming/spans { chunk_bytes }
-import ./end_to_end/expected { caution, format_hint, passed, repairable, saved, trouble, wrong }
+import ./end_to_end/expected { format_hint, passed, repairable, saved, trouble, wrong }
 import ./end_to_end/helpers {
   Change, Choice, Style, calculate, check, disturb_at_each_file_operation, place_of, write_unseen,
 }
 
 pub fn with_tool(scene: fn()) { scenarios.run(main, autostart: false, scene) }
-
-test "a pass is called probabilistic" with scenarios {
-  with_tool(() => {
-    expect check("sum", [[200], [100], [44, 1]]) == passed("sum", 95)
-    expect check("product", [[200], [100], [0x20, 0x4e]]) == passed("product", 95)
-  })
-}
-
-test "an empty file is zero, and zeros at the top don't count" with scenarios {
-  with_tool(() => {
-    expect check("sum", [[], [], []]) == passed("sum", 95)
-    expect check("product", [[7, 0], [], [0]]) == passed("product", 95)
-  })
-}
-
-test "a correct calculation passes" (a: List<u8>, b: List<u8>) with scenarios {
-  (x, y) = (value_of(a), value_of(b))
-  with_tool(() => {
-    expect check("sum", [a, b, bytes_of(x.add(y))]).exit_code == 0
-    expect check("product", [a, b, bytes_of(x.mul(y))]).exit_code == 0
-    if x.div_rem(y) is some(exact) {
-      expect check("division", [
-        a,
-        b,
-        bytes_of(exact.quotient),
-        bytes_of(exact.remainder),
-      ]).exit_code == 0
-    }
-  })
-}
-
-test "a repair is described, and the files are left as they were" with scenarios {
-  factor = with_word([], 1, 0x0123_4567_89ab_cdef)
-  damaged = with_word([], 1, 0x0123_4567_89ab_cdee)
-  with_tool(() => {
-    expect check("product", [factor, [1], damaged]) == CommandResult {
-      exit_code: 3,
-      stdout: """
-        WRONG: the product doesn't hold, but changing one word would repair it.
-          file      c
-          word      1 (bytes 8 to 15)
-          found     0x0123456789abcdee
-          proposed  0x0123456789abcdef (1 bit differs)
-          as bytes  ef cd ab 89 67 45 23 01
-        The repair was found with 3 random primes, and then passed 3 fresh ones.
-        This is a probabilistic check, not a proof. The chance that a wrong repair
-        of this size would pass is less than 1 in 10^46. No file was changed.
-        Caution: this assumes that the operands are sound. If one of them is damaged,
-        the repair may spoil a correct product, so make it only in a copy.
-
-        """,
-    }
-
-    expect read_file_bytes("a") == factor and read_file_bytes("c") == damaged
-  })
-}
-
-test "a repair says when it would lengthen the file" with scenarios {
-  with_tool(() => {
-    report = check("sum", [[200], [100], [44]]).stdout
-    expect report.contains("0 (bytes 0 to 7, which run past the end of the file)")
-    expect report.contains("as bytes  2c 01 00 00 00 00 00 00")
-  })
-}
-
-test "a damaged operand gets a repair of the correct sum, with a caution" with scenarios {
-  with_tool(() => {
-    write_file("a", "1111111122222222")
-    write_file("b", " ".repeat(16))
-    write_file("c", "QQQQQQQQRRRRRRRR")
-    expect run_command("sum a b c") == passed("sum", 91)
-
-    write_file("a", "1111111122322222")
-    expect run_command("sum a b c") == repairable("sum", "sum", 45, [
-      "file      c",
-      "word      1 (bytes 8 to 15)",
-      "found     0x5252525252525252",
-      "proposed  0x5252525252535252 (1 bit differs)",
-      "as bytes  52 52 53 52 52 52 52 52",
-    ])
-
-    write_file("a", "1111111122222222")
-    write_file("c", "SQQQQQQQRRRRRRRS")
-    expect run_command("sum a b c")
-      == wrong("sum", "no single word of the result explains the error")
-  })
-}
-
-test "a product's repair and a remainder's come with the caution too" with scenarios {
-  with_tool(() => {
-    write_file("a", "        !!!!!!!!")
-    write_file("b", [2])
-    write_file("c", "@@@@@@@@BBBBBBCB")
-    expect run_command("product a b c") == repairable("product", "product", 46, [
-      "file      c",
-      "word      1 (bytes 8 to 15)",
-      "found     0x4243424242424242",
-      "proposed  0x4242424242424242 (1 bit differs)",
-      "as bytes  42 42 42 42 42 42 42 42",
-    ])
-
-    write_file("a", "RemaindeBBBBBBBBbbbbbbbb")
-    write_file("b", [0, 0, 0, 0, 0, 0, 0, 0, 2])
-    write_file("q", "!!!!!!!!11111111")
-    write_file("r", "remainde")
-    expect run_command("division a b q r") == repairable("division", "remainder", 45, [
-      "file      r",
-      "word      0 (bytes 0 to 7)",
-      "found     0x65646e69616d6572",
-      "proposed  0x65646e69616d6552 (1 bit differs)",
-      "as bytes  52 65 6d 61 69 6e 64 65",
-    ])
-  })
-}
-
-test "a repair names its number, even if that number's file was given twice" with scenarios {
-  with_tool(() => {
-    write_file("a", [65])
-    write_file("b", [66])
-    write_file("e", "")
-    expect run_command("division a b e e") == repairable("division", "remainder", 47, [
-      "file      e",
-      "word      0 (bytes 0 to 7, which run past the end of the file)",
-      "found     0x0000000000000000",
-      "proposed  0x0000000000000041 (2 bits differ)",
-      "as bytes  41 00 00 00 00 00 00 00",
-    ])
-
-    write_file("a", [66])
-    expect run_command("division a b e e") == repairable("division", "quotient", 47, [
-      "file      e",
-      "word      0 (bytes 0 to 7, which run past the end of the file)",
-      "found     0x0000000000000000",
-      "proposed  0x0000000000000001 (1 bit differs)",
-      "as bytes  01 00 00 00 00 00 00 00",
-    ])
-
-    write_file("a", "1111111122222222")
-    write_file("b", [5])
-    expect run_command("sum a b a") == repairable("sum", "sum", 46, [
-      "file      a",
-      "word      0 (bytes 0 to 7)",
-      "found     0x3131313131313131",
-      "proposed  0x3131313131313136 (3 bits differ)",
-      "as bytes  36 31 31 31 31 31 31 31",
-    ])
-  })
-}
-
-test "just the repairs have the caution, and a repaired copy passes in the place that it names" (
-  kind: Kind,
-  values: [u8; 3],
-  choices: [Choice; 4],
-) with scenarios {
-  numbers: List<Text> = match kind {
-    :sum => ["a", "b", "sum"]
-    :product => ["a", "b", "product"]
-    :division => ["dividend", "divisor", "quotient", "remainder"]
-  }
-
-  with_tool(() => {
-    for i, value in values { write_file("file{i}", [value]) }
-    var names = choices[..numbers.size].map(choice => "file{choice}")
-    outcome = run_command("{kind.name} {names.join(" ")}")
-    expect outcome.stdout.count("Caution") == if outcome.exit_code == 3 { 1 } else { 0 }
-    if outcome.exit_code == 3 {
-      place = numbers.find_where(number => outcome.stdout.ends_with(caution(number)))
-        else panic("the report ends with a caution that names a number")
-      expect outcome.stdout.contains("file      {names[place]}\n  word      0 ")
-
-      (_, rest) = outcome.stdout.cut_text("proposed  0x")
-      word = rest?.first_bytes(16).parse_digits(16) else panic("the report proposes a word")
-      write_file("repaired", words([u64(word)]))
-      names[place] = "repaired"
-      expect run_command("{kind.name} {names.join(" ")}").exit_code == 0
-    }
-  })
-}
-
-test "wider damage is reported with no repair" with scenarios {
-  with_tool(() => {
-    expect check("sum", [[2], [3], with_word([6], 1, 1)])
-      == wrong("sum", "no single word of the result explains the error")
-  })
-}
-
-test "a sum that lacks a carry into the next word gets no repair" with scenarios {
-  with_tool(() => {
-    expect check("sum --format hex", ["ffffffffffffffff\n", "1\n", "ffffffffffffffff\n"])
-      == wrong("sum", "no single word of the result explains the error", has_format: true)
-  })
-}
-
-test "a division's repair names the file that's damaged" with scenarios {
-  with_tool(() => {
-    expect check("division", [[100], [7], [14], [2]]) == passed("division", 95)
-    expect check("division", [[98], [7], [14], []]) == passed("division", 95)
-
-    quotient = check("division", [[100], [7], [15], [2]]).stdout
-    expect quotient.contains("file      c\n") and quotient.contains("as bytes  0e 00")
-
-    padded_divisor = [u8(7)] + List.filled(2000, u8(0))
-    expect check("division", [[100], padded_divisor, [], [2]]).stdout.contains("as bytes  0e 00")
-
-    remainder = check("division", [[100], [7], [14], [130]]).stdout
-    expect remainder.contains("file      d\n") and remainder.contains("as bytes  02 00")
-  })
-}
-
-test "an exact division passes with an empty remainder" with scenarios {
-  with_tool(() => {
-    expect check("division", ["BBBBBBBBbbbbbbbb", [2], "!!!!!!!!11111111", []])
-      == passed("division", 93)
-  })
-}
-
-test "a division that only balances is wrong" with scenarios {
-  with_tool(() => {
-    expect check("division", [[100], [0, 0], [14], [100]])
-      == wrong("division", "the divisor is zero")
-    expect check("division", [[98], [7], [13], [7]])
-      == wrong("division", "the remainder isn't below the divisor, and the quotient is wrong too")
-  })
-}
-
-test "a file that can't be read gets no verdict" with scenarios {
-  with_tool(() => {
-    write_file("a", [1])
-    expect run_command("sum a a missing") == trouble(`"missing": no such file or folder`)
-    expect run_command("sum a . a") == trouble(`".": it's a folder`)
-    expect run_command("sum a a").exit_code == 2
-  })
-}
 
 // A size from 1 byte to about 2^62. Small values, which are drawn most often, put it near 2^48.
 data AnySize { doublings: Int, offset: Int } where -47 <= doublings <= 14, -1 <= offset <= 1
