@@ -1,6 +1,9 @@
 // What a run should print, and its exit code. These are written out apart from the program's own.
 import server/scenarios { CommandResult }
 
+pub const exit_wrong = 1
+pub const exit_repairable = 3
+
 pub fn passed(kind: Str, odds: Int) -> CommandResult {
   CommandResult {
     stdout: "PASSED: the {kind} holds modulo 6 random primes.\n"
@@ -13,7 +16,7 @@ pub const format_hint = "The files were read as raw. If they're hex or gmp, give
 
 pub fn wrong(kind: Str, reason: Str, has_format: Bool = false) -> CommandResult {
   CommandResult {
-    exit_code: 1,
+    exit_code: exit_wrong,
     stdout: "WRONG: the {kind} doesn't hold.\nNo repair is offered: {reason}.\n"
       + if has_format { "" } else { format_hint },
   }
@@ -27,7 +30,7 @@ pub fn caution(part: Str) -> Text {
 // The whole report of a repair, given its lines about the word.
 pub fn repairable(kind: Str, part: Str, odds: Int, details: [Str]) -> CommandResult {
   CommandResult {
-    exit_code: 3,
+    exit_code: exit_repairable,
     stdout: "WRONG: the {kind} doesn't hold, but changing one word would repair it.\n"
       + details.map(line => "  {line}\n").join("")
       + "The repair was found with 3 random primes, and then passed 3 fresh ones.\n"
