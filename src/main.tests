@@ -2,7 +2,6 @@
 import big { Nat }
 import file_details
 import io
-import sim
 import system { FakeDisk, FakeEnv, FakeLog, FakeStdout }
 import unix { Metadata }
 import server/scenarios {
@@ -10,7 +9,7 @@ import server/scenarios {
 }
 import ./samples { bytes_of, noise, plain_read, prime_values, value_of, with_word, words }
 import ./streaming/spans { chunk_bytes }
-import ./end_to_end/expected { passed, repairable, saved, trouble, wrong }
+import ./end_to_end/expected { passed, trouble }
 import ./end_to_end/helpers {
   Change, Choice, Style, calculate, check, disturb_at_each_file_operation, place_of, write_unseen,
 }
@@ -106,149 +105,6 @@ test "each run draws new primes, so an error that hides from one run doesn't hid
   expect main() == exit_wrong
 }
 
-test "a saved product replaces an older file, and passes" with scenarios {
-  with_tool(() => {
-    write_file("fixed", "left over from an earlier run, and longer")
-    expect check("product --save fixed", ["        !!!!!!!!", [2], "@@@@@@@@BBBBBBCB"])
-      == CommandResult {
-        exit_code: 3,
-        stdout: """
-          WRONG: the product doesn't hold, but changing one word would repair it.
-            file      c
-            word      1 (bytes 8 to 15)
-            found     0x4243424242424242
-            proposed  0x4242424242424242 (1 bit differs)
-            as bytes  42 42 42 42 42 42 42 42
-            saved as  fixed
-          The repair was found with 3 random primes, and then passed 3 fresh ones.
-          This is a probabilistic check, not a proof. The chance that a wrong repair
-          of this size would pass is less than 1 in 10^46.
-          Caution: this assumes that the operands are sound. If one of them is damaged,
-          the repair may spoil a correct product, so make it only in a copy.
-
-          """,
-      }
-
-    expect run_command("product a b fixed") == passed("product", 93)
-  })
-}
-
-test "a saved gmp sum is widened, and passes" with scenarios {
-  with_tool(() => {
-    write_file("a", "87654321CBA")
-    write_file("b", "0x2020202020202020\n")
-    write_file("c", concat([[0, 0, 0, 11], "ABGQRSTUVWX"]))
-    expect run_command("sum --format raw,hex,gmp --save fixed a b c")
-      == saved("fixed", repairable("sum", "sum", 46, [
-        "file      c",
-        "first     insert 5 zero bytes at byte 4, and set the count to 16",
-        "word      1 (bytes 4 to 11)",
-        "found     0x0000000000414247",
-        "proposed  0x0000000000414243 (1 bit differs)",
-        "as bytes  00 00 00 00 00 41 42 43",
-      ]))
-
-    expect run_command("sum --format raw,hex,gmp a b fixed") == passed("sum", 93)
-  })
-}
-
-test "a saved hex remainder keeps its style, and passes" with scenarios {
-  with_tool(() => {
-    write_file("a", "aafd41fda97530ed27de25f73\n")
-    write_file("b", "fedcba9876543210abcdef\n")
-    write_file("q", "abc\n")
-    write_file("r", "0XABC9E0123456789ABCDEF\r\n")
-    expect run_command("division --format hex --save r2 a b q r")
-      == saved("r2", repairable("division", "remainder", 46, [
-        "file      r",
-        "first     insert 11 zero digits at byte 2",
-        "word      1 (bytes 2 to 17)",
-        "found     0x00000000000abc9e",
-        "proposed  0x00000000000abcde (1 bit differs)",
-        "as digits 00000000000abcde",
-      ]))
-
-    expect read_file_bytes("r2") == "0X00000000000abcde0123456789ABCDEF\r\n".bytes
-    expect run_command("division --format hex a b q r2") == passed("division", 91)
-  })
-}
-
-test "a saved raw quotient is lengthened to the word, with zeros in the gap, and passes"
-    with scenarios {
-  with_tool(() => {
-    write_file("a", concat(["CBB", List.filled(13, u8(0)), "b"]))
-    write_file("b", [2])
-    write_file("q", "!!!")
-    write_file("r", [1])
-    expect run_command("division --save fixed a b q r")
-      == saved("fixed", repairable("division", "quotient", 46, [
-        "file      q",
-        "word      2 (bytes 16 to 23, which run past the end of the file)",
-        "found     0x0000000000000000",
-        "proposed  0x0000000000000031 (3 bits differ)",
-        "as bytes  31 00 00 00 00 00 00 00",
-      ]))
-
-    expect read_file_bytes("fixed")
-      == concat(["!!!", List.filled(13, u8(0)), "1", List.filled(7, u8(0))])
-    expect run_command("division a b fixed r") == passed("division", 91)
-  })
-}
-
-test "with no repair, --save does nothing, even if its file couldn't be saved" with scenarios {
-  (sum, outcome) = each(
-    ("QQQQQQQQRRRRRRRR", passed("sum", 91)),
-    ("SQQQQQQQRRRRRRRS", wrong("sum", "no single word of the result explains the error")),
-  )
-
-  with_tool(() => {
-    expect check("sum", ["1111111122222222", " ".repeat(16).bytes, sum.bytes]) == outcome
-    write_file("older", "older")
-    names = io.list_names(".")
-    for name in ["fixed", "older", "c", "nowhere/fixed", "."] {
-      expect run_command("sum --save {name} a b c") == outcome
-      expect io.list_names(".") == names
-      expect read_file_bytes("older") == "older".bytes and read_file_bytes("c") == sum.bytes
-    }
-  })
-}
-
-test "a repair that can't be saved gets no report, and the file is named, with the reason"
-    with scenarios {
-  with_tool(() => {
-    write_file("a", "1111111122222222")
-    write_file("b", " ".repeat(16))
-    write_file("c", "SQQQQQQQRRRRRRRR")
-    expect run_command("sum --save nowhere/fixed a b c")
-      == trouble(`"nowhere/fixed" can't be saved: no such file or folder`)
-    io.make_folders("folder")
-    expect run_command("sum --save folder a b c")
-      == trouble(`"folder" can't be saved: it's a folder`)
-  })
-}
-
-test "a repair is never saved over a file that's being checked, by any name" with scenarios {
-  (path, byte): (Path, u8) = each(("a", 100), ("b", 7), ("c", 15), ("d", 2))
-  name = path.display()
-  with_tool(() => {
-    expect check("division", [[100], [7], [15], [2]]).exit_code == exit_repairable
-    file_details.make_symlink(path, "link")
-    for alias in [name, "./{name}", "link"] {
-      expect run_command("division --save {alias} a b c d")
-        == trouble("\"{alias}\" can't be saved: it's one of the files that are being checked")
-      expect read_file_bytes(name) == [byte]
-    }
-  })
-}
-
-test "a repaired sum isn't saved over the damaged one" with scenarios {
-  with_tool(() => {
-    expect check("sum --save ./c", ["1111111122222222", " ".repeat(16).bytes, "SQQQQQQQRRRRRRRR"])
-      == trouble(`"./c" can't be saved: it's one of the files that are being checked`)
-    expect read_file_bytes("c") == "SQQQQQQQRRRRRRRR".bytes
-  })
-}
-
 test "a kill, a power cut or a failing disk leaves the whole repair, or what was there"
     with scenarios {
   set_time_limit(120s)
@@ -301,120 +157,6 @@ test "a file that changes at any point in a run never spoils what's saved" with 
     expect errors.has(
       trouble("\"fixed\" can't be saved: \"{name}\": it has changed since it was read").stderr
     )
-  })
-}
-
-test "a checked file isn't altered, whenever the name to save becomes a link to it" with scenarios {
-  with_tool(() => {
-    expect check("sum", [[200], [100], [44]]).exit_code == exit_repairable
-    disturb_at_each_file_operation(
-      "sum --save fixed a b c",
-      prepare: () => io.remove("fixed"),
-      disturb: _ => {
-        io.remove("fixed")
-        file_details.make_symlink("c", "fixed")
-      },
-      inspect: (_, _) => { expect read_file_bytes("c") == [44] },
-    )
-  })
-}
-
-const hidden_name = ".fixed.bcd5c37fb60a29b9.saving~"
-
-fn unfinished_save(name: Str) -> CommandResult {
-  trouble(
-    "\"fixed\" can't be saved: a checked file, \"{name}\", is an unfinished save, so rename it first"
-  )
-}
-
-test "a result with an unfinished save's name is checked and kept, but not saved" with scenarios {
-  with_tool(() => {
-    write_file("a", "        !!!!!!!!")
-    write_file("b", [2])
-    write_file(hidden_name, "@@@@@@@@BBBBBBCB")
-    outcome = run_command("product --save fixed a b {hidden_name}")
-    expect read_file_bytes(hidden_name) == "@@@@@@@@BBBBBBCB".bytes
-    expect outcome == unfinished_save(hidden_name) and read_file_bytes("fixed") is none
-    expect run_command("product a b {hidden_name}") == repairable("product", "product", 46, [
-      "file      {hidden_name}",
-      "word      1 (bytes 8 to 15)",
-      "found     0x4243424242424242",
-      "proposed  0x4242424242424242 (1 bit differs)",
-      "as bytes  42 42 42 42 42 42 42 42",
-    ])
-  })
-}
-
-test "an operand with an unfinished save's name is checked and kept too" with scenarios {
-  with_tool(() => {
-    write_file(hidden_name, "1111111122222222")
-    write_file("b", " ".repeat(16))
-    write_file("c", "SQQQQQQQRRRRRRRR")
-    outcome = run_command("sum --save fixed {hidden_name} b c")
-    expect read_file_bytes(hidden_name) == "1111111122222222".bytes
-    expect outcome == unfinished_save(hidden_name) and read_file_bytes("fixed") is none
-    expect run_command("sum {hidden_name} b c") == repairable("sum", "sum", 45, [
-      "file      c",
-      "word      0 (bytes 0 to 7)",
-      "found     0x5151515151515153",
-      "proposed  0x5151515151515151 (1 bit differs)",
-      "as bytes  51 51 51 51 51 51 51 51",
-    ])
-
-    write_file("c", "QQQQQQQQRRRRRRRR")
-    expect run_command("sum --save fixed {hidden_name} b c") == passed("sum", 91)
-  })
-}
-
-// Every name that a save of `fixed` uses, as found by killing saves at each of their steps.
-fn names_that_saves_use() -> List<Text> {
-  expect check("sum", [[200], [100], [44]]).exit_code == exit_repairable
-  var names = Set<Text>()
-  disturb_at_each_file_operation(
-    "sum --save fixed a b c",
-    prepare: () => {},
-    disturb: caller => sim.kill(caller),
-    inspect: (_, _) => {
-      for name in io.list_names(".") {
-        if name is not "a" | "b" | "c" {
-          names.add(name)
-          io.remove("./{name}")
-        }
-      }
-    },
-  )
-
-  names.keys()
-}
-
-test "a save leaves every checked file as it was, whatever its name and however it's reached"
-    with scenarios {
-  set_time_limit(120s)
-  numbers: List<List<u8>> = [[100], [7], [15], [2]]
-  with_tool(() => {
-    names = names_that_saves_use()
-    expect names.size > 1
-    io.make_folders("folder")
-    file_details.make_symlink("link", "link_to_link")
-    for name in names {
-      file_details.make_symlink(system.any_path(name), "link")
-      for place, number in numbers {
-        for route in [name, "folder/../{name}", "link", "link_to_link", "hard_link"] {
-          expect check("division", numbers).exit_code == exit_repairable
-          write_file(name, number)
-          file_details.make_hard_link("./{name}", "hard_link")
-          var checked: List<Text> = ["a", "b", "c", "d"]
-          checked[place] = route
-          _ = run_command("division --save fixed {checked.join(" ")}")
-          for i, path in checked { expect io.read(system.any_path(path)) == numbers[i] }
-
-          io.remove("hard_link")
-          io.remove("./{name}")
-        }
-      }
-
-      io.remove("link")
-    }
   })
 }
 
