@@ -1,7 +1,5 @@
-// Ways to make a command's files, to run it, and to change the files while it runs.
+// Ways to make a command's files, and to run it.
 import big { Nat }
-import file_details
-import io
 import sim
 import server/scenarios { CommandResult, run_command, write_file }
 import ../calculation { Kind, Part }
@@ -54,36 +52,6 @@ pub fn Style.write(self, raw: [u8]) -> List<u8> {
   digits = if @is_trimmed and file.size > 2 and file[0] == '0' { file[1..] } else { file[..] }
   text = concat([if @has_prefix { "0x" } else { "" }, digits.trim(), ["", "\n", "\r\n"][@ending]])
   if @is_upper { text.upper_ascii() } else { text }
-}
-
-// The ways in which a name can come to hold other bytes.
-pub type Change = overwritten | backdated | renamed_over | made_again | linked_elsewhere
-
-pub fn Change.apply(self, name: Str, bytes: [u8]) {
-  path: Path = "./{name}"
-  match self {
-    :overwritten => write_file(name, bytes)
-    :backdated => {
-      before = file_details.metadata_of(io.open(path))
-      write_file(name, bytes)
-      file_details.set_times(path, before.modified, before.accessed)
-    }
-    :renamed_over => io.save(path, bytes)
-    :made_again => {
-      io.remove(path)
-      io.save_new(path, bytes)
-    }
-    :linked_elsewhere => {
-      write_file("other", bytes)
-      io.remove(path)
-      file_details.make_symlink("other", path)
-    }
-  }
-}
-
-// Changes a file's bytes and not its times, as a write through a memory mapping may.
-pub fn write_unseen(name: Str, bytes: [u8]) {
-  scenarios.main_host().edit_disk(disk => { disk.files[name] = bytes })
 }
 
 // Runs a command again and again, with `disturb` just before each of its file operations in turn,
