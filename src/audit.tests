@@ -1,8 +1,5 @@
-import ./samples { fixed_primes, noise, plain_read, plain_residues, saved_as }
-
-fn layout_of(format: Format, file: [u8]) -> Layout {
-  Layout.of(format, file.size, file.first_items(count_bytes), file.last_items(count_bytes))
-}
+import ./layout { layout_of }
+import ./samples { fixed_primes, in_format, noise, plain_read, plain_residues }
 
 // Audits what was written, a chunk at a time, in place of the file that was meant.
 fn passes_for(format: Format, meant: [u8], written: [u8], chunk_size: Size) -> Bool {
@@ -20,7 +17,7 @@ fn passes_for(format: Format, meant: [u8], written: [u8], chunk_size: Size) -> B
 fn sample() -> (Format, List<u8>) {
   each(
     (Format.raw, noise(9, 1)),
-    (Format.gmp, saved_as(:gmp, noise(9, 1))),
+    (Format.gmp, in_format(:gmp, noise(9, 1))),
     (Format.hex, copy "0x0123456789abcdef0\r\n".bytes),
     (Format.hex, copy "00FEDCBA9876543210\n".bytes),
     (Format.hex, copy "7".bytes),
@@ -49,7 +46,7 @@ test "with any byte changed, it passes just if it has the same number in the sam
 
 test "a change in any of several whole chunks is found" {
   format = each(Format.all)
-  file = saved_as(format, noise(2 * chunk_bytes + 3, 2))[each(0, Int(format is :hex))..]
+  file = in_format(format, noise(2 * chunk_bytes + 3, 2))[each(0, Int(format is :hex))..]
   expect passes_for(format, file, file, chunk_bytes)
   for at in [chunk_bytes - 1, chunk_bytes, file.size - 2] {
     var changed = copy file

@@ -2,7 +2,7 @@ import file_details
 import io
 import system { FakeDisk }
 import tasks
-import ./samples { plain_read, saved_as, word_of }
+import ./samples { in_format, plain_read, word_of }
 
 with Fs, Disk, FileInfo, FileControl = FakeDisk.new()
 
@@ -34,7 +34,7 @@ test "a write is noticed even if the modification time is put back" {
 }
 
 test "a number has the same words in every format" (bytes: List<u8>, format: Format) {
-  input = input_of("a", saved_as(format, bytes), format)
+  input = input_of("a", in_format(format, bytes), format)
   for position in 0..bytes.size / word_bytes + 2 {
     expect input.word(position) == word_of(bytes, position)
   }

@@ -1,4 +1,4 @@
-fn layout_of(format: Format, file: [u8]) -> Layout {
+pub fn layout_of(format: Format, file: [u8]) -> Layout {
   Layout.of(format, file.size, file.first_items(count_bytes), file.last_items(count_bytes))
 }
 

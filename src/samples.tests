@@ -42,7 +42,7 @@ pub fn value_of(bytes: [u8]) -> Nat { Nat.from_bytes(bytes.reversed()) }
 pub fn bytes_of(value: Nat) -> List<u8> { value.bytes().reversed() }
 
 // The file that holds the same number as this raw one, and has the same size if that isn't zero.
-pub fn saved_as(format: Format, raw: [u8]) -> List<u8> {
+pub fn in_format(format: Format, raw: [u8]) -> List<u8> {
   match format {
     :raw => raw
     :gmp => concat([u32(raw.size).be_bytes(), raw.reversed()])

@@ -1,5 +1,5 @@
 import system { FakeDisk }
-import ./samples { fixed_primes, noise, plain_read, plain_residues, saved_as, with_word, word_of }
+import ./samples { fixed_primes, in_format, noise, plain_read, plain_residues, with_word, word_of }
 
 with Fs, Disk, FileInfo, FileControl = FakeDisk.new()
 
@@ -34,23 +34,23 @@ test "hex keeps its prefix, its line ending and the case of its other digits" {
 
 test "a file is lengthened just to the top of the word, with zeros in any gap" {
   (format, number, position) = (each(Format.all), noise(each(0..=17), 1), each(0..4))
-  expect saved(format, saved_as(format, number), position)
-    == saved_as(format, with_word(number, position, proposed))
+  expect saved(format, in_format(format, number), position)
+    == in_format(format, with_word(number, position, proposed))
 }
 
 test "the zeros and the copied bytes may each take several chunks" {
   (format, number) = (each(Format.all), noise(chunk_bytes + 3, 2))
   position = each(0, chunk_bytes / 8, 3 * chunk_bytes / 8 - 1)
-  expect saved(format, saved_as(format, number), position)
-    == saved_as(format, with_word(number, position, proposed))
+  expect saved(format, in_format(format, number), position)
+    == in_format(format, with_word(number, position, proposed))
 }
 
 test "a chunk may start and end anywhere, even inside the word" {
   (format, number, position) = (each(Format.all), noise(11, 3), each(0..3))
-  Fs.files["damaged"] = saved_as(format, number)
+  Fs.files["damaged"] = in_format(format, number)
   damaged = Input.open("damaged", format)
   changes = Changes.of(damaged.layout, repair_at(position))
-  expected = saved_as(format, with_word(number, position, proposed))
+  expected = in_format(format, with_word(number, position, proposed))
   for start in 0..expected.size {
     for end in start..=expected.size {
       var chunk = List.filled(end - start, u8(0xee))

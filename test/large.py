@@ -16,9 +16,21 @@ def run(command, names):
     return done.returncode, done.stdout
 
 
-def save(name, value):
-    with open(name, "wb") as file:
-        file.write(value.to_bytes((value.bit_length() + 7) // 8, "little"))
+def encode(format, value):
+    if format == "hex":
+        return f"{value:#x}\r\n".encode()
+    size = (value.bit_length() + 7) // 8
+    if format == "gmp":
+        return size.to_bytes(4, "big") + value.to_bytes(size, "big")
+    return value.to_bytes(size, "little")
+
+
+def write_files(formats, values):
+    """Writes the numbers to files named a, b, c and so on, and returns those names."""
+    names = "abcd"[: len(values)]
+    for name, format, value in zip(names, formats, values):
+        Path(name).write_bytes(encode(format, value))
+    return names
 
 
 def flip_bits(name, position, mask):
@@ -47,9 +59,7 @@ def expect_repair(command, names, name, position, mask):
 
 
 def try_damage(command, values, results):
-    names = "abcd"[: len(values)]
-    for name, value in zip(names, values):
-        save(name, value)
+    names = write_files(["raw"] * len(values), values)
     expect_pass(command, names)
 
     for name in results:
@@ -64,15 +74,6 @@ def try_damage(command, values, results):
         assert code == 1 and "no single word" in out, out
         flip_bits(name, 0, 1)
         flip_bits(name, top, 1)
-
-
-def encode(format, value):
-    if format == "hex":
-        return f"{value:#x}\r\n".encode()
-    size = (value.bit_length() + 7) // 8
-    if format == "gmp":
-        return size.to_bytes(4, "big") + value.to_bytes(size, "big")
-    return value.to_bytes(size, "little")
 
 
 def follow(report, data):
@@ -105,11 +106,10 @@ def expect_save(command, arguments, report, damaged):
 
 def try_formats(command, formats, values):
     """Damages the last number, which is in gmp or hex, and repairs it in its own terms."""
-    names = "abcd"[: len(values)]
+    names = write_files(formats, values)
     arguments = ["--format", ",".join(formats), *names]
-    for name, format, value in zip(names, formats, values):
-        Path(name).write_bytes(encode(format, value))
     expect_pass(command, arguments)
+    name, format, value = names[-1], formats[-1], values[-1]
 
     # The last change clears the top word, which shortens the file.
     top = (value.bit_length() - 1) // 64
@@ -123,10 +123,7 @@ def try_formats(command, formats, values):
 
 
 def try_stray_bytes(command, values):
-    names = "abcd"[: len(values)]
-    for name, value in zip(names, values):
-        Path(name).write_bytes(encode("hex", value))
-
+    names = write_files(["hex"] * len(values), values)
     for name in names:
         sound = Path(name).read_bytes()
         for at in [2, rng.randrange(2, len(sound) - 2), len(sound) - 3]:

@@ -4,7 +4,7 @@ import sim
 import server/scenarios { CommandResult, run_command, write_file }
 import ../calculation { Kind, Part }
 import ../layout { Format }
-import ../samples { bytes_of, saved_as, value_of }
+import ../samples { bytes_of, in_format, value_of }
 
 // Runs a command on files named a, b, c and so on, which hold these numbers.
 pub fn check(command: Str, numbers: [List<u8>]) -> CommandResult {
@@ -47,7 +47,7 @@ pub data Style {
 }
 
 pub fn Style.write(self, raw: [u8]) -> List<u8> {
-  file = saved_as(@format, raw)
+  file = in_format(@format, raw)
   if @format is not :hex { return file }
   digits = if @is_trimmed and file.size > 2 and file[0] == '0' { file[1..] } else { file[..] }
   text = concat([if @has_prefix { "0x" } else { "" }, digits.trim(), ["", "\n", "\r\n"][@ending]])

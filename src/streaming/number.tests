@@ -2,7 +2,7 @@ import io
 import system { FakeDisk }
 import ../input { Malformed, input_of }
 import ../layout { Format }
-import ../samples { fixed_primes, noise, number, saved_as }
+import ../samples { fixed_primes, in_format, noise, number }
 import ./spans { span_bytes }
 
 with Fs, Disk, FileInfo, FileControl = FakeDisk.new()
@@ -17,7 +17,7 @@ test "a file of several chunks or spans is reduced as a whole" {
 test "a gmp or hex file of several chunks is reduced as its raw file is, and read once" {
   (format, bytes) = (each(Format.gmp, Format.hex), noise(each(chunk_bytes, 2 * chunk_bytes + 9), 1))
   reducer = Reducer(fixed_primes(), span_bytes)
-  input = input_of("a", saved_as(format, bytes), format)
+  input = input_of("a", in_format(format, bytes), format)
   expect reduce_number(input, reducer) == number(reducer.primes, bytes)
   expect Disk.read_at_yielding.calls.size == bytes.size.ceil_div(chunk_bytes)
 }
