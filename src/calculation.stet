@@ -342,7 +342,6 @@ pub proof fn shortfall_is_the_error(
   )
 
   if calculation is :product(a, b, product) {
-    prove modulus.equates(product.residues[i], value_in(files.answer))
     modulus.products_equate(a.residues[i], value_in(files.a), b.residues[i], value_in(files.b))
   }
 

@@ -215,10 +215,6 @@ pub proof fn Layout.widening_is_exact(
   claim if @widens(file, zeros, wide) and (@format is :hex or padded.size < 1 << 31) {
     Layout { ..self, end: @end + zeros }.spells(wide, padded)
   }
-
-  if not @widens(file, zeros, wide) or (@format is :gmp and padded.size >= 1 << 31) { return }
-  spec after = Layout { ..self, end: @end + zeros }
-  prove after.is_of(wide)
 }
 
 // The widened file needs no more zeros, and has the word at the patch's offsets.

@@ -311,10 +311,6 @@ fn Reducer.add_to_block(self, edit tally: Tally, bytes: [u8], tiles: Size) {
   } by {
     tiles_come_to(bytes, weights, i, before.tiles, tiles, modulus)
     biases_join(before.tiles * tile_pieces, tiles * tile_pieces)
-    prove modulus.equates(
-      tally.in_block(i),
-      before.in_block(i) + place(before.tiles * tile_bytes) * value_in(bytes),
-    )
     numbers.places_multiply(start, before.tiles * tile_bytes)
   }
 }
@@ -398,8 +394,6 @@ inline fn load_tile(block: [u8], at: Size) -> Tile {
 
   var pieces = [[i16(0); 2 * columns]; tile_rows]
   for row in 0..tile_rows {
-    invariant every r in 0..row { is_row(pieces[r], block, at + r * row_bytes, 2 * columns) }
-
     for k in 0..2 * columns {
       pieces[row][k] = lowered(block.load_le16(at + row * row_bytes + k * piece_bytes))
     }

@@ -70,7 +70,6 @@ pub fn locate(clues: [Clue], words: Position) -> Correction? {
 
   usable = clues.filter(clue => clue.is_usable())
   slide = Slide(usable[0], usable[1], words)
-  prove clues.has(usable[0]) and clues.has(usable[1])
   prove every hidden: Correction {
     if hidden.fits(clues) { slide.points_to(hidden) }
   } by {
@@ -137,8 +136,10 @@ fn locate_in(job: Job, clues: [Clue], slide: Slide) -> Correction? {
   while start < job.end {
     decreases job.end - start
 
-    // The residues have slid down to `start`, and no correction below it fits.
+    // The residues have slid down to `start`.
     invariant start >= job.start, slide.is_at(start, residues)
+
+    // No correction below it fits.
     invariant slide.is_clear(clues, job.start, min(start, job.end))
 
     sieve.sift(slide.groups, residues, edit sifted)

@@ -227,7 +227,6 @@ proof fn digits_make_weights(
   if rows > 0 {
     digits_make_weights(pieces, bytes, at, weights, c, rows - 1)
     spec offset = at + c * column_bytes + (rows - 1) * row_bytes
-    prove pieces[rows - 1][2 * c] == piece_at(bytes, offset)
     prove pieces[rows - 1][2 * c + 1] == piece_at(bytes, offset + piece_bytes)
   }
 }

@@ -93,8 +93,7 @@ proof fn limbs_join(
   spec k = count - 1
   spec low = k * limb_bytes
   limbs_join(out, left, right, at, c, a, b, borrows, k)
-  numbers.small_places()
-  prove a[k] == value_at(left, at + low, 4) by { numbers.loads_are_values(left, at + low) }
+  prove a[k] == value_at(left, at + low, 4)
   differences_join(
     out,
     left,
