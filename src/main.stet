@@ -139,6 +139,7 @@ fn decide(
 ) -> (Calculation, Verdict) {
   spec kind = command.kind()
 
+  // A save has the residues that it checks its copy against.
   claim if succeeds and may_save { result.0.has_own_residues() }
 
   // There's no verdict if a file doesn't fit its format.
@@ -191,6 +192,7 @@ fn decide(
 // What a run has found out about its files, and the primes that it used.
 data Finding { primes: Primes, calculation: Calculation, verdict: Verdict }
 
+// Draws the primes, decides, and then makes sure that no file changed meanwhile.
 fn examine(command: Command, inputs: [Input], may_save: Bool) -> Finding {
   // The finding is what was decided, with primes that were drawn in this run.
   claim before decide(_, _, used, _) {
@@ -207,6 +209,7 @@ fn examine(command: Command, inputs: [Input], may_save: Bool) -> Finding {
     every input in inputs { is_checked(input) }
   }
 
+  // The caution and a save rely on these.
   claim if succeeds { result.calculation.kind() == command.kind() }
   claim if succeeds and may_save { result.calculation.has_own_residues() }
 
@@ -239,6 +242,7 @@ fn save_any_repair(path: Path, inputs: [Input], finding: Finding) {
   saving.save(path, inputs, inputs[file_index(offered.part)], offered, fingerprint)
 }
 
+// Returns the report, whose words are in report.stet.
 fn describe(finding: Finding, inputs: [Input], saved_to: Path?, was_format_given: Bool) -> Text {
   // Every repair that's offered ends with the caution, which names the number that it changes.
   claim if finding.verdict is :repairable(repair) {
