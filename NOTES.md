@@ -22,25 +22,23 @@ None.
 
 ## Other rules
 ### Numbers
-- A number's top word may be short or absent, and what's missing counts as zero.
+- A number's top word may be short or absent, and what's missing counts as zero. If a repair would
+  lengthen the file, the report says so.
 - A number's size, which sets the odds, is a raw file's size, gmp's count, or half of hex's digits,
   rounded up. The limit of 2^48 bytes is on the whole file, and is tested before its format is.
 - A gmp file of under four bytes has no count, so it's never called negative.
 - In a hex file, a CR with no LF after it is a stray byte.
 
 ### Verdicts
-- What's left when a sum's terms are combined is always reduced, even though it's zero in a correct sum,
-  since the spec calls for remainders.
+- Terms that are only added or subtracted may be combined before they're reduced. What's left is always
+  reduced, even though it's zero in a correct sum, since the spec calls for remainders.
 - An error that would carry from one word into the next is damage to two words, and gets no repair.
-- A division needs its remainder. An exact one takes an empty file.
 - A division is wrong if its divisor is zero. One word of either the quotient or the remainder can be
   repaired, but not one of each.
 - If two of a run's three search primes divide the divisor, the report says to run it again.
 - A repair's offsets, its count and its number of zeros are written without commas.
 
 ### Files
-- Pipes are refused, since a repair needs a second look at the suspect word, and a pipe whose writer
-  died looks like a shorter number.
 - A file counts as changed if its size, its modification time or its change time (ctime) changes during
   the run, or if its name no longer leads to it. So a `chmod`, a new hard link or a move during a run
   means no verdict too.

@@ -51,6 +51,9 @@ fn Input.open_raw(path: Path) -> Input {
   file = io.open(path)
   metadata = file_details.metadata_of(file)
   if metadata.kind is :folder { fail file.error(:is_folder) }
+
+  // A pipe won't do. A repair needs a second look at the suspect word, and a pipe whose writer died
+  // looks like a shorter number.
   if metadata.kind is not :file { fail file.error(:not_file) }
   size = metadata.size
   if not (0 <= size <= max_file_bytes) { fail file.error(:too_large) }
